@@ -1,0 +1,102 @@
+// The rules for one arm. Forces are in thousandths of the hardest push, energy is in millijoules,
+// and time moves in ticks. They're all whole numbers, so that the books balance exactly.
+
+pub const tick_seconds = 0.01
+pub const hardest_push = 1000
+
+// An arm takes this much work to turn out, and one more millijoule for each tick that it's held.
+pub const first_energy = 200
+pub const most_energy = 500
+
+// Memory grows by one for each tick that the rubber is held, and fades as fast once it's let go.
+pub const first_memory = 180
+pub const most_memory = 480
+
+const first_recoil = 150
+const recoil_fade = 30
+
+// A tug takes a few ticks to build up, which is why a rush can be seen running round the cloak.
+const tug_growth = 120
+
+pub type Force = Int where 0 <= it <= hardest_push
+
+pub data Stretch {
+  // How hard the rubber resists going home.
+  memory: Int where 0 <= it <= most_memory,
+  energy: Int where 0 <= it <= most_energy,
+  // How much of the hand's push has reached this arm through the web.
+  tug: Force,
+}
+
+// An arm that has just snapped home recoils, and that jolts its neighbors.
+pub type Arm = normal(recoil: Force) | flipped(Stretch)
+
+// Everything that acts on an arm during one tick.
+pub data Setting {
+  push: Force,
+  stiffness: Force,
+  left: Arm,
+  right: Arm,
+  // Whether a hand is anywhere on the cloak.
+  is_held: Bool,
+}
+
+pub fn Arm.is_flipped(self) -> Bool { self is :flipped(_) }
+
+pub fn Arm.energy(self) -> Int {
+  if self is :flipped(stretch) { stretch.energy } else { 0 }
+}
+
+pub fn Arm.memory(self) -> Int {
+  if self is :flipped(stretch) { stretch.memory } else { 0 }
+}
+
+fn Arm.tug(self) -> Force {
+  if self is :flipped(stretch) { stretch.tug } else { 0 }
+}
+
+// How hard a neighbor pulls an arm toward its other shape. The web between two flipped arms is
+// still stretched, and that slight pull is what finally pops a cloak that's wholly inside out.
+pub fn pull(arm: Arm, neighbor: Arm, is_held: Bool) -> Int {
+  claim result >= 0
+  claim (result == 0) == (not arm.is_flipped() and not neighbor.is_flipped())
+
+  match (arm, neighbor) {
+    (:normal(_), :normal(_)) => 0
+    (:normal(_), :flipped(stretch)) => if is_held { 170 + stretch.tug * 2 / 5 } else { 170 }
+    (:flipped(_), :normal(recoil)) => 40 + recoil
+    (:flipped(_), :flipped(_)) => 20
+  }
+}
+
+// The force toward the arm's other shape. A finger on a flipped arm pins it where it is.
+pub fn Arm.load(self, setting: Setting) -> Int {
+  pulls = pull(self, setting.left, setting.is_held) + pull(self, setting.right, setting.is_held)
+  if @is_flipped() and setting.push > 0 { 0 } else { setting.push + pulls }
+}
+
+pub fn Arm.resistance(self, setting: Setting) -> Int {
+  if self is :flipped(stretch) { stretch.memory } else { setting.stiffness }
+}
+
+// The arm as it is one tick later.
+pub fn Arm.next(self, setting: Setting) -> Arm {
+  gives_way = @load(setting) > @resistance(setting)
+  match self {
+    :normal(_) if gives_way =>
+      :flipped(Stretch { memory: first_memory, energy: first_energy, tug: 0 })
+    :normal(recoil) => :normal(max(recoil - recoil_fade, 0))
+    :flipped(_) if gives_way => :normal(first_recoil)
+    :flipped(stretch) if setting.is_held => :flipped(stretch.held(setting))
+    :flipped(stretch) => :flipped(Stretch { ..stretch, memory: stretch.memory - 1, tug: 0 })
+  }
+}
+
+fn Stretch.held(self, setting: Setting) -> Stretch {
+  passed_on = max(setting.left.tug(), setting.right.tug()) * 9 / 10
+  Stretch {
+    memory: min(@memory + 1, most_memory),
+    energy: min(@energy + 1, most_energy),
+    tug: min(@tug + tug_growth, max(setting.push, passed_on)),
+  }
+}
