@@ -1,0 +1,119 @@
+// The ring of eight arms, and the books that account for its energy. The brief's rules are the
+// claims in this file.
+import ./arm { Arm, Force, Setting }
+
+pub const arm_count = 8
+
+pub type ArmIndex = Int where 0 <= it < arm_count
+pub type Pushes = [Force; arm_count]
+
+pub const no_pushes: Pushes = [0; arm_count]
+
+// No two arms are quite alike, so a rush can stall on one side and carry on round the other.
+const stiffness: [Force; arm_count] = [400, 385, 425, 395, 440, 380, 430, 410]
+
+// A change of one arm. An arm that snaps home gives up what it had stored.
+pub data Flash { arm: ArmIndex, is_snap: Bool, stored: Int, released: Int }
+  where 0 <= released <= stored
+
+pub type Cloak {
+  pub readonly arms: [Arm; arm_count] = [Arm.normal(0); arm_count],
+  pub readonly work_done: Int = 0,
+  pub readonly released: Int = 0,
+  lost_as_heat: Int = 0,
+}
+  // All the work that a hand ever did is still in the rubber, was released, or warmed the sea.
+  claim @work_done == @arms.sum(it => it.energy()) + @released + @lost_as_heat
+  claim @released >= 0 and @lost_as_heat >= 0
+
+pub fn Cloak.new() -> Cloak { Cloak {} }
+
+pub fn Cloak.stored(self) -> Int { @arms.sum(it => it.energy()) }
+
+pub fn Cloak.flipped_count(self) -> Int { @arms.count(it => it.is_flipped()) }
+
+pub fn is_held(pushes: Pushes) -> Bool { pushes.any(push => push > 0) }
+
+pub fn Cloak.setting(self, index: ArmIndex, pushes: Pushes) -> Setting {
+  Setting {
+    push: pushes[index],
+    stiffness: stiffness[index],
+    left: @arms[(index + arm_count - 1) % arm_count],
+    right: @arms[(index + 1) % arm_count],
+    is_held: is_held(pushes),
+  }
+}
+
+// The brief's rule for a flip. A push helps an arm to turn out, and works against its coming home.
+spec fn is_overcome(arms: [Arm; arm_count], pushes: Pushes, index: ArmIndex) -> Bool {
+  is_touched = any push in pushes { push > 0 }
+  left = arms[if index == 0 { 7 } else { index - 1 }]
+  right = arms[if index == 7 { 0 } else { index + 1 }]
+  pulls = arm.pull(arms[index], left, is_touched) + arm.pull(arms[index], right, is_touched)
+  match arms[index] {
+    :normal(_) => pushes[index] + pulls > stiffness[index]
+    :flipped(stretch) => pulls - pushes[index] > stretch.memory
+  }
+}
+
+pub spec fn has_changed(before: Cloak, after: Cloak, index: ArmIndex) -> Bool {
+  before.arms[index].is_flipped() != after.arms[index].is_flipped()
+}
+
+// Moves every arm on by one tick. Each sees its neighbors as they were before the tick, so the
+// order of the arms makes no difference.
+pub fn Cloak.tick(edit self, pushes: Pushes) -> List<Flash> {
+  // An arm changes exactly when its resistance is overcome, unless a finger pins it inside out.
+  claim every i in 0..arm_count {
+    has_changed(old self, self, i)
+      == (is_overcome(old @arms, pushes, i) and not ((old @arms)[i].is_flipped() and pushes[i] > 0))
+  }
+
+  // Each change makes exactly one flash, and nothing else makes any.
+  claim every i in 0..arm_count {
+    result.count(flash => flash.arm == i) == if has_changed(old self, self, i) { 1 } else { 0 }
+  }
+
+  // A snap never releases more than its arm had stored, and it leaves nothing to release again.
+  claim every flash in result {
+    flash.is_snap == (old @arms)[flash.arm].is_flipped()
+      and flash.released <= flash.stored
+      and flash.stored == (old @arms)[flash.arm].energy()
+  }
+
+  claim @released == old @released + result.sum(flash => flash.released)
+
+  // There's no perpetual motion. Left alone, the cloak gains no energy and no arm turns out, and
+  // every arm that's still flipped is nearer to its snap.
+  claim if not is_held(pushes) { @work_done == old @work_done }
+  claim every i in 0..arm_count {
+    if not is_held(pushes) and @arms[i].is_flipped() {
+      (old @arms)[i].is_flipped() and @arms[i].memory() < (old @arms)[i].memory()
+    }
+  }
+
+  before = copy self
+  var flashes = List<Flash>()
+  for index in 0..arm_count {
+    next = before.arms[index].next(before.setting(index, pushes))
+    if @replace_arm(index, next) is some(flash) { flashes.push(flash) }
+  }
+
+  flashes
+}
+
+// Puts an arm's new state in place, and enters the difference in the books.
+fn Cloak.replace_arm(edit self, index: ArmIndex, next: Arm) -> Flash? {
+  previous = replace(edit @arms[index], next)
+  stored = previous.energy()
+  if previous.is_flipped() and not next.is_flipped() {
+    released = stored * 9 / 10
+    @released += released
+    @lost_as_heat += stored - released
+    return Flash { arm: index, is_snap: true, stored, released }
+  }
+
+  @work_done += next.energy() - stored
+  if previous.is_flipped() == next.is_flipped() { return none }
+  Flash { arm: index, is_snap: false, stored: 0, released: 0 }
+}

@@ -1,0 +1,71 @@
+fn push_on(index: ArmIndex, force: Force) -> Pushes {
+  var pushes = no_pushes
+  pushes[index] = force
+  pushes
+}
+
+fn run(edit cloak: Cloak, pushes: Pushes, ticks: Int) -> List<Flash> {
+  var flashes = List<Flash>()
+  for _ in 0..ticks { flashes.append(cloak.tick(pushes)) }
+  flashes
+}
+
+fn arms_flipped_by(pushes: Pushes) -> List<Int> {
+  var cloak = Cloak()
+  run(edit cloak, pushes, 100).map(flash => Int(flash.arm))
+}
+
+test "a weak push flips nothing, however long it lasts" {
+  expect arms_flipped_by(push_on(0, 400)) == []
+}
+
+test "a gentle push flips just its own arm" {
+  index = each(0..arm_count)
+  expect arms_flipped_by(push_on(index, 480)) == [index]
+}
+
+test "a middling push leaves the cloak lopsided" {
+  // The neighbors feel 170 + 560 × 0.4 = 394, which beats 385 but not 410.
+  expect arms_flipped_by(push_on(0, 560)) == [0, 1]
+}
+
+test "a hard push runs round both sides, and meets at the far arm" {
+  order = arms_flipped_by(push_on(0, 1000))
+  expect order.map(index => min(index, 8 - index)) == [0, 1, 1, 2, 2, 3, 3, 4]
+}
+
+test "an arm between two that are pushed follows them" {
+  expect arms_flipped_by([0, 480, 0, 0, 0, 0, 0, 480]) == [1, 7, 0]
+}
+
+// Gives the ticks from letting go until the first snap, and the energy of the whole pop.
+fn pop_after_holding(ticks: Int) -> (Int, Int) {
+  var cloak = Cloak(), delay = 0
+  _ = run(edit cloak, [480; 8], 1 + ticks)
+  while cloak.tick(no_pushes).is_empty() { delay += 1 }
+  (delay, cloak.released)
+}
+
+test "a longer hold makes a later and bigger pop, up to three seconds" {
+  expect pop_after_holding(0) == (141, 1440)
+  expect pop_after_holding(100) == (241, 2160)
+  expect pop_after_holding(300) == (441, 3600)
+  expect pop_after_holding(2000) == (441, 3600)
+}
+
+test "after a rush, the first snap takes the other arms with it" {
+  var cloak = Cloak()
+  _ = run(edit cloak, push_on(each(0..arm_count), 1000), 60)
+  expect cloak.flipped_count() == 8
+  while cloak.tick(no_pushes).is_empty() {}
+  _ = run(edit cloak, no_pushes, 4)
+  expect cloak.flipped_count() == 0
+}
+
+test "whatever is done to it, the cloak comes home within five seconds" (moves: [(Pushes, u8)]) {
+  var cloak = Cloak(), flashes = List<Flash>()
+  for (pushes, ticks) in moves { flashes.append(run(edit cloak, pushes, ticks)) }
+  flashes.append(run(edit cloak, no_pushes, 500))
+  expect cloak.flipped_count() == 0 and cloak.stored() == 0
+  expect flashes.count(flash => flash.is_snap) * 2 == flashes.size
+}
