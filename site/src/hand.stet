@@ -1,0 +1,84 @@
+// Turns the fingers and keys that are down into a push on each arm.
+import ./arm { Force, hardest_push }
+import ./cloak { ArmIndex, Pushes, arm_count }
+
+// A press builds up to this, which is enough for any one arm, and too little to take a neighbor.
+const gentle_push = 480
+const press_growth = 24
+
+// A flick is over before the rubber can answer, so a hard one carries on for this many ticks.
+const longest_follow_through = 40
+
+// A button's click has no beginning and end of its own, as when a screen reader makes it.
+pub type Source = pointer(id: Int) | key(code: Text) | click
+
+// A push on the head bears on all eight arms, as a thumb does on the top of a popping toy.
+pub type Target = arm(ArmIndex) | head
+
+type Phase = down | finishing(ticks_left: Int)
+
+type Grip {
+  source: Source,
+  target: Target,
+  phase: Phase = :down,
+  press: Int where 0 <= it <= gentle_push = 0,
+  drag: Force = 0,
+}
+
+fn Grip.force(self) -> Force { min(@press + @drag, hardest_push) }
+
+fn Grip.is_down(self, source: Source) -> Bool { @phase == :down and @source == source }
+
+fn Grip.bears_on(self, index: ArmIndex) -> Bool { @target == :head or @target == :arm(index) }
+
+pub type Hand { grips: List<Grip> = [] }
+
+pub fn Hand.new() -> Hand { Hand {} }
+
+// A key that repeats, or a pointer whose release was lost, still has only one grip.
+pub fn Hand.grab(edit self, take source: Source, target: Target) {
+  if @grips.any(grip => grip.is_down(source) and grip.target == target) { return }
+  @cancel(source)
+  @grips.push(Grip { source, target })
+}
+
+pub fn Hand.drag(edit self, source: Source, force: Force) {
+  for edit grip in @grips {
+    if grip.is_down(source) { grip.drag = force }
+  }
+}
+
+// A finger that lifts too soon only dents the rubber. A key or a click can't be felt in that way,
+// so it always finishes its press.
+pub fn Hand.release(edit self, source: Source, finishes_press: Bool = false) {
+  for edit grip in @grips {
+    if not grip.is_down(source) { continue }
+    rest_of_press = if finishes_press { (gentle_push - grip.press) / press_growth } else { 0 }
+    follow_through = min(grip.drag / 12, longest_follow_through)
+    grip.phase = :finishing(max(rest_of_press, follow_through))
+  }
+}
+
+pub fn Hand.cancel(edit self, source: Source) { @grips.retain(grip => not grip.is_down(source)) }
+
+// Moves on by one tick, and gives the pushes during it.
+pub fn Hand.tick(edit self) -> Pushes {
+  @grips.retain(grip => grip.phase != :finishing(0))
+  for edit grip in @grips {
+    grip.press = min(grip.press + press_growth, gentle_push)
+    if grip.phase is :finishing(ticks_left) { grip.phase = :finishing(ticks_left - 1) }
+  }
+
+  @pushes()
+}
+
+fn Hand.pushes(self) -> Pushes {
+  var pushes = cloak.no_pushes
+  for grip in @grips {
+    for index in 0..arm_count {
+      if grip.bears_on(index) { pushes[index] = max(pushes[index], grip.force()) }
+    }
+  }
+
+  pushes
+}
