@@ -16,11 +16,11 @@ const arm_steps = web_rows + tip_rows
 const arm_length = 2.5
 
 // The squid is seen from a little below, so that all eight arms show.
-const tilt = 0.34
+const tilt = 0.27
 
 // Which way an arm runs, at even steps from mouth to tip. It's in degrees, where 0 is away from
 // the head and 90 is straight out.
-const dome_slopes = [95.0, 88.0, 64.0, 43.0, 26.0, 13.0, 6.0, 22.0, 85.0]
+const dome_slopes = [92.0, 82.0, 52.0, 37.0, 24.0, 12.0, 4.0, 16.0, 95.0]
 const inside_out_slopes = [72.0, 92.0, 118.0, 148.0, 174.0, 194.0, 204.0, 190.0, 120.0]
 
 pub data Shape {
@@ -45,7 +45,13 @@ pub fn Shape.new(posed: Pose) -> Shape {
       reach = 1 - slack * (0.17 + 0.2 * twist)
       around = bearing(F64(index) + across)
       web.push(
-        line(around, if strip == 0 { own } else { bend }, web_rows, reach: reach, sag: 0.06 * slack)
+        line(
+          around,
+          if strip == 0 { own } else { bend },
+          web_rows,
+          reach: reach,
+          sag: 0.085 * slack,
+        )
       )
       strain.push(twist * slack)
     }
@@ -100,8 +106,8 @@ pub fn Shape.normal(self, strip: Int, row: Int) -> Point3 {
   along.cross(@web[after][ring] - @web[before][ring]).normalize_or_zero()
 }
 
-// The head sinks into the cloak as that turns inside out.
-pub fn head_drop(posed: Pose) -> F64 { 0.12 * posed.mean_bend() }
+// The cloak squeezes the head taller as it turns inside out.
+pub fn head_stretch(posed: Pose) -> F64 { 0.9 + 0.2 * posed.mean_bend() }
 
 // What a finger at this place in the picture would push, if it's on the squid at all.
 pub fn Shape.target_at(self, finger: Point) -> Target? {
@@ -115,6 +121,6 @@ pub fn Shape.target_at(self, finger: Point) -> Target? {
     }
   }
 
-  is_on_head = ((finger - point(0, -0.95)).over(point(0.7, 0.95))).length() < 1
+  is_on_head = ((finger - point(0, -0.85)).over(point(0.75, 0.95))).length() < 1
   if is_on_head { :head } else if least < 0.55 { :arm(nearest) } else { none }
 }

@@ -1,0 +1,97 @@
+// Paints the squid's head, with its fins and its eyes.
+import browser
+import ../geometry { Point, point }
+import ./brush { Pen, disc, glow, sea_glow }
+
+pub data Face {
+  // Where the eyes look, as a vector no longer than 1.
+  gaze: Point = geometry.origin,
+  // From 0 for wide open to 1 for shut.
+  squint: F64 = 0,
+  fin_angle: F64 = 0,
+}
+
+pub fn paint(pen: Pen, face: Face) {
+  for side in [-1.0, 1.0] { fin(pen, side, face.fin_angle) }
+  mantle(pen)
+  freckles(pen)
+  for side in [-1.0, 1.0] {
+    eye(pen, side, face)
+    glow(pen, point(0.27 * side, -1.52), 0.17, sea_glow, 0.9)
+  }
+}
+
+fn fin(pen: Pen, side: F64, angle: F64) {
+  pen.save()
+  pen.scale(side, 1)
+  pen.translate(0.33, -1.3)
+  pen.rotate(angle - 0.35)
+  skin = pen.create_linear_gradient(0, 0.1, 0.7, -0.1)
+  skin.add_color_stop(0, "#5c0c28")
+  skin.add_color_stop(1, if side < 0 { "#ec6670" } else { "#b03a5c" })
+  pen.fill_style = skin
+  pen.begin_path()
+  pen.move_to(0, -0.1)
+  pen.bezier_curve_to(0.25, -0.26, 0.62, -0.26, 0.74, -0.04)
+  pen.bezier_curve_to(0.68, 0.2, 0.3, 0.24, 0, 0.12)
+  pen.fill()
+  pen.restore()
+}
+
+fn mantle(pen: Pen) {
+  skin = pen.create_radial_gradient(-0.24, -1.12, 0.02, -0.25, -0.6, 1.25)
+  skin.add_color_stop(0, "#f5797a")
+  skin.add_color_stop(0.25, "#d63444")
+  skin.add_color_stop(0.62, "#a02238")
+  skin.add_color_stop(1, "#48102e")
+  pen.fill_style = skin
+  pen.begin_path()
+  pen.move_to(-0.4, 0)
+  pen.bezier_curve_to(-0.56, -0.1, -0.6, -0.4, -0.6, -0.8)
+  pen.bezier_curve_to(-0.6, -1.4, -0.34, -1.76, 0, -1.76)
+  pen.bezier_curve_to(0.34, -1.76, 0.6, -1.4, 0.6, -0.8)
+  pen.bezier_curve_to(0.6, -0.4, 0.56, -0.1, 0.4, 0)
+  pen.fill()
+
+  pen.stroke_style = "rgba(255,225,220,0.4)"
+  pen.line_width = 0.045
+  pen.begin_path()
+  pen.move_to(-0.45, -1.06)
+  pen.quadratic_curve_to(-0.42, -1.24, -0.36, -1.36)
+  pen.stroke()
+}
+
+// The golden angle scatters them evenly, as it does a sunflower's seeds.
+fn freckles(pen: Pen) {
+  pen.fill_style = "rgba(255,196,180,0.2)"
+  for index in 1..=34 {
+    spot = geometry.turned(point((F64(index) / 34).sqrt(), 0), F64(index) * 2.4)
+    disc(pen, point(spot.x * 0.4, spot.y * 0.46 - 1.16), 0.009 + 0.005 * F64(index % 3))
+  }
+}
+
+fn eye(pen: Pen, side: F64, face: Face) {
+  radius = 0.2
+  pen.save()
+  pen.translate(0.4 * side, -0.62)
+  pen.fill_style = "#5e0f2b"
+  disc(pen, point(0, 0.008), radius + 0.035)
+
+  iris = pen.create_radial_gradient(0, 0.08, 0.02, 0, 0, radius)
+  iris.add_color_stop(0, "#d2fbff")
+  iris.add_color_stop(0.6, "#45bdf5")
+  iris.add_color_stop(1, "#154a9e")
+  pen.fill_style = iris
+  disc(pen, geometry.origin, radius)
+  pen.clip()
+  pen.fill_style = "#040a20"
+  disc(pen, face.gaze * 0.06, 0.112)
+  pen.fill_style = "#ffffff"
+  disc(pen, face.gaze * 0.03 + point(-0.055, -0.06), 0.04)
+  disc(pen, face.gaze * 0.03 + point(0.05, 0.055), 0.016)
+
+  pen.fill_style = "#a82439"
+  disc(pen, point(0, -0.7 + 0.29 * face.squint), 0.5)
+  disc(pen, point(0, 0.7 - 0.21 * face.squint), 0.5)
+  pen.restore()
+}
