@@ -1,5 +1,81 @@
-import test_tabs { open_tab, role }
+import test_tabs { BrowserTab, wait }
+import ./helpers { canvas, flipped, open_sea }
 
-test "the page shows a squid" with test_tabs {
-  expect open_tab("/").is_visible(role(:img, "A vampire squid"))
+with test_tabs
+
+fn press_right_arm(tab: BrowserTab) {
+  tab.point_at(canvas, 300, 380)
+  tab.pointer_down()
+}
+
+test "a press flips one arm, which stays out while it's held and then comes home" {
+  tab = open_sea()
+  press_right_arm(tab)
+  wait(2s)
+  expect flipped(tab) == 1
+  tab.pointer_up()
+  wait(2500ms)
+  expect flipped(tab) == 1
+  wait(600ms)
+  expect flipped(tab) == 0
+}
+
+test "a quick poke only dents the rubber, and a press on the water does nothing" {
+  tab = open_sea()
+  press_right_arm(tab)
+  wait(100ms)
+  tab.pointer_up()
+  tab.point_at(canvas, 20, 200)
+  tab.pointer_down()
+  wait(500ms)
+  expect flipped(tab) == 0
+}
+
+test "a short drag leaves the cloak lopsided, and a long one turns it all" {
+  tab = open_sea()
+  press_right_arm(tab)
+  tab.point_at(canvas, 300, 340)
+  wait(800ms)
+  expect flipped(tab) == 3
+  tab.point_at(canvas, 300, 220)
+  wait(500ms)
+  expect flipped(tab) == 8
+}
+
+test "a flick follows through" {
+  tab = open_sea()
+  press_right_arm(tab)
+  tab.point_at(canvas, 300, 200)
+  tab.pointer_up()
+  wait(600ms)
+  expect flipped(tab) == 8
+}
+
+test "two fingers push at once, and an interrupted touch lets go" {
+  tab = open_sea()
+  tab.finger_down(canvas, 300, 380)
+  tab.finger_down(canvas, 80, 380, finger: 2)
+  wait(400ms)
+  expect flipped(tab) == 2
+  tab.cancel_touch()
+  wait(1600ms)
+  expect flipped(tab) == 0
+}
+
+test "Space pushes every arm, and leaving the tab lets go of it" {
+  tab = open_sea()
+  tab.key_down("space")
+  wait(400ms)
+  expect flipped(tab) == 8
+  tab.hide()
+  tab.show()
+  wait(2s)
+  expect flipped(tab) == 0
+}
+
+test "a digit flips an arm, unless there's no such arm or it's the browser's shortcut" {
+  tab = open_sea()
+  for key in ["0", "9", "ctrl+4", "8"] { tab.press(key) }
+  wait(400ms)
+  expect flipped(tab) == 1
 }

@@ -1,0 +1,51 @@
+// Paints one frame.
+import browser
+import math { tau }
+import ../camera { Lens }
+import ../geometry { ramp }
+import ../shape { Shape }
+import ../toy { Flare, Toy, flare_ticks }
+import ./brush { Pen, css, rgb }
+import ./head { Face }
+import ./squid
+
+pub fn paint(pen: Pen, lens: Lens, animal: Toy) {
+  pen.line_cap = :round
+  pen.line_join = :round
+  pen.fill_style = "#051022"
+  pen.fill_rect(0, 0, lens.size.x, lens.size.y)
+
+  place = lens.to_screen(geometry.origin)
+  surface = Shape(animal.pose)
+  pen.save()
+  pen.translate(place.x, place.y)
+  pen.scale(lens.scale, lens.scale)
+  squid.paint(pen, animal.pose, surface, face(animal))
+  for each_flare in animal.flares { flare(pen, each_flare, surface, animal.ticks) }
+  pen.restore()
+}
+
+fn face(animal: Toy) -> Face {
+  seconds = animal.pose.seconds
+  blink = 1 - ramp(0, 0.12, (seconds.floor_mod(4.3) - 4).abs())
+  Face {
+    squint: max(blink, 0.8 * ramp(0, 0.9, animal.pose.mean_bend())),
+    fin_angle: 0.3 * (seconds * 2.6).sin(),
+  }
+}
+
+// A flash is pink when an arm turns out, and blue when it snaps home.
+fn flare(pen: Pen, shown: Flare, surface: Shape, now: Int) {
+  age = F64(now - shown.tick) / F64(flare_ticks)
+  line = surface.arms[shown.flash.arm]
+  center = shape.flat(line[line.size - 1])
+  color = if shown.flash.is_snap { brush.sea_glow } else { rgb(255, 150, 210) }
+  fade = (1 - age) * (1 - age)
+  brush.glow(pen, center, 1.1, color, fade)
+  brush.glow(pen, center, 0.4, rgb(255, 255, 255), 2 * fade)
+  pen.stroke_style = css(color, opacity: fade)
+  pen.line_width = 0.025
+  pen.begin_path()
+  pen.arc(center.x, center.y, 0.1 + 0.5 * (1 - fade), 0, tau)
+  pen.stroke()
+}

@@ -1,0 +1,90 @@
+// The page's state, and the ways in which time, fingers and keys change it.
+import ./arm { hardest_push, tick_seconds }
+import ./camera { Lens }
+import ./cloak { ArmIndex }
+import ./geometry { Point, point }
+import ./hand { Hand, Target }
+import ./shape { Shape }
+import ./toy { Toy }
+
+// A drag of about 150 pixels turns a gentle press into the hardest push.
+const force_per_pixel = 3.8
+
+// A finger that means to stay still wanders by about this many pixels.
+const drag_slack = 10.0
+
+// A hidden tab gets no frames, so a longer gap than this counts as a short one.
+const longest_frame = 0.25
+
+pub var squid = Toy()
+var fingers = Hand()
+var press_places = Map<Int, Point>()
+var spare_seconds = 0.0
+
+pub fn lens(size: Point) -> Lens { Lens(size, geometry.origin, 1) }
+
+pub fn advance(seconds: F64) {
+  @spare_seconds += seconds.clamp(0, longest_frame)
+  while @spare_seconds >= tick_seconds {
+    @spare_seconds -= tick_seconds
+    tick()
+  }
+}
+
+fn tick() { _ = @squid.tick(@fingers.tick()) }
+
+pub fn target_under(event: PointerEvent) -> Target? {
+  place = lens(point(event.width, event.height)).to_sea(point(event.x, event.y))
+  Shape(@squid.pose).target_at(place)
+}
+
+pub fn press(event: PointerEvent, target: Target) {
+  if event.button != 0 { return }
+  @fingers.grab(:pointer(event.id), target)
+  @press_places[event.id] = point(event.client_x, event.client_y)
+}
+
+pub fn drag(event: PointerEvent) {
+  start = @press_places.get(event.id) else return
+  pixels = (point(event.client_x, event.client_y) - start).length() - drag_slack
+  @fingers.drag(:pointer(event.id), (pixels * force_per_pixel).to_int_clamped(0, hardest_push))
+}
+
+pub fn lift(event: PointerEvent, finishes_press: Bool = false) {
+  _ = @press_places.swap_remove(event.id)
+  @fingers.release(:pointer(event.id), finishes_press: finishes_press)
+}
+
+pub fn cancel(event: PointerEvent) {
+  _ = @press_places.swap_remove(event.id)
+  @fingers.cancel(:pointer(event.id))
+}
+
+// This goes by a key's place and not its letter, so that Shift can't change it while it's down.
+fn target_of_key(code: Str) -> Target? {
+  if code == "Space" { return :head }
+  digit = try (code.strip_prefix("Digit") else code.strip_prefix("Numpad"))
+  :arm(try ArmIndex.of((try digit.to_int()) - 1))
+}
+
+pub fn key_down(event: KeyEvent) {
+  if event.ctrl or event.meta or event.alt { return }
+  target = target_of_key(event.code) else return
+  event.prevent_default()
+  @fingers.grab(:key(event.code), target)
+}
+
+pub fn key_up(event: KeyEvent) { @fingers.release(:key(event.code), finishes_press: true) }
+
+pub fn let_go() {
+  @fingers = Hand()
+  @press_places = Map()
+}
+
+// A key that's let go in another window is never reported.
+task let_go_on_blur {
+  loop {
+    await Window.wait_for(["blur"])
+    let_go()
+  }
+}

@@ -1,0 +1,51 @@
+// The canvas, which fills the window.
+import browser
+import ./geometry { point }
+import ./paint/scene
+import ./play
+
+// A larger canvas than this costs frames, and is hardly any sharper.
+const most_pixels = 4_000_000.0
+
+fn animate(canvas: HTMLCanvasElement) {
+  pen = canvas.get_context("2d", alpha: false) else return
+  var last_frame = await Window.next_frame()
+  loop {
+    draw(canvas, pen)
+    now = await Window.next_frame()
+    play.advance((now - last_frame) / 1000)
+    last_frame = now
+  }
+}
+
+fn draw(canvas: HTMLCanvasElement, pen: CanvasRenderingContext2D) {
+  size = point(F64(max(canvas.client_width, 1)), F64(max(canvas.client_height, 1)))
+  ratio = min(window.device_pixel_ratio, (most_pixels / (size.x * size.y)).sqrt())
+  (width, height) = ((size.x * ratio).to_int_clamped(), (size.y * ratio).to_int_clamped())
+  if canvas.width != width or canvas.height != height {
+    canvas.width = width
+    canvas.height = height
+  }
+
+  pen.set_transform(ratio, 0, 0, ratio, 0, 0)
+  scene.paint(pen, play.lens(size), play.squid)
+}
+
+pub view Stage() {
+  var is_over_squid = false
+
+  <canvas
+    role="img"
+    aria-label="A vampire squid, with {play.squid.cloak.flipped_count()} of its 8 arms inside out"
+    class.over-squid={@is_over_squid}
+    on.mount={await animate(element)}
+    on.pointerdown={if play.target_under(event) is some(target) { play.press(event, target) }}
+    on.pointermove={
+      @is_over_squid = play.target_under(event) is not none
+      play.drag(event)
+    }
+    on.pointerup={play.lift(event)}
+    on.pointercancel={play.cancel(event)}
+    on.contextmenu={event.prevent_default()}
+  ></canvas>
+}
