@@ -1,5 +1,8 @@
 // Maps the sea to the screen.
-import ./geometry { Point, point }
+import ./geometry { Point, mix, point, ramp }
+import ./swim { Swim }
+
+const widest_zoom = 0.5
 
 pub data Lens { size: Point, focus: Point, scale: F64 }
 
@@ -13,3 +16,16 @@ fn Lens.center(self) -> Point { point(@size.x / 2, @size.y * 0.44) }
 pub fn Lens.to_screen(self, at: Point) -> Point { (at - @focus) * @scale + @center() }
 
 pub fn Lens.to_sea(self, at: Point) -> Point { (at - @center()) / @scale + @focus }
+
+// The camera trails the squid, and draws back as it speeds up, so that a pop looks like a leap.
+pub type Camera { focus: Point = geometry.origin, zoom: F64 = 1 }
+
+pub fn Camera.new() -> Camera { Camera {} }
+
+pub fn Camera.lens(self, size: Point) -> Lens { Lens(size, @focus, @zoom) }
+
+pub fn Camera.follow(edit self, body: Swim) {
+  zoom = mix(1, widest_zoom, ramp(3, 14, body.speed()))
+  @focus = @focus.mix(body.position, 0.075)
+  @zoom = mix(@zoom, zoom, if zoom < @zoom { 0.045 } else { 0.016 })
+}

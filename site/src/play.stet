@@ -1,6 +1,6 @@
 // The page's state, and the ways in which time, fingers and keys change it.
 import ./arm { hardest_push, tick_seconds }
-import ./camera { Lens }
+import ./camera { Camera, Lens }
 import ./cloak { ArmIndex }
 import ./geometry { Point, point }
 import ./hand { Hand, Target }
@@ -17,11 +17,12 @@ const drag_slack = 10.0
 const longest_frame = 0.25
 
 pub var squid = Toy()
+var viewpoint = Camera()
 var fingers = Hand()
 var press_places = Map<Int, Point>()
 var spare_seconds = 0.0
 
-pub fn lens(size: Point) -> Lens { Lens(size, geometry.origin, 1) }
+pub fn lens(size: Point) -> Lens { @viewpoint.lens(size) }
 
 pub fn advance(seconds: F64) {
   @spare_seconds += seconds.clamp(0, longest_frame)
@@ -31,11 +32,14 @@ pub fn advance(seconds: F64) {
   }
 }
 
-fn tick() { _ = @squid.tick(@fingers.tick()) }
+fn tick() {
+  _ = @squid.tick(@fingers.tick())
+  @viewpoint.follow(@squid.swim)
+}
 
 pub fn target_under(event: PointerEvent) -> Target? {
   place = lens(point(event.width, event.height)).to_sea(point(event.x, event.y))
-  Shape(@squid.pose).target_at(place)
+  Shape(@squid.pose).target_at(@squid.swim.to_body(place))
 }
 
 pub fn press(event: PointerEvent, target: Target) {

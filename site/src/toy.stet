@@ -1,21 +1,34 @@
 // The squid as a whole, which moves on in fixed ticks whatever the screen's frame rate.
+import ./arm { tick_seconds }
 import ./cloak { Cloak, Flash, Pushes, arm_count }
 import ./pose { Pose }
+import ./swim { Swim }
 
 pub const flare_ticks = 50
 
 // A flash, for as long as it's on the screen.
 pub data Flare { flash: Flash, tick: Int }
 
+// Snaps that follow each other within this many ticks count as one pop.
+const pop_ticks = 30
+
+pub data Pop { snaps: Int = 0, stored: Int = 0, released: Int = 0, meters: F64 = 0, tick: Int = 0 }
+
 pub type Toy {
   pub readonly cloak: Cloak = Cloak(),
   pub readonly pushes: Pushes = cloak.no_pushes,
   pub readonly pose: Pose = Pose(),
+  pub readonly swim: Swim = Swim(),
+  // The latest pop, which has no snaps until there has been one.
+  pub readonly pop: Pop = Pop {},
   pub readonly ticks: Int = 0,
   pub readonly flares: List<Flare> = [],
   pub readonly flash_count: Int = 0,
 }
   claim every flare in @flares { flare.tick <= @ticks }
+  // The squid never moves with more energy than its snaps gave it, or than a hand put in.
+  claim @swim.energy <= @cloak.released <= @cloak.work_done
+  claim @pop.released <= @pop.stored
 
 pub fn Toy.new() -> Toy { Toy {} }
 
@@ -36,7 +49,25 @@ pub fn Toy.tick(edit self, pushes: Pushes) -> List<Flash> {
   @pushes = pushes
   @pose.tick(@cloak, pushes)
   @flares.retain(flare => now - flare.tick < flare_ticks)
-  for flash in flashes { @flares.push(Flare { flash, tick: now }) }
+  @flares.append(flashes.map(flash => Flare { flash, tick: now }))
   @flash_count += flashes.size
+  launch(edit @swim, edit @pop, flashes, now)
+  @pop.meters += @swim.meters_per_second() * tick_seconds
+  @swim.tick()
   flashes
+}
+
+fn launch(edit body: Swim, edit pop: Pop, flashes: [Flash], now: Int) {
+  claim body.energy <= old body.energy + flashes.sum(flash => flash.released)
+  claim if old pop.released <= old pop.stored { pop.released <= pop.stored }
+
+  for flash in flashes {
+    if not flash.is_snap { continue }
+    body.kick(flash.arm, flash.released)
+    if now - pop.tick > pop_ticks { pop = Pop {} }
+    pop.snaps += 1
+    pop.stored += flash.stored
+    pop.released += flash.released
+    pop.tick = now
+  }
 }

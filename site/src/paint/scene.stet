@@ -15,11 +15,16 @@ pub fn paint(pen: Pen, lens: Lens, animal: Toy) {
   pen.fill_style = "#051022"
   pen.fill_rect(0, 0, lens.size.x, lens.size.y)
 
-  place = lens.to_screen(geometry.origin)
+  place = lens.to_screen(animal.swim.position)
   surface = Shape(animal.pose)
   pen.save()
   pen.translate(place.x, place.y)
   pen.scale(lens.scale, lens.scale)
+  pen.rotate(animal.swim.heading)
+
+  // The water streamlines a squid that's moving fast.
+  rush = ramp(2, 20, animal.swim.speed())
+  pen.scale(1 - 0.3 * rush, 1 + 0.15 * rush)
   squid.paint(pen, animal.pose, surface, face(animal))
   for each_flare in animal.flares { flare(pen, each_flare, surface, animal.ticks) }
   pen.restore()
@@ -30,7 +35,7 @@ fn face(animal: Toy) -> Face {
   blink = 1 - ramp(0, 0.12, (seconds.floor_mod(4.3) - 4).abs())
   Face {
     squint: max(blink, 0.8 * ramp(0, 0.9, animal.pose.mean_bend())),
-    fin_angle: 0.3 * (seconds * 2.6).sin(),
+    fin_angle: 0.3 * (seconds * 2.6).sin() + 1.1 * ramp(0, 14, animal.swim.speed()),
   }
 }
 

@@ -1,0 +1,10 @@
+test "the squid's head stays on the screen through the biggest pop" {
+  size = each(point(1280, 720), point(390, 800))
+  var body = Swim(), camera = Camera()
+  for index in 0..8 { body.kick(index, 450) }
+  while body.energy > 0 {
+    body.tick()
+    camera.follow(body)
+    expect camera.lens(size).to_screen(body.position + point(0, -1.6)).y > 0
+  }
+}
