@@ -17,6 +17,11 @@ pub fn Lens.to_screen(self, at: Point) -> Point { (at - @focus) * @scale + @cent
 
 pub fn Lens.to_sea(self, at: Point) -> Point { (at - @center()) / @scale + @focus }
 
+// Whether any of a disc on the screen is within its edges.
+pub fn Lens.shows(self, at: Point, radius: F64) -> Bool {
+  -radius < at.x < @size.x + radius and -radius < at.y < @size.y + radius
+}
+
 // The camera trails the squid, and draws back as it speeds up, so that a pop looks like a leap.
 pub type Camera { focus: Point = geometry.origin, zoom: F64 = 1 }
 

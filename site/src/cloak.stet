@@ -3,6 +3,7 @@
 import ./arm { Arm, Force, Setting }
 
 pub const arm_count = 8
+pub const most_stored = arm_count * arm.most_energy
 
 pub type ArmIndex = Int where 0 <= it < arm_count
 pub type Pushes = [Force; arm_count]

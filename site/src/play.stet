@@ -4,6 +4,7 @@ import ./camera { Camera, Lens }
 import ./cloak { ArmIndex }
 import ./geometry { Point, point }
 import ./hand { Hand, Target }
+import ./sea { Sea }
 import ./shape { Shape }
 import ./toy { Toy }
 
@@ -17,6 +18,7 @@ const drag_slack = 10.0
 const longest_frame = 0.25
 
 pub var squid = Toy()
+pub var water = Sea(Random.below(1_000_000))
 var viewpoint = Camera()
 var fingers = Hand()
 var press_places = Map<Int, Point>()
@@ -34,13 +36,19 @@ pub fn advance(seconds: F64) {
 
 fn tick() {
   _ = @squid.tick(@fingers.tick())
+  @water.tick(@squid.swim)
   @viewpoint.follow(@squid.swim)
 }
 
-pub fn target_under(event: PointerEvent) -> Target? {
-  place = lens(point(event.width, event.height)).to_sea(point(event.x, event.y))
-  Shape(@squid.pose).target_at(@squid.swim.to_body(place))
+fn place_of(event: PointerEvent) -> Point {
+  lens(point(event.width, event.height)).to_sea(point(event.x, event.y))
 }
+
+pub fn target_under(event: PointerEvent) -> Target? {
+  Shape(@squid.pose).target_at(@squid.swim.to_body(place_of(event)))
+}
+
+pub fn stir(event: PointerEvent) { @water.stir(place_of(event), 0.7, 0.5) }
 
 pub fn press(event: PointerEvent, target: Target) {
   if event.button != 0 { return }

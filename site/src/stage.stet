@@ -2,6 +2,7 @@
 import browser
 import ./geometry { point }
 import ./paint/scene
+import ./paint/water { Lamps }
 import ./play
 
 // A larger canvas than this costs frames, and is hardly any sharper.
@@ -9,16 +10,17 @@ const most_pixels = 4_000_000.0
 
 fn animate(canvas: HTMLCanvasElement) {
   pen = canvas.get_context("2d", alpha: false) else return
+  lamps = Lamps()
   var last_frame = await Window.next_frame()
   loop {
-    draw(canvas, pen)
+    draw(canvas, pen, lamps)
     now = await Window.next_frame()
     play.advance((now - last_frame) / 1000)
     last_frame = now
   }
 }
 
-fn draw(canvas: HTMLCanvasElement, pen: CanvasRenderingContext2D) {
+fn draw(canvas: HTMLCanvasElement, pen: CanvasRenderingContext2D, lamps: Lamps) {
   size = point(F64(max(canvas.client_width, 1)), F64(max(canvas.client_height, 1)))
   ratio = min(window.device_pixel_ratio, (most_pixels / (size.x * size.y)).sqrt())
   (width, height) = ((size.x * ratio).to_int_clamped(), (size.y * ratio).to_int_clamped())
@@ -28,7 +30,7 @@ fn draw(canvas: HTMLCanvasElement, pen: CanvasRenderingContext2D) {
   }
 
   pen.set_transform(ratio, 0, 0, ratio, 0, 0)
-  scene.paint(pen, play.lens(size), play.squid)
+  scene.paint(pen, play.lens(size), lamps, play.squid, play.water)
 }
 
 pub view Stage() {
@@ -43,6 +45,7 @@ pub view Stage() {
     on.pointermove={
       @is_over_squid = play.target_under(event) is not none
       play.drag(event)
+      if not @is_over_squid { play.stir(event) }
     }
     on.pointerup={play.lift(event)}
     on.pointercancel={play.cancel(event)}

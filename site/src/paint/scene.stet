@@ -2,25 +2,42 @@
 import browser
 import math { tau }
 import ../camera { Lens }
-import ../geometry { ramp }
+import ../cloak
+import ../geometry { point, ramp }
+import ../sea { Sea }
 import ../shape { Shape }
 import ../toy { Flare, Toy, flare_ticks }
 import ./brush { Pen, css, rgb }
 import ./head { Face }
 import ./squid
+import ./water { Lamps }
 
-pub fn paint(pen: Pen, lens: Lens, animal: Toy) {
+pub fn paint(pen: Pen, lens: Lens, lamps: Lamps, animal: Toy, ocean: Sea) {
   pen.line_cap = :round
   pen.line_join = :round
-  pen.fill_style = "#051022"
-  pen.fill_rect(0, 0, lens.size.x, lens.size.y)
+  water.backdrop(pen, lens)
+  water.specks(pen, lens, lamps, ocean.specks, animal.pose.seconds)
+  water.slime(pen, lens, lamps, ocean.slime)
+  swimmer(pen, lens, animal)
+}
 
+fn swimmer(pen: Pen, lens: Lens, animal: Toy) {
   place = lens.to_screen(animal.swim.position)
   surface = Shape(animal.pose)
   pen.save()
   pen.translate(place.x, place.y)
   pen.scale(lens.scale, lens.scale)
   pen.rotate(animal.swim.heading)
+
+  // The halo warms as the rubber stores energy.
+  charge = F64(animal.cloak.stored()) / F64(cloak.most_stored)
+  brush.glow(
+    pen,
+    point(0, -0.4),
+    3.6,
+    rgb(40, 110, 220).mix(rgb(255, 70, 190), charge),
+    0.5 + 0.5 * charge,
+  )
 
   // The water streamlines a squid that's moving fast.
   rush = ramp(2, 20, animal.swim.speed())
