@@ -9,6 +9,10 @@ html, body {
 }
 
 main {
+  --edge: 1.75rem;
+  --pink: #ff7ac8;
+  --quiet: #92abc6;
+  --serif: "Iowan Old Style", "Palatino Linotype", Palatino, Georgia, "Liberation Serif", serif;
   position: fixed;
   inset: 0;
   color: #dcebf7;
@@ -28,3 +32,84 @@ canvas {
 
 canvas.over-squid { cursor: grab }
 canvas.over-squid:active { cursor: grabbing }
+
+/* Words and figures lie over the sea, and let a finger through to it. */
+hgroup, .hint, .figures {
+  position: absolute;
+  margin: 0;
+  pointer-events: none;
+  text-shadow: 0 0 6px #030814, 0 1px 14px #030814;
+}
+
+hgroup { top: var(--edge); left: var(--edge) }
+h1 { font: 400 1.75rem/1.2 var(--serif); letter-spacing: 0 }
+hgroup p { margin: 0; font: italic 1rem var(--serif); color: var(--quiet) }
+
+.hint {
+  inset: auto 15.5rem var(--edge);
+  font: italic 1.35rem/1.3 var(--serif);
+  text-align: center;
+  text-wrap: balance;
+}
+
+.figures {
+  right: var(--edge);
+  bottom: var(--edge);
+  display: flex;
+  flex-direction: column;
+  gap: 0.35rem;
+  width: 11.5rem;
+  font-size: 0.875rem;
+  font-variant-numeric: tabular-nums;
+}
+
+.figures > div { position: relative; display: flex; flex-wrap: wrap; justify-content: space-between }
+.figures dt { color: var(--quiet); font: inherit }
+.figures dd { margin: 0 }
+.figures .detail { width: 100%; color: var(--quiet); font-size: 0.75rem; text-align: right }
+.figures .stored { padding-bottom: 0.8rem }
+
+.bar { position: absolute; inset: auto 0 0.3rem; height: 4px; border-radius: 2px; background: #ffffff22 }
+.bar span { display: block; height: 100%; border-radius: inherit; background: var(--pink) }
+
+.dial { position: absolute; bottom: var(--edge); left: var(--edge); width: 9.5rem; aspect-ratio: 1 }
+.seat { position: absolute; width: 26%; aspect-ratio: 1; translate: -50% -50% }
+.seat.hub { top: 50%; left: 50%; width: 36% }
+
+.seat button {
+  position: absolute;
+  inset: 0;
+  display: grid;
+  place-content: center;
+  width: 100%;
+  height: 100%;
+  min-height: 0;
+  padding: 0;
+  overflow: hidden;
+  border: 1px solid #6fc8f555;
+  border-radius: 50%;
+  background: #0a1c36d0;
+  color: inherit;
+  font-size: 0.8125rem;
+  cursor: pointer;
+  touch-action: none;
+}
+
+.seat button:hover { border-color: #9fe2ff }
+.seat span { position: relative }
+.seat .gauge { position: absolute; inset: auto 0 0; background: #45bdf566 }
+.seat.flipped button { border-color: var(--pink); background: #3a1550; box-shadow: 0 0 12px #ff7ac866 }
+.seat.flipped .gauge { background: #b02c80 }
+
+@media (max-width: 760px), (max-height: 480px) {
+  main { --edge: 0.9rem }
+  h1 { font-size: 1.25rem; line-height: 2.25rem }
+  hgroup p { display: none }
+  .hint { font-size: 1.05rem; inset-inline: 11.5rem }
+  .dial { width: 8.5rem }
+  .figures { width: 9.25rem; gap: 0.2rem; font-size: 0.8125rem }
+}
+
+@media (max-width: 760px) and (min-height: 481px) {
+  .hint { inset: 3.6rem var(--edge) auto }
+}

@@ -72,6 +72,11 @@ pub fn cancel(event: PointerEvent) {
   @fingers.cancel(:pointer(event.id))
 }
 
+pub fn tap(target: Target) {
+  @fingers.grab(:click, target)
+  @fingers.release(:click, finishes_press: true)
+}
+
 // This goes by a key's place and not its letter, so that Shift can't change it while it's down.
 fn target_of_key(code: Str) -> Target? {
   if code == "Space" { return :head }

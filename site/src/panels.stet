@@ -1,0 +1,76 @@
+// The dial and the figures that float over the sea.
+import ./cloak { ArmIndex, arm_count, most_stored }
+import ./hand { Target }
+import ./play
+import ./readings { joules }
+import ./shape
+
+// The cloak as seen from above the head. It shows the arms that the picture hides, and pushes them.
+pub view Dial() {
+  <div class="dial" role="group" aria-label="The eight arms">
+    for index in 0..arm_count { <ArmButton index={index}/> }
+    <div class="seat hub">
+      <PushButton target={:head} aria-label="All arms">"All"</PushButton>
+    </div>
+  </div>
+}
+
+view ArmButton(index: ArmIndex) {
+  live is_flipped = play.squid.cloak.arms[index].is_flipped()
+  live state = if @is_flipped { "flipped" } else { "normal" }
+  live angle = shape.bearing(F64(index))
+
+  <div
+    class="seat"
+    class.flipped={@is_flipped}
+    style.left="{50 + 36 * @angle.sin()}%"
+    style.top="{50 - 36 * @angle.cos()}%"
+  >
+    <PushButton target={:arm(index)} aria-label="Arm {index + 1}, {@state}">
+      <span class="gauge" style.height="{readings.gauge_percent(play.squid, index)}%"></span>
+      <span>"{index + 1}"</span>
+    </PushButton>
+  </div>
+}
+
+// A pointer can hold this down. A click with no count came from a keyboard or a screen reader.
+view PushButton(target: Target, children: view(), ...button) {
+  <button
+    type="button"
+    class="plain"
+    on.pointerdown={play.press(event, target)}
+    on.pointermove={play.drag(event)}
+    on.pointerup={play.lift(event, finishes_press: true)}
+    on.pointercancel={play.cancel(event)}
+    on.click={if event.click_count == 0 { play.tap(target) }}
+    on.contextmenu={event.prevent_default()}
+    ...
+  >
+    children()
+  </button>
+}
+
+pub view Figures() {
+  live stored = play.squid.cloak.stored()
+  live pop = play.squid.pop
+
+  <dl class="figures">
+    <div class="stored">
+      <dt>"In the rubber"</dt>
+      <dd>
+        {joules(@stored)}
+        <span class="bar"><span style.width="{100 * @stored / most_stored}%"></span></span>
+      </dd>
+    </div>
+    <div class="pop">
+      <dt>"Last pop"</dt>
+      if @pop.snaps == 0 {
+        <dd>"none yet"</dd>
+      } else {
+        <dd>"{@pop.meters.to_fixed(1)} m"</dd>
+        <dd class="detail">"{joules(@pop.released)} of {joules(@pop.stored)} released"</dd>
+      }
+    </div>
+    <div class="flashes"><dt>"Flashes"</dt><dd>{play.squid.flash_count.with_commas()}</dd></div>
+  </dl>
+}

@@ -1,0 +1,73 @@
+import test_tabs { BrowserTab, css, role, wait }
+import ./helpers { flipped, open_sea }
+
+with test_tabs
+
+fn figure(tab: BrowserTab, name: Str) -> List<Text> { tab.texts(css(".{name} dd")) }
+
+fn hint(tab: BrowserTab) -> Text { tab.texts(css(".hint"))[0] }
+
+fn gauge(tab: BrowserTab, number: Int) -> Text? {
+  tab.attribute(css(".seat:nth-child({number}) .gauge"), "style")
+}
+
+test "the words and figures follow a full pop from start to finish" {
+  tab = open_sea()
+  expect hint(tab).starts_with("Grab an arm") and figure(tab, "pop") == ["none yet"]
+  tab.key_down("space")
+  wait(1s)
+  expect hint(tab).starts_with("Inside out!") and figure(tab, "flashes") == ["8"]
+  wait(2400ms)
+  expect hint(tab).ends_with("Let go!") and figure(tab, "stored") == ["4.00 J"]
+  expect tab.attribute(css(".bar span"), "style") == "width: 100%;"
+  expect gauge(tab, 1) == "height: 100%;"
+
+  tab.key_up("space")
+  wait(4200ms)
+  expect hint(tab).ends_with("Wait for it…") and flipped(tab) == 8
+  wait(400ms)
+  expect hint(tab) == "Pop!" and figure(tab, "stored") == ["0.00 J"]
+  wait(3s)
+
+  // Adding up the glide of 3.6 J tick by tick gives 3.96 m.
+  expect figure(tab, "pop") == ["4.0 m", "3.60 J of 4.00 J released"]
+  expect figure(tab, "flashes") == ["16"]
+}
+
+test "a click on the dial flips that arm, and shows the strain on its neighbors" {
+  tab = open_sea()
+  tab.click("Arm 2, normal")
+  wait(500ms)
+  expect tab.texts(css(".seat.flipped")) == ["2"]
+    and tab.is_visible(role(:button, "Arm 2, flipped"))
+
+  // Each feels a pull of 170, against a stiffness of 400 or 425.
+  expect gauge(tab, 1) == "height: 42%;" and gauge(tab, 3) == "height: 40%;"
+  wait(2s)
+  expect figure(tab, "pop")[1] == "0.18 J of 0.20 J released" and figure(tab, "flashes") == ["2"]
+  expect hint(tab).starts_with("A lopsided pop steers.")
+}
+
+test "pushing a flipped arm again makes no second flash" {
+  tab = open_sea()
+  tab.double_click("Arm 5, normal")
+  wait(400ms)
+  tab.click("Arm 5, flipped")
+  wait(400ms)
+  expect flipped(tab) == 1 and figure(tab, "flashes") == ["1"]
+}
+
+test "the keyboard works a dial button that has the focus" {
+  tab = open_sea()
+  tab.press_in("Arm 7, normal", each("enter", "space"))
+  wait(400ms)
+  expect tab.texts(css(".seat.flipped")) == ["7"]
+}
+
+test "Space still pushes the head after a click on the dial" {
+  tab = open_sea()
+  tab.click("Arm 2, normal")
+  tab.press("space")
+  wait(400ms)
+  expect flipped(tab) == 8
+}

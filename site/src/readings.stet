@@ -1,0 +1,41 @@
+// What the page says about the squid, in words and figures.
+import ./arm { most_memory }
+import ./cloak { ArmIndex, arm_count, most_stored }
+import ./toy { Toy }
+
+pub fn joules(millijoules: Int) -> Text { "{(F64(millijoules) / 1000).to_fixed(2)} J" }
+
+// For a normal arm, this is how near it is to giving way. For a flipped one, it's the memory left.
+pub fn gauge_percent(squid: Toy, index: ArmIndex) -> Int {
+  limb = squid.cloak.arms[index]
+  if limb.is_flipped() { return 100 * limb.memory() / most_memory }
+  setting = squid.cloak.setting(index, squid.pushes)
+  min(100 * limb.load(setting) / setting.stiffness, 100)
+}
+
+pub fn hint(squid: Toy) -> Text {
+  if squid.is_held() { return hint_while_held(squid) }
+  if squid.cloak.flipped_count() > 0 { return "It's creeping back. Wait for it…" }
+  if squid.swim.energy > 0 { return "Pop!" }
+  if squid.pop.snaps == 0 {
+    return "Grab an arm and drag it up, until the cloak snaps inside out."
+  }
+
+  if squid.pop.snaps < arm_count {
+    return "A lopsided pop steers. Push the head to flip all eight arms."
+  }
+
+  if squid.pop.stored < most_stored { return "Hold it longer, for a later and bigger pop." }
+  "That's as big as a pop gets."
+}
+
+fn hint_while_held(squid: Toy) -> Text {
+  flipped = squid.cloak.flipped_count()
+  if flipped == 0 { return "Keep pushing…" }
+  if flipped < arm_count {
+    return "The next arms are straining. Drag farther, and they'll follow."
+  }
+
+  if squid.cloak.stored() < most_stored { return "Inside out! Keep holding. The rubber remembers." }
+  "That's all it can store. Let go!"
+}
