@@ -1,5 +1,6 @@
 // Maps the sea to the screen.
 import ./geometry { Point, mix, point, ramp }
+import ./stranger { greeting_offset }
 import ./swim { Swim }
 
 const widest_zoom = 0.5
@@ -29,8 +30,9 @@ pub fn Camera.new() -> Camera { Camera {} }
 
 pub fn Camera.lens(self, size: Point) -> Lens { Lens(size, @focus, @zoom) }
 
-pub fn Camera.follow(edit self, body: Swim) {
-  zoom = mix(1, widest_zoom, ramp(3, 14, body.speed()))
-  @focus = @focus.mix(body.position, 0.075)
+// As `company` rises to 1, it makes room for a second animal.
+pub fn Camera.follow(edit self, body: Swim, company: F64 = 0) {
+  zoom = mix(1, widest_zoom, max(ramp(3, 14, body.speed()), company))
+  @focus = @focus.mix(body.position + greeting_offset * (0.45 * company), 0.075)
   @zoom = mix(@zoom, zoom, if zoom < @zoom { 0.045 } else { 0.016 })
 }

@@ -4,6 +4,7 @@ import ./hand { Target }
 import ./play
 import ./readings { joules }
 import ./shape
+import ./stranger { Species }
 
 // The cloak as seen from above the head. It shows the arms that the picture hides, and pushes them.
 pub view Dial() {
@@ -72,5 +73,9 @@ pub view Figures() {
       }
     </div>
     <div class="flashes"><dt>"Flashes"</dt><dd>{play.squid.flash_count.with_commas()}</dd></div>
+    <div class="met">
+      <dt>"Animals met"</dt>
+      <dd>"{min(play.meetings, Species.all.size)} of {Species.all.size}"</dd>
+    </div>
   </dl>
 }

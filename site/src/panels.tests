@@ -45,7 +45,26 @@ test "a click on the dial flips that arm, and shows the strain on its neighbors"
   expect gauge(tab, 1) == "height: 42%;" and gauge(tab, 3) == "height: 40%;"
   wait(2s)
   expect figure(tab, "pop")[1] == "0.18 J of 0.20 J released" and figure(tab, "flashes") == ["2"]
-  expect hint(tab).starts_with("A lopsided pop steers.")
+  expect hint(tab).ends_with("Pop just arm 6 or 7 to turn toward it.")
+}
+
+test "doing what the hint says steers the squid to an animal" {
+  set_time_limit(120s)
+  tab = open_sea()
+  tab.press("6")
+  wait(2500ms)
+  expect hint(tab).ends_with("Pop just arm 2 or 3 to turn toward it.")
+  tab.press("3")
+  wait(2500ms)
+
+  // It began 4.8 m off, and each small pop covers a third of a meter.
+  expect hint(tab).starts_with("Something glimmers 4.1 m ahead.")
+  expect figure(tab, "met") == ["0 of 5"]
+  tab.key_down("space")
+  wait(3300ms)
+  tab.key_up("space")
+  wait(7s)
+  expect hint(tab).starts_with("An alarm jelly!") and figure(tab, "met") == ["1 of 5"]
 }
 
 test "pushing a flipped arm again makes no second flash" {

@@ -6,6 +6,7 @@ import ./geometry { Point, point }
 import ./hand { Hand, Target }
 import ./sea { Sea }
 import ./shape { Shape }
+import ./stranger { Stranger }
 import ./toy { Toy }
 
 // A drag of about 150 pixels turns a gentle press into the hardest push.
@@ -19,6 +20,8 @@ const longest_frame = 0.25
 
 pub var squid = Toy()
 pub var water = Sea(Random.below(1_000_000))
+pub var other = Stranger()
+pub var meetings = 0
 var viewpoint = Camera()
 var fingers = Hand()
 var press_places = Map<Int, Point>()
@@ -37,7 +40,8 @@ pub fn advance(seconds: F64) {
 fn tick() {
   _ = @squid.tick(@fingers.tick())
   @water.tick(@squid.swim)
-  @viewpoint.follow(@squid.swim)
+  if @other.tick(@squid.swim) { @meetings += 1 }
+  @viewpoint.follow(@squid.swim, company: @other.presence())
 }
 
 fn place_of(event: PointerEvent) -> Point {

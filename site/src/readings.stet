@@ -1,6 +1,8 @@
 // What the page says about the squid, in words and figures.
 import ./arm { most_memory }
 import ./cloak { ArmIndex, arm_count, most_stored }
+import ./stranger { Stranger }
+import ./swim { meters_per_unit }
 import ./toy { Toy }
 
 pub fn joules(millijoules: Int) -> Text { "{(F64(millijoules) / 1000).to_fixed(2)} J" }
@@ -13,20 +15,22 @@ pub fn gauge_percent(squid: Toy, index: ArmIndex) -> Int {
   min(100 * limb.load(setting) / setting.stiffness, 100)
 }
 
-pub fn hint(squid: Toy) -> Text {
+pub fn hint(squid: Toy, other: Stranger) -> Text {
   if squid.is_held() { return hint_while_held(squid) }
   if squid.cloak.flipped_count() > 0 { return "It's creeping back. Wait for it…" }
+  if other.phase != :hiding { return "{other.species.title}! {other.species.fact}" }
   if squid.swim.energy > 0 { return "Pop!" }
-  if squid.pop.snaps == 0 {
-    return "Grab an arm and drag it up, until the cloak snaps inside out."
-  }
+  if squid.pop.snaps > 0 { return directions(squid, other) }
+  "Grab an arm and drag it up, until the cloak snaps inside out."
+}
 
-  if squid.pop.snaps < arm_count {
-    return "A lopsided pop steers. Push the head to flip all eight arms."
+fn directions(squid: Toy, other: Stranger) -> Text {
+  glimmer = "Something glimmers {(other.distance(squid.swim) * meters_per_unit).to_fixed(1)} m"
+  match other.side(squid.swim) {
+    :ahead => "{glimmer} ahead. A longer hold makes a bigger pop."
+    :left => "{glimmer} away. Pop just arm 2 or 3 to turn toward it."
+    :right => "{glimmer} away. Pop just arm 6 or 7 to turn toward it."
   }
-
-  if squid.pop.stored < most_stored { return "Hold it longer, for a later and bigger pop." }
-  "That's as big as a pop gets."
 }
 
 fn hint_while_held(squid: Toy) -> Text {

@@ -30,7 +30,7 @@ fn draw(canvas: HTMLCanvasElement, pen: CanvasRenderingContext2D, lamps: Lamps) 
   }
 
   pen.set_transform(ratio, 0, 0, ratio, 0, 0)
-  scene.paint(pen, play.lens(size), lamps, play.squid, play.water)
+  scene.paint(pen, play.lens(size), lamps, play.squid, play.water, play.other)
 }
 
 pub view Stage() {

@@ -6,19 +6,25 @@ import ../cloak
 import ../geometry { point, ramp }
 import ../sea { Sea }
 import ../shape { Shape }
+import ../stranger { Stranger }
 import ../toy { Flare, Toy, flare_ticks }
 import ./brush { Pen, css, rgb }
+import ./creatures
 import ./head { Face }
 import ./squid
 import ./water { Lamps }
 
-pub fn paint(pen: Pen, lens: Lens, lamps: Lamps, animal: Toy, ocean: Sea) {
+pub fn paint(pen: Pen, lens: Lens, lamps: Lamps, animal: Toy, ocean: Sea, other: Stranger) {
   pen.line_cap = :round
   pen.line_join = :round
   water.backdrop(pen, lens)
   water.specks(pen, lens, lamps, ocean.specks, animal.pose.seconds)
   water.slime(pen, lens, lamps, ocean.slime)
+  creatures.paint(pen, lens, other, animal.pose.seconds)
   swimmer(pen, lens, animal)
+  if other.phase == :hiding and animal.pop.snaps > 0 {
+    creatures.beacon(pen, lens, other, animal.swim, animal.pose.seconds)
+  }
 }
 
 fn swimmer(pen: Pen, lens: Lens, animal: Toy) {

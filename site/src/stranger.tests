@@ -1,0 +1,36 @@
+import ./cloak { ArmIndex }
+
+// Pops some arms, waits until all is still, and gives the animals that were met.
+fn pop(edit body: Swim, edit other: Stranger, arms: [ArmIndex]) -> List<Species> {
+  var met = List<Species>()
+  for index in arms { body.kick(index, 180) }
+  for _ in 0..1000 {
+    body.tick()
+    if other.tick(body) { met.push(other.species) }
+  }
+
+  met
+}
+
+test "following the directions finds every animal once, and then starts again" {
+  var body = Swim(), other = Stranger(), met = List<Species>()
+  for _ in 0..40 {
+    arms: List<ArmIndex> = match other.side(body) {
+      :left => [1]
+      :right => [5]
+      :ahead => [0, 1, 2, 3, 4, 5, 6, 7]
+    }
+
+    met.append(pop(edit body, edit other, arms))
+  }
+
+  expect met[..6] == [:jelly, :angler, :dumbo, :gulper, :whale, :jelly]
+}
+
+test "however the squid wanders, an animal is within two good pops" (pops: [[ArmIndex; 3]]) {
+  var body = Swim(), other = Stranger()
+  for arms in pops {
+    _ = pop(edit body, edit other, arms)
+    expect other.distance(body) <= 36
+  }
+}
