@@ -101,13 +101,24 @@ hgroup p { margin: 0; font: italic 1rem var(--serif); color: var(--quiet) }
 .seat.flipped button { border-color: var(--pink); background: #3a1550; box-shadow: 0 0 12px #ff7ac866 }
 .seat.flipped .gauge { background: #b02c80 }
 
+.tools { position: absolute; top: var(--edge); right: var(--edge); display: flex; gap: 0.25rem }
+.tools button { border-radius: 50%; color: var(--quiet) }
+.tools svg { width: 1.35rem; height: 1.35rem }
+
+.help { border: 1px solid #6fc8f533; background: #08172e; color: inherit }
+.help h2 { font: 400 1.5rem var(--serif) }
+.help dl { display: grid; grid-template-columns: auto 1fr; gap: 0.6rem 1rem; margin-block: 1rem 1.25rem }
+.help dt { color: var(--pink); font: inherit }
+.help dd { margin: 0 }
+
 @media (max-width: 760px), (max-height: 480px) {
   main { --edge: 0.9rem }
-  h1 { font-size: 1.25rem; line-height: 2.25rem }
+  h1 { font-size: min(1.25rem, 5.4vw); line-height: 2.25rem }
   hgroup p { display: none }
   .hint { font-size: 1.05rem; inset-inline: 11.5rem }
+  .tools { top: 0.65rem; right: 0.4rem }
   .dial { width: 8.5rem }
-  .figures { width: 9.25rem; gap: 0.2rem; font-size: 0.8125rem }
+  .figures { width: min(9.75rem, 44vw); gap: 0.2rem; font-size: 0.8125rem }
 }
 
 @media (max-width: 760px) and (min-height: 481px) {

@@ -1,11 +1,31 @@
 // A vampire squid that works like a rubber popping toy.
+import icons { Icon }
+import widgets/tooltips
+import ./help { Help }
 import ./panels { Dial, Figures }
 import ./play
 import ./readings
+import ./sound
 import ./stage { Stage }
 
+var shows_help = false
+
+fn open_help() {
+  play.let_go()
+  @shows_help = true
+}
+
 view Page() {
-  <main class="dark" on.keydown={play.key_down(event)} on.keyup={play.key_up(event)}>
+  <main
+    class="dark"
+    on.keydown={
+      sound.wake()
+      play.key_down(event)
+    }
+    on.keyup={play.key_up(event)}
+    on.pointerdown={sound.wake()}
+    on.pointerup={sound.wake()}
+  >
     <Stage/>
     <hgroup>
       <h1>"The Inside-Out Squid"</h1>
@@ -19,6 +39,27 @@ view Page() {
       on.mousedown={event.prevent_default()}
     >
       <Dial/>
+      <Tools/>
     </div>
+    if @shows_help { <Help on.close={@shows_help = false}/> }
+    <tooltips.Tooltips/>
   </main>
+}
+
+view Tools() {
+  live sound_label = if sound.is_on { "Mute" } else { "Unmute" }
+
+  <div class="tools">
+    <button
+      class="ghost icon"
+      aria-label={@sound_label}
+      data-tip={@sound_label}
+      on.click={sound.toggle()}
+    >
+      <Icon name={if sound.is_on { icons.volume_2 } else { icons.volume_x }}/>
+    </button>
+    <button class="ghost icon" aria-label="Help" data-tip="Help" on.click={open_help()}>
+      <Icon name={icons.circle_question_mark}/>
+    </button>
+  </div>
 }

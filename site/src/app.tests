@@ -1,4 +1,4 @@
-import test_tabs { BrowserTab, wait }
+import test_tabs { BrowserTab, css, role, wait }
 import ./helpers { canvas, flipped, open_sea }
 
 with test_tabs
@@ -78,4 +78,38 @@ test "a digit flips an arm, unless there's no such arm or it's the browser's sho
   for key in ["0", "9", "ctrl+4", "8"] { tab.press(key) }
   wait(400ms)
   expect flipped(tab) == 1
+}
+
+test "the help lets go of a held key, and the keys work again once it's closed" {
+  tab = open_sea()
+  tab.key_down("1")
+  wait(300ms)
+  tab.click("Help")
+  expect tab.is_visible(role(:dialog, "How to play"))
+  tab.key_down("2")
+  wait(1500ms)
+  expect flipped(tab) == 0
+  tab.click("Back to the squid")
+  tab.press("space")
+  wait(400ms)
+  expect flipped(tab) == 8 and not tab.is_visible(role(:dialog, "How to play"))
+}
+
+test "muting lasts through a reload" {
+  tab = open_sea()
+  tab.click(role(:button, "Mute"))
+  tab.reload()
+  expect tab.is_visible(role(:button, "Unmute"))
+}
+
+test "nothing overlaps or leaves the window, on a phone or a desktop" {
+  tab = open_sea()
+  (width, height) = each((320, 568), (667, 340), (1280, 720))
+  tab.resize(width, height)
+  boxes = tab.bounding_boxes(css("hgroup, .hint, .figures, .dial, .tools"))
+  expect boxes.size == 5
+  for index, box in boxes {
+    expect 0 <= box.x <= F64(width) - box.width and 0 <= box.y <= F64(height) - box.height
+    expect not boxes[..index].any(other => other.overlaps(box))
+  }
 }

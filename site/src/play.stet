@@ -6,6 +6,7 @@ import ./geometry { Point, point }
 import ./hand { Hand, Target }
 import ./sea { Sea }
 import ./shape { Shape }
+import ./sound
 import ./stranger { Stranger }
 import ./toy { Toy }
 
@@ -38,9 +39,14 @@ pub fn advance(seconds: F64) {
 }
 
 fn tick() {
-  _ = @squid.tick(@fingers.tick())
+  flashes = @squid.tick(@fingers.tick())
+  for flash in flashes { sound.flash(flash) }
   @water.tick(@squid.swim)
-  if @other.tick(@squid.swim) { @meetings += 1 }
+  if @other.tick(@squid.swim) {
+    @meetings += 1
+    sound.chime()
+  }
+
   @viewpoint.follow(@squid.swim, company: @other.presence())
 }
 

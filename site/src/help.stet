@@ -1,0 +1,26 @@
+import widgets/dialog
+
+pub view Help(on.close) {
+  <dialog.Dialog class="help" aria-label="How to play" on.close={on.close()}>
+    <h2>"How to play"</h2>
+    <p>
+      "A frightened vampire squid really does turn its cloak inside out, to show spines that are "
+      "quite soft. This one is made of rubber."
+    </p>
+    <dl>
+      <dt>"Flip"</dt>
+      <dd>"Press an arm until it gives. Drag it, and its neighbors follow."</dd>
+      <dt>"Hold"</dt>
+      <dd>"The longer you hold, up to three seconds, the later and bigger the pop."</dd>
+      <dt>"Pop"</dt>
+      <dd>"Let go, and wait. Pressing the head loads all eight arms at once."</dd>
+      <dt>"Steer"</dt>
+      <dd>"A pop on one side turns the squid the other way. Follow the gold arrow."</dd>
+      <dt>"Keys"</dt>
+      <dd>
+        <kbd>"1"</kbd>" to "<kbd>"8"</kbd>" press the arms, and "<kbd>"Space"</kbd>" the head."
+      </dd>
+    </dl>
+    <button type="button" class="primary" on.click={on.close()}>"Back to the squid"</button>
+  </dialog.Dialog>
+}
