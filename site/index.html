@@ -6,6 +6,7 @@
   <title>The Inside-Out Squid</title>
   <meta name="description" content="Push a rubbery vampire squid inside out, then wait for it to pop.">
   <meta name="theme-color" content="#030814">
+  <link rel="icon" href="/icon.svg">
   %SCRIPTS%
   %STYLES%
 </head>

@@ -31,7 +31,7 @@ view Page() {
       <h1>"The Inside-Out Squid"</h1>
       <p>"Vampyroteuthis infernalis, in rubber"</p>
     </hgroup>
-    <p class="hint" role="status">{readings.hint(play.squid, play.other)}</p>
+    <p class="hint" role="status">{readings.hint(play.scene.squid, play.scene.other)}</p>
     <Figures/>
     // Space belongs to a button that has the focus, so a mouse mustn't leave the focus on one.
     <div

@@ -9,7 +9,7 @@ pub data Lens { size: Point, focus: Point, scale: F64 }
 
 // At a zoom of 1 the squid fits the screen, with room for the words above and below it.
 pub fn Lens.new(size: Point, focus: Point, zoom: F64) -> Lens {
-  Lens { size, focus, scale: max(min(size.x / 3.8, size.y / 6), 1.0) * zoom }
+  Lens { size, focus, scale: max(min(size.x / 4.2, size.y / 6), 1.0) * zoom }
 }
 
 fn Lens.center(self) -> Point { point(@size.x / 2, @size.y * 0.44) }

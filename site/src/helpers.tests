@@ -3,7 +3,7 @@ import test_tabs { BrowserTab, css, open_blank_tab, wait }
 
 pub const canvas = css("canvas")
 
-// In this window the squid's mouth is at (190, 264), and its dome's radius is about 100 pixels.
+// In this window the squid's mouth is at (190, 264), and its dome's radius is about 90 pixels.
 pub fn open_sea() -> BrowserTab {
   tab = open_blank_tab()
   tab.add_touch_screen()

@@ -17,7 +17,7 @@ pub view Dial() {
 }
 
 view ArmButton(index: ArmIndex) {
-  live is_flipped = play.squid.cloak.arms[index].is_flipped()
+  live is_flipped = play.scene.squid.cloak.arms[index].is_flipped()
   live state = if @is_flipped { "flipped" } else { "normal" }
   live angle = shape.bearing(F64(index))
 
@@ -28,7 +28,7 @@ view ArmButton(index: ArmIndex) {
     style.top="{50 - 36 * @angle.cos()}%"
   >
     <PushButton target={:arm(index)} aria-label="Arm {index + 1}, {@state}">
-      <span class="gauge" style.height="{readings.gauge_percent(play.squid, index)}%"></span>
+      <span class="gauge" style.height="{readings.gauge_percent(play.scene.squid, index)}%"></span>
       <span>"{index + 1}"</span>
     </PushButton>
   </div>
@@ -52,8 +52,8 @@ view PushButton(target: Target, children: view(), ...button) {
 }
 
 pub view Figures() {
-  live stored = play.squid.cloak.stored()
-  live pop = play.squid.pop
+  live stored = play.scene.squid.cloak.stored()
+  live pop = play.scene.squid.pop
 
   <dl class="figures">
     <div class="stored">
@@ -72,10 +72,12 @@ pub view Figures() {
         <dd class="detail">"{joules(@pop.released)} of {joules(@pop.stored)} released"</dd>
       }
     </div>
-    <div class="flashes"><dt>"Flashes"</dt><dd>{play.squid.flash_count.with_commas()}</dd></div>
+    <div class="flashes">
+      <dt>"Flashes"</dt><dd>{play.scene.squid.flash_count.with_commas()}</dd>
+    </div>
     <div class="met">
       <dt>"Animals met"</dt>
-      <dd>"{min(play.meetings, Species.all.size)} of {Species.all.size}"</dd>
+      <dd>"{min(play.scene.meetings, Species.all.size)} of {Species.all.size}"</dd>
     </div>
   </dl>
 }

@@ -7,8 +7,7 @@ import ./hand { Hand, Target }
 import ./sea { Sea }
 import ./shape { Shape }
 import ./sound
-import ./stranger { Stranger }
-import ./toy { Toy }
+import ./world { World }
 
 // A drag of about 150 pixels turns a gentle press into the hardest push.
 const force_per_pixel = 3.8
@@ -19,16 +18,15 @@ const drag_slack = 10.0
 // A hidden tab gets no frames, so a longer gap than this counts as a short one.
 const longest_frame = 0.25
 
-pub var squid = Toy()
-pub var water = Sea(Random.below(1_000_000))
-pub var other = Stranger()
-pub var meetings = 0
-var viewpoint = Camera()
+pub var scene = World { water: Sea(Random.below(1_000_000)) }
 var fingers = Hand()
 var press_places = Map<Int, Point>()
 var spare_seconds = 0.0
 
-pub fn lens(size: Point) -> Lens { @viewpoint.lens(size) }
+// Where the pointer is, measured from the squid so that it stays true as the squid swims.
+var pointer_offset: Point? = none
+
+pub fn lens(size: Point) -> Lens { @scene.camera.lens(size) }
 
 pub fn advance(seconds: F64) {
   @spare_seconds += seconds.clamp(0, longest_frame)
@@ -39,15 +37,10 @@ pub fn advance(seconds: F64) {
 }
 
 fn tick() {
-  flashes = @squid.tick(@fingers.tick())
+  (place, meetings) = (@scene.squid.swim.position, @scene.meetings)
+  flashes = @scene.tick(@fingers.tick(), @pointer_offset.map(offset => place + offset))
   for flash in flashes { sound.flash(flash) }
-  @water.tick(@squid.swim)
-  if @other.tick(@squid.swim) {
-    @meetings += 1
-    sound.chime()
-  }
-
-  @viewpoint.follow(@squid.swim, company: @other.presence())
+  if @scene.meetings > meetings { sound.chime() }
 }
 
 fn place_of(event: PointerEvent) -> Point {
@@ -55,10 +48,17 @@ fn place_of(event: PointerEvent) -> Point {
 }
 
 pub fn target_under(event: PointerEvent) -> Target? {
-  Shape(@squid.pose).target_at(@squid.swim.to_body(place_of(event)))
+  Shape(@scene.squid.pose).target_at(@scene.squid.swim.to_body(place_of(event)))
 }
 
-pub fn stir(event: PointerEvent) { @water.stir(place_of(event), 0.7, 0.5) }
+// A pointer catches the squid's eye, and lights the specks that it brushes.
+pub fn hover(event: PointerEvent) {
+  place = place_of(event)
+  @pointer_offset = place - @scene.squid.swim.position
+  @scene.water.stir(place, 0.7, 0.5)
+}
+
+pub fn leave() { @pointer_offset = none }
 
 pub fn press(event: PointerEvent, target: Target) {
   if event.button != 0 { return }

@@ -7,7 +7,7 @@ import ./geometry { mix, ramp }
 // A bend of 0 is the smooth dome, and 1 is wrapped tightly inside out. Rubber can't rest between
 // these two brinks.
 const outward_brink = 0.3
-const homeward_brink = 0.66
+const homeward_brink = 0.6
 
 pub data Bend { root: F64 = 0, tip: F64 = 0 }
 

@@ -18,7 +18,7 @@ test "a cloak that's let go creeps before it snaps" {
   run(edit pose, edit rubber, [480; 8], 101)
   expect pose.mean_bend() > 0.9
   run(edit pose, edit rubber, cloak.no_pushes, 235)
-  expect 0.66 < pose.mean_bend() < 0.7
+  expect 0.6 < pose.mean_bend() < 0.64
   run(edit pose, edit rubber, cloak.no_pushes, 20)
   expect pose.mean_bend() < 0.1
 }

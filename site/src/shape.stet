@@ -42,7 +42,10 @@ pub fn Shape.new(posed: Pose) -> Shape {
       share = ramp(-0.2, 1.2, across)
       bend = Bend { root: mix(own.root, next.root, share), tip: mix(own.tip, next.tip, share) }
       slack = (across * pi).sin()
-      reach = 1 - slack * (0.17 + 0.2 * twist)
+
+      // The rim draws in where the web is twisted, or spread wide between its two shapes.
+      spread = (bend.root.clamp(0, 1) * pi).sin()
+      reach = 1 - slack * (0.17 + 0.2 * max(twist, spread))
       around = bearing(F64(index) + across)
       web.push(
         line(
@@ -107,7 +110,7 @@ pub fn Shape.normal(self, strip: Int, row: Int) -> Point3 {
 }
 
 // The cloak squeezes the head taller as it turns inside out.
-pub fn head_stretch(posed: Pose) -> F64 { 0.9 + 0.2 * posed.mean_bend() }
+pub fn head_stretch(posed: Pose) -> F64 { 0.92 + 0.2 * ramp(0, 0.7, posed.mean_bend()) }
 
 // What a finger at this place in the picture would push, if it's on the squid at all.
 pub fn Shape.target_at(self, finger: Point) -> Target? {

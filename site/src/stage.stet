@@ -30,7 +30,7 @@ fn draw(canvas: HTMLCanvasElement, pen: CanvasRenderingContext2D, lamps: Lamps) 
   }
 
   pen.set_transform(ratio, 0, 0, ratio, 0, 0)
-  scene.paint(pen, play.lens(size), lamps, play.squid, play.water, play.other)
+  scene.paint(pen, play.lens(size), lamps, play.scene)
 }
 
 pub view Stage() {
@@ -38,15 +38,16 @@ pub view Stage() {
 
   <canvas
     role="img"
-    aria-label="A vampire squid, with {play.squid.cloak.flipped_count()} of its 8 arms inside out"
+    aria-label="A vampire squid, with {play.scene.squid.cloak.flipped_count()} of its 8 arms inside out"
     class.over-squid={@is_over_squid}
     on.mount={await animate(element)}
     on.pointerdown={if play.target_under(event) is some(target) { play.press(event, target) }}
     on.pointermove={
       @is_over_squid = play.target_under(event) is not none
       play.drag(event)
-      if not @is_over_squid { play.stir(event) }
+      play.hover(event)
     }
+    on.pointerleave={play.leave()}
     on.pointerup={play.lift(event)}
     on.pointercancel={play.cancel(event)}
     on.contextmenu={event.prevent_default()}

@@ -24,6 +24,13 @@ pub fn disc(pen: Pen, center: Point, radius: F64) {
   pen.fill()
 }
 
+pub fn ring(pen: Pen, center: Point, radius: F64, width: F64) {
+  pen.line_width = width
+  pen.begin_path()
+  pen.arc(center.x, center.y, radius, 0, tau)
+  pen.stroke()
+}
+
 pub fn segment(pen: Pen, from: Point, to: Point, width: F64) {
   pen.line_width = width
   pen.begin_path()

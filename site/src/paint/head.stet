@@ -1,7 +1,7 @@
 // Paints the squid's head, with its fins and its eyes.
 import browser
 import ../geometry { Point, point }
-import ./brush { Pen, disc, glow, sea_glow }
+import ./brush { Pen, css, disc, glow, rgb, sea_glow }
 
 pub data Face {
   // Where the eyes look, as a vector no longer than 1.
@@ -19,6 +19,20 @@ pub fn paint(pen: Pen, face: Face) {
     eye(pen, side, face)
     glow(pen, point(0.27 * side, -1.52), 0.17, sea_glow, 0.9)
   }
+}
+
+// A soft patch of skin that hides the crease between the head and a dome that's at rest.
+pub fn collar(pen: Pen, opacity: F64) {
+  color = rgb(180, 42, 62)
+  pen.save()
+  pen.translate(-0.03, -0.06)
+  pen.scale(0.52, 0.3)
+  skin = pen.create_radial_gradient(0, 0, 0.45, 0, 0, 1)
+  skin.add_color_stop(0, css(color, opacity: opacity))
+  skin.add_color_stop(1, css(color, opacity: 0))
+  pen.fill_style = skin
+  disc(pen, geometry.origin, 1)
+  pen.restore()
 }
 
 fn fin(pen: Pen, side: F64, angle: F64) {
@@ -66,14 +80,14 @@ fn freckles(pen: Pen) {
   pen.fill_style = "rgba(255,196,180,0.2)"
   for index in 1..=34 {
     spot = geometry.turned(point((F64(index) / 34).sqrt(), 0), F64(index) * 2.4)
-    disc(pen, point(spot.x * 0.4, spot.y * 0.46 - 1.16), 0.009 + 0.005 * F64(index % 3))
+    disc(pen, point(spot.x * 0.4, spot.y * 0.38 - 1.24), 0.009 + 0.005 * F64(index % 3))
   }
 }
 
 fn eye(pen: Pen, side: F64, face: Face) {
   radius = 0.2
   pen.save()
-  pen.translate(0.4 * side, -0.62)
+  pen.translate(0.39 * side, -0.72)
   pen.fill_style = "#5e0f2b"
   disc(pen, point(0, 0.008), radius + 0.035)
 

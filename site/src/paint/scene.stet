@@ -1,79 +1,86 @@
 // Paints one frame.
 import browser
-import math { tau }
 import ../camera { Lens }
 import ../cloak
-import ../geometry { point, ramp }
-import ../sea { Sea }
+import ../geometry { Point, point, ramp }
 import ../shape { Shape }
-import ../stranger { Stranger }
 import ../toy { Flare, Toy, flare_ticks }
+import ../world { World }
 import ./brush { Pen, css, rgb }
 import ./creatures
 import ./head { Face }
 import ./squid
 import ./water { Lamps }
 
-pub fn paint(pen: Pen, lens: Lens, lamps: Lamps, animal: Toy, ocean: Sea, other: Stranger) {
+const white = rgb(255, 255, 255)
+
+pub fn paint(pen: Pen, lens: Lens, lamps: Lamps, shown: World) {
+  seconds = shown.squid.pose.seconds
   pen.line_cap = :round
   pen.line_join = :round
   water.backdrop(pen, lens)
-  water.specks(pen, lens, lamps, ocean.specks, animal.pose.seconds)
-  water.slime(pen, lens, lamps, ocean.slime)
-  creatures.paint(pen, lens, other, animal.pose.seconds)
-  swimmer(pen, lens, animal)
-  if other.phase == :hiding and animal.pop.snaps > 0 {
-    creatures.beacon(pen, lens, other, animal.swim, animal.pose.seconds)
+  water.specks(pen, lens, lamps, shown.water.specks, seconds)
+  water.slime(pen, lens, lamps, shown.water.slime)
+  water.gloom(pen, lens)
+  creatures.paint(pen, lens, shown.other, seconds)
+  swimmer(pen, lens, shown.squid, shown.gaze)
+  if shown.other.phase == :hiding and shown.squid.pop.snaps > 0 {
+    creatures.beacon(pen, lens, shown.other, shown.squid.swim, seconds)
   }
 }
 
-fn swimmer(pen: Pen, lens: Lens, animal: Toy) {
+fn swimmer(pen: Pen, lens: Lens, animal: Toy, gaze: Point) {
   place = lens.to_screen(animal.swim.position)
   surface = Shape(animal.pose)
   pen.save()
   pen.translate(place.x, place.y)
   pen.scale(lens.scale, lens.scale)
   pen.rotate(animal.swim.heading)
-
-  // The halo warms as the rubber stores energy.
-  charge = F64(animal.cloak.stored()) / F64(cloak.most_stored)
-  brush.glow(
-    pen,
-    point(0, -0.4),
-    3.6,
-    rgb(40, 110, 220).mix(rgb(255, 70, 190), charge),
-    0.5 + 0.5 * charge,
-  )
+  halo(pen, F64(animal.cloak.stored()) / F64(cloak.most_stored))
 
   // The water streamlines a squid that's moving fast.
   rush = ramp(2, 20, animal.swim.speed())
   pen.scale(1 - 0.3 * rush, 1 + 0.15 * rush)
-  squid.paint(pen, animal.pose, surface, face(animal))
+  squid.paint(pen, animal.pose, surface, face(animal, gaze))
   for each_flare in animal.flares { flare(pen, each_flare, surface, animal.ticks) }
+  if animal.flash_count == 0 and not animal.is_held() { invitation(pen, animal.pose.seconds) }
   pen.restore()
 }
 
-fn face(animal: Toy) -> Face {
+// The halo warms as the rubber stores energy.
+fn halo(pen: Pen, charge: F64) {
+  color = rgb(40, 110, 220).mix(rgb(255, 70, 190), charge)
+  brush.glow(pen, point(0, -0.4), 3.2, color, 0.5 + 0.5 * charge)
+}
+
+// It screws up its eyes while it's pushed, and opens them to watch the cloak creep back.
+fn face(animal: Toy, gaze: Point) -> Face {
   seconds = animal.pose.seconds
   blink = 1 - ramp(0, 0.12, (seconds.floor_mod(4.3) - 4).abs())
-  Face {
-    squint: max(blink, 0.8 * ramp(0, 0.9, animal.pose.mean_bend())),
-    fin_angle: 0.3 * (seconds * 2.6).sin() + 1.1 * ramp(0, 14, animal.swim.speed()),
-  }
+  wince = if animal.is_held() { 0.5 * ramp(0, 0.2, animal.pose.mean_bend()) } else { 0.0 }
+  fin_angle = 0.3 * (seconds * 2.6).sin() + 1.1 * ramp(0, 14, animal.swim.speed())
+  Face { gaze, squint: max(blink, wince), fin_angle }
 }
 
 // A flash is pink when an arm turns out, and blue when it snaps home.
 fn flare(pen: Pen, shown: Flare, surface: Shape, now: Int) {
-  age = F64(now - shown.tick) / F64(flare_ticks)
+  fade = (1 - F64(now - shown.tick) / F64(flare_ticks)).powi(2)
   line = surface.arms[shown.flash.arm]
   center = shape.flat(line[line.size - 1])
   color = if shown.flash.is_snap { brush.sea_glow } else { rgb(255, 150, 210) }
-  fade = (1 - age) * (1 - age)
   brush.glow(pen, center, 1.1, color, fade)
-  brush.glow(pen, center, 0.4, rgb(255, 255, 255), 2 * fade)
+  brush.glow(pen, center, 0.4, white, 2 * fade)
   pen.stroke_style = css(color, opacity: fade)
-  pen.line_width = 0.025
-  pen.begin_path()
-  pen.arc(center.x, center.y, 0.1 + 0.5 * (1 - fade), 0, tau)
-  pen.stroke()
+  brush.ring(pen, center, 0.1 + 0.5 * (1 - fade), 0.025)
+}
+
+// Until the first flip, a ghostly fingertip shows what to do.
+fn invitation(pen: Pen, seconds: F64) {
+  phase = (seconds / 2.6).floor_mod(1)
+  opacity = ramp(0, 0.15, phase) * (1 - ramp(0.7, 0.9, phase))
+  at = geometry.turned(point(0.85, 0.95), -1.05 * ramp(0.25, 0.75, phase))
+  pen.fill_style = css(white, opacity: 0.3 * opacity)
+  brush.disc(pen, at, 0.17)
+  pen.stroke_style = css(white, opacity: 0.85 * opacity)
+  brush.ring(pen, at, 0.17, 0.018)
 }

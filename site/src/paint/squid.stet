@@ -34,6 +34,9 @@ pub fn paint(pen: Pen, posed: Pose, surface: Shape, face: Face) {
       }
     }
   }
+
+  near_lift = [2, 3, 4, 5].sum(arm => max(posed.bend(arm).root, 0.0))
+  head.collar(pen, 1 - ramp(0, 0.3, near_lift))
 }
 
 // Whatever lies on the web counts as a little nearer than it is, so that no patch covers it.
@@ -71,7 +74,7 @@ fn arm_normal(surface: Shape, arm: Int, row: Int) -> Point3 {
 fn limb(pen: Pen, surface: Shape, arm: Int, row: Int) {
   line = surface.arms[arm]
   facing = shape.tilted(arm_normal(surface, arm, row)).z
-  if facing < -0.3 {
+  if facing < -0.3 and row > 1 {
     pen.stroke_style = css(flesh(F64(row) / F64(web_rows), line[row].z))
     brush.segment(pen, flat(line[row - 1]), flat(line[row]), 0.085)
   }

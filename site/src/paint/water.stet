@@ -51,6 +51,16 @@ pub fn backdrop(pen: Pen, lens: Lens) {
   snow(pen, lens)
 }
 
+// Dims the specks along the bottom, so that the words there can be read.
+pub fn gloom(pen: Pen, lens: Lens) {
+  height = 220.0
+  dark = pen.create_linear_gradient(0, lens.size.y - height, 0, lens.size.y - 50)
+  dark.add_color_stop(0, "#03061200")
+  dark.add_color_stop(1, "#030612c0")
+  pen.fill_style = dark
+  pen.fill_rect(0, lens.size.y - height, lens.size.x, height)
+}
+
 // Distant flakes slide by more slowly than the specks, which gives the water its depth.
 fn snow(pen: Pen, lens: Lens) {
   pen.fill_style = "rgba(140,190,235,0.3)"

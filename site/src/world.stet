@@ -1,0 +1,28 @@
+// Everything that's in the picture.
+import ./camera { Camera }
+import ./cloak { Flash, Pushes }
+import ./geometry { Point }
+import ./sea { Sea }
+import ./stranger { Stranger }
+import ./toy { Toy }
+
+pub data World {
+  squid: Toy = Toy(),
+  water: Sea,
+  other: Stranger = Stranger(),
+  meetings: Int = 0,
+  camera: Camera = Camera(),
+  // Where the squid is looking, in its own frame.
+  gaze: Point = geometry.origin,
+}
+
+// The squid watches the pointer if there's one to watch, and otherwise the other animal.
+pub fn World.tick(edit self, pushes: Pushes, pointer: Point?) -> List<Flash> {
+  flashes = @squid.tick(pushes)
+  @water.tick(@squid.swim)
+  if @other.tick(@squid.swim) { @meetings += 1 }
+  @camera.follow(@squid.swim, company: @other.presence())
+  sight = @squid.swim.to_body(pointer else @other.position) - geometry.point(0, -0.7)
+  @gaze = @gaze.mix(sight / (sight.length() + 0.6), 0.12)
+  flashes
+}
