@@ -7,6 +7,8 @@ import ./brush { Color, Pen, css, rgb }
 const lamp = point3(-0.45, -0.6, 0.66).normalize_or_zero()
 const shine_direction = (lamp + point3(0, 0, 1)).normalize_or_zero()
 
+const overlap = 0.013
+
 pub data Vertex { at: Point, depth: F64, outside: Color, inside: Color }
 
 pub fn light_web(surface: Shape) -> List<List<Vertex>> {
@@ -60,15 +62,18 @@ pub fn patch(pen: Pen, a: Vertex, b: Vertex, c: Vertex, d: Vertex) {
   }
 
   shade(pen, (a.at + b.at + c.at + d.at) / 4.0, down, across, colors)
-  pen.begin_path()
-  for corner in [a.at, b.at, c.at, d.at] { pen.line_to(corner.x, corner.y) }
-  pen.close_path()
-  pen.fill()
 
-  // Without an outline, the sea would show through the seams.
-  pen.line_width = 0.014
-  pen.stroke()
+  // Patches overlap a little, or the sea would show through the seams.
+  (longer, wider) = (down.normalize_or_zero() * overlap, across.normalize_or_zero() * overlap)
+  pen.begin_path()
+  corner(pen, a.at - longer - wider)
+  corner(pen, b.at + longer - wider)
+  corner(pen, c.at + longer + wider)
+  corner(pen, d.at - longer + wider)
+  pen.fill()
 }
+
+fn corner(pen: Pen, at: Point) { pen.line_to(at.x, at.y) }
 
 // A canvas can't blend four corners' colors, so this runs a gradient along the direction in which
 // the patch brightens fastest.
@@ -78,9 +83,10 @@ fn shade(pen: Pen, center: Point, down: Point, across: Point, colors: [Color; 4]
   (change_down, change_across) = ((b + c - a - d) / 2.0, (c + d - a - b) / 2.0)
   uphill = (across * brightness(change_down) - down * brightness(change_across)).perpendicular()
   area = down.cross(across)
-  if area.abs() < 0.0004 or uphill.length() < 0.05 {
+
+  // A gradient is slow to paint, and would be wasted on a sliver or on an even color.
+  if area.abs() < 0.002 or change_down.length() + change_across.length() < 5 {
     pen.fill_style = css(mean)
-    pen.stroke_style = css(mean)
     return
   }
 
@@ -92,7 +98,6 @@ fn shade(pen: Pen, center: Point, down: Point, across: Point, colors: [Color; 4]
   blend.add_color_stop(0, css(mean - change))
   blend.add_color_stop(1, css(mean + change))
   pen.fill_style = blend
-  pen.stroke_style = blend
 }
 
 fn brightness(color: Color) -> F64 { color.x + color.y + color.z }

@@ -42,12 +42,14 @@ pub fn Lamps.shine(self, pen: Pen, at: Point, radius: F64, strength: F64, tint: 
 }
 
 pub fn backdrop(pen: Pen, lens: Lens) {
-  depths = pen.create_linear_gradient(0, 0, 0, lens.size.y)
-  depths.add_color_stop(0, "#08233d")
-  depths.add_color_stop(0.5, "#05132b")
-  depths.add_color_stop(1, "#030612")
-  pen.fill_style = depths
-  pen.fill_rect(0, 0, lens.size.x, lens.size.y)
+  // Plain bands are quicker to paint than a gradient that fills the window, and look the same.
+  bands = 48
+  height = (lens.size.y / F64(bands)).ceil()
+  for band in 0..bands {
+    pen.fill_style = css(rgb(7, 33, 62).mix(rgb(3, 6, 20), F64(band) / F64(bands)))
+    pen.fill_rect(0, F64(band) * height, lens.size.x, height + 2)
+  }
+
   snow(pen, lens)
 }
 
