@@ -4,6 +4,7 @@ import ./stranger { greeting_offset }
 import ./swim { Swim }
 
 const widest_zoom = 0.5
+const calm_zoom = 0.6
 
 pub data Lens { size: Point, focus: Point, scale: F64 }
 
@@ -30,9 +31,21 @@ pub fn Camera.new() -> Camera { Camera {} }
 
 pub fn Camera.lens(self, size: Point) -> Lens { Lens(size, @focus, @zoom) }
 
-// As `company` rises to 1, it makes room for a second animal.
-pub fn Camera.follow(edit self, body: Swim, company: F64 = 0) {
+// A squid that's inside out is all head, so the camera looks farther forward as `bend` rises to 1.
+// As `company` rises to 1, it makes room for a second animal. A calm camera keeps one zoom.
+pub fn Camera.follow(
+  edit self,
+  body: Swim,
+  bend: F64 = 0,
+  company: F64 = 0,
+  is_calm: Bool = false,
+) {
+  subject = body.position + body.direction() * (0.6 * bend) + greeting_offset * (0.45 * company)
+  @focus = @focus.mix(subject, 0.075)
   zoom = mix(1, widest_zoom, max(ramp(3, 14, body.speed()), company))
-  @focus = @focus.mix(body.position + greeting_offset * (0.45 * company), 0.075)
-  @zoom = mix(@zoom, zoom, if zoom < @zoom { 0.045 } else { 0.016 })
+  @zoom = if is_calm {
+    calm_zoom
+  } else {
+    mix(@zoom, zoom, if zoom < @zoom { 0.045 } else { 0.016 })
+  }
 }

@@ -8,3 +8,13 @@ test "the squid's head stays on the screen through the biggest pop" {
     expect camera.lens(size).to_screen(body.position + point(0, -1.6)).y > 0
   }
 }
+
+test "a pop zooms the camera out, unless it's calm" {
+  is_calm = each(false, true)
+  var body = Swim(), camera = Camera()
+  camera.follow(body, is_calm: is_calm)
+  at_rest = camera.zoom
+  body.kick(0, 3600)
+  camera.follow(body, is_calm: is_calm)
+  expect (camera.zoom == at_rest) == is_calm
+}

@@ -38,7 +38,8 @@ pub fn advance(seconds: F64) {
 
 fn tick() {
   (place, meetings) = (@scene.squid.swim.position, @scene.meetings)
-  flashes = @scene.tick(@fingers.tick(), @pointer_offset.map(offset => place + offset))
+  is_calm = Window.matches_media("(prefers-reduced-motion: reduce)")
+  flashes = @scene.tick(@fingers.tick(), @pointer_offset.map(offset => place + offset), is_calm)
   for flash in flashes { sound.flash(flash) }
   if @scene.meetings > meetings { sound.chime() }
 }

@@ -17,11 +17,12 @@ pub data World {
 }
 
 // The squid watches the pointer if there's one to watch, and otherwise the other animal.
-pub fn World.tick(edit self, pushes: Pushes, pointer: Point?) -> List<Flash> {
+pub fn World.tick(edit self, pushes: Pushes, pointer: Point?, is_calm: Bool) -> List<Flash> {
   flashes = @squid.tick(pushes)
   @water.tick(@squid.swim)
   if @other.tick(@squid.swim) { @meetings += 1 }
-  @camera.follow(@squid.swim, company: @other.presence())
+  bend = @squid.pose.mean_bend()
+  @camera.follow(@squid.swim, bend: bend, company: @other.presence(), is_calm: is_calm)
   sight = @squid.swim.to_body(pointer else @other.position) - geometry.point(0, -0.7)
   @gaze = @gaze.mix(sight / (sight.length() + 0.6), 0.12)
   flashes
