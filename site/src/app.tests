@@ -113,3 +113,13 @@ test "nothing overlaps or leaves the window, on a phone or a desktop" {
     expect not boxes[..index].any(other => other.overlaps(box))
   }
 }
+
+test "Command lets go of a held key, since a Mac would never report its release" {
+  tab = open_sea()
+  tab.key_down("1")
+  wait(300ms)
+  expect flipped(tab) == 1
+  tab.press("meta+k")
+  wait(1500ms)
+  expect flipped(tab) == 0
+}

@@ -124,6 +124,8 @@ pub fn Shape.target_at(self, finger: Point) -> Target? {
     }
   }
 
-  is_on_head = ((finger - point(0, -0.85)).over(point(0.75, 0.95))).length() < 1
-  if is_on_head { :head } else if least < 0.55 { :arm(nearest) } else { none }
+  // A near arm that has flipped up lies over the head.
+  is_covered = least < 0.2 and @arms[nearest][1].z > 0
+  is_on_head = (finger - point(0, -0.85)).over(point(0.75, 0.95)).length() < 1
+  if is_on_head and not is_covered { :head } else if least < 0.55 { :arm(nearest) } else { none }
 }

@@ -21,3 +21,15 @@ test "at rest the smooth side faces outward" {
   strip = each(0..strip_count)
   expect shape.normal(strip, 7).xz().dot(shape.web[strip][7].xz()) > 0
 }
+
+test "a press on an arm that lies over the head pushes that arm" {
+  var rubber = cloak.Cloak(), posed = Pose()
+  pushes: cloak.Pushes = [0, 0, 0, 480, 0, 0, 0, 0]
+  for _ in 0..100 {
+    _ = rubber.tick(pushes)
+    posed.tick(rubber, pushes)
+  }
+
+  expect Shape(posed).target_at(point(0.35, -1)) == some(:arm(3))
+  expect Shape(posed).target_at(point(-0.35, -1)) == some(:head)
+}
