@@ -1,0 +1,59 @@
+// These read the picture back from the canvas.
+import test_tabs { BrowserTab, wait }
+import ./helpers { canvas, flipped, open_sea }
+
+with test_tabs
+
+type Stuff = water | smooth_skin | lining | light
+
+fn stuff_at(tab: BrowserTab, x: Int, y: Int) -> Stuff {
+  color = tab.color_at(canvas, F64(x), F64(y))
+  if min(color.r, min(color.g, color.b)) > 170 { return :light }
+  if color.r > 120 and color.r > color.b + 50 { return :smooth_skin }
+  if color.r > color.g + 15 { :lining } else { :water }
+}
+
+fn count_across(tab: BrowserTab, stuff: Stuff, from: Int, to: Int, y: Int) -> Int {
+  List
+    .filled_by((to - from) / 4, step => stuff_at(tab, from + 4 * step, y))
+    .count(it => it == stuff)
+}
+
+test "the dome is smooth and red, and inside out it's purple with pale spines" {
+  tab = open_sea()
+  expect stuff_at(tab, 190, 245) == :smooth_skin and stuff_at(tab, 190, 310) == :smooth_skin
+  expect count_across(tab, :light, 110, 270, 245) == 0
+  tab.key_down("space")
+  wait(1200ms)
+  expect stuff_at(tab, 190, 245) == :lining
+  expect count_across(tab, :light, 110, 270, 245) > 0
+}
+
+test "the side that's pushed is the side that lifts" {
+  tab = open_sea()
+  (keys, lifted_x, hanging_x) =
+    each((["1", "2", "3", "4"], 260, 115), (["5", "6", "7", "8"], 120, 265))
+  expect stuff_at(tab, lifted_x, 335) != :water
+  for key in keys { tab.press(key) }
+  wait(900ms)
+  expect stuff_at(tab, lifted_x, 335) == :water and stuff_at(tab, hanging_x, 335) != :water
+}
+
+test "a flip shows a flash, which fades" {
+  tab = open_sea()
+  tab.key_down("4")
+  wait(300ms)
+
+  // The flash is wider than the lamp that an arm always carries.
+  expect count_across(tab, :light, 190, 230, 112) >= 4
+  wait(500ms)
+  expect count_across(tab, :light, 190, 230, 112) <= 2
+}
+
+test "after random fiddling, the squid settles" {
+  set_time_limit(120s)
+  tab = open_sea()
+  tab.run_random_steps(40)
+  wait(6s)
+  expect flipped(tab) == 0
+}
