@@ -75,13 +75,14 @@ pub fn Cloak.tick(edit self, pushes: Pushes) -> List<Flash> {
     result.count(flash => flash.arm == i) == if has_changed(old self, self, i) { 1 } else { 0 }
   }
 
-  // A snap never releases more than its arm had stored, and it leaves nothing to release again.
+  // A snap never releases more than its arm had stored.
   claim every flash in result {
     flash.is_snap == (old @arms)[flash.arm].is_flipped()
       and flash.released <= flash.stored
       and flash.stored == (old @arms)[flash.arm].energy()
   }
 
+  claim every flash in result { flash.released == flash.stored * 9 / 10 }
   claim @released == old @released + result.sum(flash => flash.released)
 
   // There's no perpetual motion. Left alone, the cloak gains no energy and no arm turns out, and
@@ -90,6 +91,13 @@ pub fn Cloak.tick(edit self, pushes: Pushes) -> List<Flash> {
   claim every i in 0..arm_count {
     if not is_held(pushes) and @arms[i].is_flipped() {
       (old @arms)[i].is_flipped() and @arms[i].memory() < (old @arms)[i].memory()
+    }
+  }
+
+  // Holding the cloak adds to a flipped arm's memory, up to its limit.
+  claim every i in 0..arm_count {
+    if is_held(pushes) and old @arms[i].is_flipped() and @arms[i].is_flipped() {
+      @arms[i].memory() == min(old @arms[i].memory() + 1, arm.most_memory)
     }
   }
 
