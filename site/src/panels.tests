@@ -90,3 +90,12 @@ test "Space still pushes the head after a click on the dial" {
   wait(400ms)
   expect flipped(tab) == 8
 }
+
+test "the dial has arms 1 to 4 on the right, as the squid does" {
+  tab = open_sea()
+  middle = tab.bounding_box(css(".hub"))
+  for number in 1..=8 {
+    seat = tab.bounding_box("Arm {number}, normal")
+    expect (seat.x + seat.width / 2 > middle.x + middle.width / 2) == (number <= 4)
+  }
+}

@@ -57,3 +57,17 @@ test "after random fiddling, the squid settles" {
   wait(6s)
   expect flipped(tab) == 0
 }
+
+test "after a pop, the arrow points to the animal, and the squid can be grabbed where it's drawn" {
+  tab = open_sea()
+  tab.resize(640, 600)
+  wait(100ms)
+  expect tab.color_at(canvas, 320, 57).r < 100
+  tab.press("space")
+  wait(4s)
+  expect tab.color_at(canvas, 320, 57).r > 100
+  tab.point_at(canvas, 320, 170)
+  tab.pointer_down()
+  wait(400ms)
+  expect flipped(tab) == 8
+}
