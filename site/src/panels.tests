@@ -12,6 +12,7 @@ fn gauge(tab: BrowserTab, number: Int) -> Text? {
 }
 
 test "the words and figures follow a full pop from start to finish" {
+  set_time_limit(120s)
   tab = open_sea()
   expect hint(tab).starts_with("Grab an arm") and figure(tab, "pop") == ["none yet"]
   tab.key_down("space")

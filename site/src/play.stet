@@ -1,6 +1,6 @@
 // The page's state, and the ways in which time, fingers and keys change it.
 import ./arm { hardest_push, tick_seconds }
-import ./camera { Camera, Lens }
+import ./camera { Lens }
 import ./cloak { ArmIndex }
 import ./geometry { Point, point }
 import ./hand { Hand, Target }
