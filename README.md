@@ -20,7 +20,7 @@ These are proved for any pushes in any order, by the claims in `cloak.stet` and 
 
 - **Each arm is either normal or flipped.** Its type has no third case.
 - **Each change makes exactly one flash,** and nothing else makes one. That holds for the list of flashes to paint, and for their count.
-- **An arm flips only when the push on it and its neighbors' pull overcome its resistance.** That goes for coming home too, when the resistance is the rubber's fading memory. An arm that's overcome always changes, unless a finger is pinning it inside out. How hard a neighbor pulls is only tested.
+- **An arm flips only when the push on it and its neighbors' pull overcome its resistance.** That goes for coming home too, when the resistance is the rubber's fading memory. An arm that's overcome always changes, unless a finger is pinning it inside out. A plain press is enough for any arm, and an arm that isn't pushed never turns out for just one neighbor, unless that's tugged harder than a plain press.
 - **A snap never releases more energy than its arm had stored.** It releases nine tenths, rounded down. All the work that was ever put in is still stored, was released or was lost as heat, and the energy of the squid's glide is never more than its snaps have released in all.
 - **The rubber remembers.** While the cloak is held, an arm that stays flipped gains memory, up to a limit.
 - **There's no perpetual motion.** With no push, no work is put in, no arm turns out, and every flipped arm's memory fades.
@@ -36,6 +36,9 @@ No test listens to the sound. The springy wobble, the fins, turning and the drif
 
 ## What the brief left open
 
+- The hardest push is 1000, a plain press is 480, and the arms' stiffness runs from 380 to 440.
+- A flipped neighbor pulls a normal arm by 170, and while the cloak is held, by two fifths of its tug too. A tug grows by 120 a tick, up to the push on its arm or nine tenths of a neighbor's tug.
+- A flipped arm is pulled home by 20 for each flipped neighbor, and by 40 for each normal one. A neighbor that has just snapped adds a recoil of 150, which fades by 30 a tick.
 - A finger anywhere on the cloak counts as holding all of its flipped arms.
 - A drag pushes harder by its length, whichever way it goes, and a flick follows through for up to 0.4 seconds.
 - A quick poke at the squid only dents it. A tapped key or dial button always finishes its press.

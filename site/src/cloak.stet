@@ -6,6 +6,7 @@ pub const arm_count = 8
 pub const most_stored = arm_count * arm.most_energy
 
 pub type ArmIndex = Int where 0 <= it < arm_count
+pub type Arms = [Arm; arm_count]
 pub type Pushes = [Force; arm_count]
 
 pub const no_pushes: Pushes = [0; arm_count]
@@ -18,7 +19,7 @@ pub data Flash { arm: ArmIndex, is_snap: Bool, stored: Int, released: Int }
   where 0 <= released <= stored
 
 pub type Cloak {
-  pub readonly arms: [Arm; arm_count] = [Arm.normal(0); arm_count],
+  pub readonly arms: Arms = [Arm.normal(0); arm_count],
   pub readonly work_done: Int = 0,
   pub readonly released: Int = 0,
   lost_as_heat: Int = 0,
@@ -33,7 +34,11 @@ pub fn Cloak.stored(self) -> Int { @arms.sum(it => it.energy()) }
 
 pub fn Cloak.flipped_count(self) -> Int { @arms.count(it => it.is_flipped()) }
 
-pub fn is_held(pushes: Pushes) -> Bool { pushes.any(push => push > 0) }
+pub fn is_held(pushes: Pushes) -> Bool {
+  claim result == (pushes != [0; arm_count])
+
+  pushes.any(push => push > 0)
+}
 
 pub fn Cloak.setting(self, index: ArmIndex, pushes: Pushes) -> Setting {
   Setting {
@@ -45,16 +50,46 @@ pub fn Cloak.setting(self, index: ArmIndex, pushes: Pushes) -> Setting {
   }
 }
 
+spec fn left_of(arms: Arms, index: ArmIndex) -> Arm {
+  arms[if index == 0 { 7 } else { index - 1 }]
+}
+
+spec fn right_of(arms: Arms, index: ArmIndex) -> Arm {
+  arms[if index == 7 { 0 } else { index + 1 }]
+}
+
+spec fn tug_of(limb: Arm) -> Int {
+  if limb is :flipped(stretch) { stretch.tug } else { 0 }
+}
+
+// The pulls that README.md gives. This mustn't call `arm.pull`, or a slip there would be here too.
+spec fn pull_on(limb: Arm, neighbor: Arm, is_touched: Bool) -> Int {
+  match neighbor {
+    :normal(recoil) => if limb is :flipped(_) { 40 + recoil } else { 0 }
+    :flipped(_) if limb is :flipped(_) => 20
+    :flipped(stretch) => 170 + if is_touched { stretch.tug * 2 / 5 } else { 0 }
+  }
+}
+
 // The brief's rule for a flip. A push helps an arm to turn out, and works against its coming home.
-spec fn is_overcome(arms: [Arm; arm_count], pushes: Pushes, index: ArmIndex) -> Bool {
+spec fn is_overcome(arms: Arms, pushes: Pushes, index: ArmIndex) -> Bool {
   is_touched = any push in pushes { push > 0 }
-  left = arms[if index == 0 { 7 } else { index - 1 }]
-  right = arms[if index == 7 { 0 } else { index + 1 }]
-  pulls = arm.pull(arms[index], left, is_touched) + arm.pull(arms[index], right, is_touched)
+  pulls = pull_on(arms[index], left_of(arms, index), is_touched)
+    + pull_on(arms[index], right_of(arms, index), is_touched)
   match arms[index] {
     :normal(_) => pushes[index] + pulls > stiffness[index]
     :flipped(stretch) => pulls - pushes[index] > stretch.memory
   }
+}
+
+// A tug builds up to the push on its arm, or to nine tenths of a neighbor's tug. Only an arm that's
+// held inside out has one.
+spec fn next_tug(arms: Arms, pushes: Pushes, index: ArmIndex) -> Int {
+  stays_out =
+    arms[index] is :flipped(_) and (pushes[index] > 0 or not is_overcome(arms, pushes, index))
+  if not stays_out or not is_held(pushes) { return 0 }
+  passed_on = max(tug_of(left_of(arms, index)), tug_of(right_of(arms, index))) * 9 / 10
+  min(tug_of(arms[index]) + 120, max(pushes[index], passed_on))
 }
 
 pub spec fn has_changed(before: Cloak, after: Cloak, index: ArmIndex) -> Bool {
@@ -68,6 +103,31 @@ pub fn Cloak.tick(edit self, pushes: Pushes) -> List<Flash> {
   claim every i in 0..arm_count {
     has_changed(old self, self, i)
       == (is_overcome(old @arms, pushes, i) and not ((old @arms)[i].is_flipped() and pushes[i] > 0))
+  }
+
+  // A pull depends on a tug or a recoil, so the rule for a flip is only as good as these two.
+  claim every i in 0..arm_count { tug_of(@arms[i]) == next_tug(old @arms, pushes, i) }
+  claim every i in 0..arm_count {
+    if @arms[i] is :normal(recoil) {
+      recoil == if (old @arms)[i] is :normal(earlier) { max(earlier - 30, 0) } else { 150 }
+    }
+  }
+
+  // No arm turns out for next to nothing. It takes a firm push, two flipped neighbors, or one
+  // that's being dragged harder than a plain press.
+  claim every i in 0..arm_count {
+    if @arms[i].is_flipped() and not (old @arms)[i].is_flipped() {
+      match (left_of(old @arms, i), right_of(old @arms, i)) {
+        (:normal(_), :normal(_)) => pushes[i] > 380
+        (:flipped(one), :normal(_)) | (:normal(_), :flipped(one)) => pushes[i] > 0 or one.tug > 480
+        (:flipped(_), :flipped(_)) => is_held(pushes)
+      }
+    }
+  }
+
+  // A plain press is enough for any arm, whatever its neighbors do.
+  claim every i in 0..arm_count {
+    if pushes[i] >= 480 { @arms[i].is_flipped() }
   }
 
   // Each change makes exactly one flash, and nothing else makes any.

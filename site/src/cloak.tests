@@ -19,6 +19,13 @@ test "a weak push flips nothing, however long it lasts" {
   expect arms_flipped_by(push_on(0, 400)) == []
 }
 
+test "each arm gives way to one more than its own stiffness" {
+  index = each(0..arm_count)
+  resistance = [400, 385, 425, 395, 440, 380, 430, 410][index]
+  expect arms_flipped_by(push_on(index, resistance)) == []
+  expect arms_flipped_by(push_on(index, resistance + 1)) == [index]
+}
+
 test "a gentle push flips just its own arm" {
   index = each(0..arm_count)
   expect arms_flipped_by(push_on(index, 480)) == [index]
