@@ -22,7 +22,7 @@ These are proved for any pushes in any order, by the claims in `cloak.stet` and 
 - **Each change makes exactly one flash,** and nothing else makes one. That holds for the list of flashes to paint, and for their count.
 - **An arm flips only when the push on it and its neighbors' pull overcome its resistance.** That goes for coming home too, when the resistance is the rubber's fading memory. An arm that's overcome always changes, unless a finger is pinning it inside out. A plain press is enough for any arm, and an arm that isn't pushed never turns out for just one neighbor, unless that's tugged harder than a plain press.
 - **A snap never releases more energy than its arm had stored.** It releases nine tenths, rounded down. All the work that was ever put in is still stored, was released or was lost as heat, and the energy of the squid's glide is never more than its snaps have released in all.
-- **The rubber remembers.** While the cloak is held, an arm that stays flipped gains memory, up to a limit.
+- **The rubber remembers.** An arm turns out with 200 mJ and a memory of 180. Each tick that the cloak is held adds one to both, up to 500 mJ and 480, and nothing else counts as work. Once it's let go, the energy stays and the memory fades by one a tick.
 - **There's no perpetual motion.** With no push, no work is put in, no arm turns out, and every flipped arm's memory fades.
 
 These are only tested:

@@ -92,8 +92,19 @@ spec fn next_tug(arms: Arms, pushes: Pushes, index: ArmIndex) -> Int {
   min(tug_of(arms[index]) + 120, max(pushes[index], passed_on))
 }
 
+// These two are about an arm that ends the tick flipped.
+spec fn gain(limb: Arm, is_touched: Bool) -> Int {
+  :flipped(stretch) = limb else return 200
+  if is_touched and stretch.energy < 500 { 1 } else { 0 }
+}
+
+spec fn next_memory(limb: Arm, is_touched: Bool) -> Int {
+  :flipped(stretch) = limb else return 180
+  if is_touched { min(stretch.memory + 1, 480) } else { stretch.memory - 1 }
+}
+
 pub spec fn has_changed(before: Cloak, after: Cloak, index: ArmIndex) -> Bool {
-  before.arms[index].is_flipped() != after.arms[index].is_flipped()
+  (before.arms[index] is :flipped(_)) != (after.arms[index] is :flipped(_))
 }
 
 // Moves every arm on by one tick. Each sees its neighbors as they were before the tick, so the
@@ -154,12 +165,17 @@ pub fn Cloak.tick(edit self, pushes: Pushes) -> List<Flash> {
     }
   }
 
-  // Holding the cloak adds to a flipped arm's memory, up to its limit.
+  // An arm gains only what turning out or being held gives it, and only that counts as work.
   claim every i in 0..arm_count {
-    if is_held(pushes) and old @arms[i].is_flipped() and @arms[i].is_flipped() {
-      @arms[i].memory() == min(old @arms[i].memory() + 1, arm.most_memory)
+    if @arms[i] is :flipped(stretch) {
+      stretch.memory == next_memory((old @arms)[i], is_held(pushes))
+        and stretch.energy == (old @arms)[i].energy() + gain((old @arms)[i], is_held(pushes))
     }
   }
+
+  claim @work_done - old @work_done == range_list(0, arm_count).sum(i => {
+    if @arms[i].is_flipped() { gain((old @arms)[i], is_held(pushes)) } else { 0 }
+  })
 
   before = copy self
   var flashes = List<Flash>()
