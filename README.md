@@ -53,6 +53,7 @@ It's all in site/src.
 | Files | What they hold |
 |-|-|
 | `arm`, `cloak`, `swim`, `toy` | The rules and their claims. Forces and energy are whole numbers, and time moves in ticks of 10 ms |
+| `rules` | A tick's rules written out again, for the proofs alone |
 | `hand` | Presses and drags, as a push on each arm |
 | `pose`, `shape` | The springs that chase the rules, and the 3D surface that they bend |
 | `sea`, `stranger`, `camera`, `world` | Everything around the squid |

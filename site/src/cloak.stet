@@ -1,6 +1,7 @@
 // The ring of eight arms, and the books that account for its energy. The brief's rules are the
 // claims in this file.
 import ./arm { Arm, Force, Setting }
+import ./rules { follows_rules, gain, left_of, right_of }
 
 pub const arm_count = 8
 pub const most_stored = arm_count * arm.most_energy
@@ -50,59 +51,6 @@ pub fn Cloak.setting(self, index: ArmIndex, pushes: Pushes) -> Setting {
   }
 }
 
-spec fn left_of(arms: Arms, index: ArmIndex) -> Arm {
-  arms[if index == 0 { 7 } else { index - 1 }]
-}
-
-spec fn right_of(arms: Arms, index: ArmIndex) -> Arm {
-  arms[if index == 7 { 0 } else { index + 1 }]
-}
-
-spec fn tug_of(limb: Arm) -> Int {
-  if limb is :flipped(stretch) { stretch.tug } else { 0 }
-}
-
-// The pulls that README.md gives. This mustn't call `arm.pull`, or a slip there would be here too.
-spec fn pull_on(limb: Arm, neighbor: Arm, is_touched: Bool) -> Int {
-  match neighbor {
-    :normal(recoil) => if limb is :flipped(_) { 40 + recoil } else { 0 }
-    :flipped(_) if limb is :flipped(_) => 20
-    :flipped(stretch) => 170 + if is_touched { stretch.tug * 2 / 5 } else { 0 }
-  }
-}
-
-// The brief's rule for a flip. A push helps an arm to turn out, and works against its coming home.
-spec fn is_overcome(arms: Arms, pushes: Pushes, index: ArmIndex) -> Bool {
-  is_touched = any push in pushes { push > 0 }
-  pulls = pull_on(arms[index], left_of(arms, index), is_touched)
-    + pull_on(arms[index], right_of(arms, index), is_touched)
-  match arms[index] {
-    :normal(_) => pushes[index] + pulls > stiffness[index]
-    :flipped(stretch) => pulls - pushes[index] > stretch.memory
-  }
-}
-
-// A tug builds up to the push on its arm, or to nine tenths of a neighbor's tug. Only an arm that's
-// held inside out has one.
-spec fn next_tug(arms: Arms, pushes: Pushes, index: ArmIndex) -> Int {
-  stays_out =
-    arms[index] is :flipped(_) and (pushes[index] > 0 or not is_overcome(arms, pushes, index))
-  if not stays_out or not is_held(pushes) { return 0 }
-  passed_on = max(tug_of(left_of(arms, index)), tug_of(right_of(arms, index))) * 9 / 10
-  min(tug_of(arms[index]) + 120, max(pushes[index], passed_on))
-}
-
-// These two are about an arm that ends the tick flipped.
-spec fn gain(limb: Arm, is_touched: Bool) -> Int {
-  :flipped(stretch) = limb else return 200
-  if is_touched and stretch.energy < 500 { 1 } else { 0 }
-}
-
-spec fn next_memory(limb: Arm, is_touched: Bool) -> Int {
-  :flipped(stretch) = limb else return 180
-  if is_touched { min(stretch.memory + 1, 480) } else { stretch.memory - 1 }
-}
-
 pub spec fn has_changed(before: Cloak, after: Cloak, index: ArmIndex) -> Bool {
   (before.arms[index] is :flipped(_)) != (after.arms[index] is :flipped(_))
 }
@@ -110,19 +58,7 @@ pub spec fn has_changed(before: Cloak, after: Cloak, index: ArmIndex) -> Bool {
 // Moves every arm on by one tick. Each sees its neighbors as they were before the tick, so the
 // order of the arms makes no difference.
 pub fn Cloak.tick(edit self, pushes: Pushes) -> List<Flash> {
-  // An arm changes exactly when its resistance is overcome, unless a finger pins it inside out.
-  claim every i in 0..arm_count {
-    has_changed(old self, self, i)
-      == (is_overcome(old @arms, pushes, i) and not ((old @arms)[i].is_flipped() and pushes[i] > 0))
-  }
-
-  // A pull depends on a tug or a recoil, so the rule for a flip is only as good as these two.
-  claim every i in 0..arm_count { tug_of(@arms[i]) == next_tug(old @arms, pushes, i) }
-  claim every i in 0..arm_count {
-    if @arms[i] is :normal(recoil) {
-      recoil == if (old @arms)[i] is :normal(earlier) { max(earlier - 30, 0) } else { 150 }
-    }
-  }
+  claim follows_rules(old @arms, pushes, @arms)
 
   // No arm turns out for next to nothing. It takes a firm push, two flipped neighbors, or one
   // that's being dragged harder than a plain press.
@@ -165,14 +101,7 @@ pub fn Cloak.tick(edit self, pushes: Pushes) -> List<Flash> {
     }
   }
 
-  // An arm gains only what turning out or being held gives it, and only that counts as work.
-  claim every i in 0..arm_count {
-    if @arms[i] is :flipped(stretch) {
-      stretch.memory == next_memory((old @arms)[i], is_held(pushes))
-        and stretch.energy == (old @arms)[i].energy() + gain((old @arms)[i], is_held(pushes))
-    }
-  }
-
+  // Only what the rules give an arm counts as work.
   claim @work_done - old @work_done == range_list(0, arm_count).sum(i => {
     if @arms[i].is_flipped() { gain((old @arms)[i], is_held(pushes)) } else { 0 }
   })

@@ -1,0 +1,81 @@
+// What a tick does to the arms, as README.md gives it. None of this runs: `Cloak.tick` is proved to
+// follow it. The numbers are written out again on purpose, so that a slip in the code's is caught.
+import ./arm { Arm }
+import ./cloak { ArmIndex, Arms, Pushes, arm_count, is_held }
+
+const stiffness = [400, 385, 425, 395, 440, 380, 430, 410]
+
+pub spec fn left_of(arms: Arms, index: ArmIndex) -> Arm {
+  arms[if index == 0 { 7 } else { index - 1 }]
+}
+
+pub spec fn right_of(arms: Arms, index: ArmIndex) -> Arm {
+  arms[if index == 7 { 0 } else { index + 1 }]
+}
+
+spec fn tug_of(limb: Arm) -> Int {
+  if limb is :flipped(stretch) { stretch.tug } else { 0 }
+}
+
+// The pulls that README.md gives. This mustn't call `arm.pull`, or a slip there would be here too.
+spec fn pull_on(limb: Arm, neighbor: Arm, is_touched: Bool) -> Int {
+  match neighbor {
+    :normal(recoil) => if limb is :flipped(_) { 40 + recoil } else { 0 }
+    :flipped(_) if limb is :flipped(_) => 20
+    :flipped(stretch) => 170 + if is_touched { stretch.tug * 2 / 5 } else { 0 }
+  }
+}
+
+// The brief's rule for a flip. A push helps an arm to turn out, and works against its coming home.
+spec fn is_overcome(arms: Arms, pushes: Pushes, index: ArmIndex) -> Bool {
+  is_touched = is_held(pushes)
+  pulls = pull_on(arms[index], left_of(arms, index), is_touched)
+    + pull_on(arms[index], right_of(arms, index), is_touched)
+  match arms[index] {
+    :normal(_) => pushes[index] + pulls > stiffness[index]
+    :flipped(stretch) => pulls - pushes[index] > stretch.memory
+  }
+}
+
+// An arm changes exactly when its resistance is overcome, unless a finger pins it inside out.
+spec fn ends_flipped(arms: Arms, pushes: Pushes, index: ArmIndex) -> Bool {
+  match arms[index] {
+    :normal(_) => is_overcome(arms, pushes, index)
+    :flipped(_) => pushes[index] > 0 or not is_overcome(arms, pushes, index)
+  }
+}
+
+spec fn next_recoil(limb: Arm) -> Int {
+  if limb is :normal(recoil) { max(recoil - 30, 0) } else { 150 }
+}
+
+// A tug builds up to the push on its arm, or to nine tenths of a neighbor's tug. Only an arm that's
+// held inside out has one.
+spec fn next_tug(arms: Arms, pushes: Pushes, index: ArmIndex) -> Int {
+  if arms[index] is :normal(_) or not is_held(pushes) { return 0 }
+  passed_on = max(tug_of(left_of(arms, index)), tug_of(right_of(arms, index))) * 9 / 10
+  min(tug_of(arms[index]) + 120, max(pushes[index], passed_on))
+}
+
+// These two are about an arm that ends the tick flipped.
+pub spec fn gain(limb: Arm, is_touched: Bool) -> Int {
+  :flipped(stretch) = limb else return 200
+  if is_touched and stretch.energy < 500 { 1 } else { 0 }
+}
+
+spec fn next_memory(limb: Arm, is_touched: Bool) -> Int {
+  :flipped(stretch) = limb else return 180
+  if is_touched { min(stretch.memory + 1, 480) } else { stretch.memory - 1 }
+}
+
+// All that one tick does to the arms.
+pub spec fn follows_rules(before: Arms, pushes: Pushes, after: Arms) -> Bool {
+  every i in 0..arm_count {
+    (after[i] is :flipped(_)) == ends_flipped(before, pushes, i) and match after[i] {
+      :normal(recoil) => recoil == next_recoil(before[i])
+      :flipped(stretch) => stretch.memory == next_memory(before[i], is_held(pushes))
+        and stretch.energy == before[i].energy() + gain(before[i], is_held(pushes))
+        and stretch.tug == next_tug(before, pushes, i)
+    }
+  }
+}
