@@ -23,7 +23,8 @@ These are proved for any pushes in any order, by the claims in `cloak.stet` and 
 - **An arm flips only when the push on it and its neighbors' pull overcome its resistance.** That goes for coming home too, when the resistance is the rubber's fading memory. An arm that's overcome always changes, unless a finger is pinning it inside out. A plain press is enough for any arm, and an arm that isn't pushed never turns out for just one neighbor, unless that's tugged harder than a plain press.
 - **A snap never releases more energy than its arm had stored.** It releases nine tenths, rounded down. All the work that was ever put in is still stored, was released or was lost as heat, and the energy of the squid's glide is never more than its snaps have released in all.
 - **The rubber remembers.** An arm turns out with 200 mJ and a memory of 180. Each tick that the cloak is held adds one to both, up to 500 mJ and 480, and nothing else counts as work. Once it's let go, the energy stays and the memory fades by one a tick.
-- **There's no perpetual motion.** With no push, no work is put in, no arm turns out, and every flipped arm's memory fades.
+- **A longer hold never makes the first snap come sooner, or any snap smaller,** so long as no arm changes during the extra time. An arm that flips late remembers only its own part of the hold, so it can snap sooner.
+- **There's no perpetual motion.** With no push, no work is put in, no arm turns out, and every arm is home within five seconds.
 
 These are only tested:
 
@@ -53,7 +54,7 @@ It's all in site/src.
 | Files | What they hold |
 |-|-|
 | `arm`, `cloak`, `swim`, `toy` | The rules and their claims. Forces and energy are whole numbers, and time moves in ticks of 10 ms |
-| `rules` | A tick's rules written out again, for the proofs alone |
+| `rules`, `holding` | For the proofs alone: a tick's rules written out again, and what follows over many ticks |
 | `hand` | Presses and drags, as a push on each arm |
 | `pose`, `shape` | The springs that chase the rules, and the 3D surface that they bend |
 | `sea`, `stranger`, `camera`, `world` | Everything around the squid |

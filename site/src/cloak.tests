@@ -60,6 +60,35 @@ test "a longer hold makes a later and bigger pop, up to three seconds" {
   expect pop_after_holding(2000) == (441, 3600)
 }
 
+type HoldTicks = Int where 1 <= it <= 350
+type Outcome { flipped: Int, delay: Int, released: Int }
+
+fn hold_and_let_go(pushes: Pushes, ticks: Int) -> Outcome {
+  var cloak = Cloak(), delay = 0
+  _ = run(edit cloak, pushes, ticks)
+  flipped = cloak.flipped_count()
+  while flipped > 0 and cloak.tick(no_pushes).is_empty() { delay += 1 }
+  _ = run(edit cloak, no_pushes, 500)
+  Outcome { flipped, delay, released: cloak.released }
+}
+
+// The proof in holding.stet leaves out a hold during which more arms flip.
+test "holding any push for longer never releases less" (
+  pushes: Pushes,
+  ticks: HoldTicks,
+  more: HoldTicks,
+) {
+  (short, long) = (hold_and_let_go(pushes, ticks), hold_and_let_go(pushes, ticks + more))
+  expect long.released >= short.released and long.flipped >= short.flipped
+  if long.flipped == short.flipped { expect long.delay >= short.delay }
+}
+
+test "an arm that joins a hold late remembers only its own part, so it can snap sooner" {
+  pushes: Pushes = [87, 0, 0, 0, 0, 381, 0, 411]
+  expect hold_and_let_go(pushes, 3) is Outcome { flipped: 3, delay: 123, .. }
+  expect hold_and_let_go(pushes, 5) is Outcome { flipped: 4, delay: 121, .. }
+}
+
 test "after a rush, the first snap takes the other arms with it" {
   var cloak = Cloak()
   _ = run(edit cloak, push_on(each(0..arm_count), 1000), 60)

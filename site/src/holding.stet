@@ -1,0 +1,125 @@
+// What the rules add up to over many ticks. A history has the arms as they were at each tick.
+import ./cloak { Arms, Pushes, arm_count, is_held, no_pushes }
+import ./rules { follows_rules }
+
+spec fn is_left_alone(history: [Arms]) -> Bool {
+  every tick in 1..history.size { follows_rules(history[tick - 1], no_pushes, history[tick]) }
+}
+
+// A hand stays on the cloak, and no arm changes.
+spec fn is_steady_hold(history: [Arms], pushes: [Pushes]) -> Bool {
+  history.size == pushes.size + 1 and every tick in 0..pushes.size {
+    is_held(pushes[tick])
+      and follows_rules(history[tick], pushes[tick], history[tick + 1])
+      and has_same_shape(history[tick], history[tick + 1])
+  }
+}
+
+spec fn has_same_shape(one: Arms, other: Arms) -> Bool {
+  every i in 0..arm_count { one[i].is_flipped() == other[i].is_flipped() }
+}
+
+// No arm is ever stuck inside out.
+pub proof fn comes_home_within_five_seconds(wait: [Arms]) {
+  require is_left_alone(wait) and wait.size > 500
+  claim every i in 0..arm_count { wait[500][i] is :normal(_) }
+
+  creeps(wait, 500)
+}
+
+// One hand lets go where `hold` begins, and another where it ends.
+pub proof fn longer_hold_pops_no_sooner_or_smaller(
+  hold: [Arms],
+  pushes: [Pushes],
+  after_short: [Arms],
+  after_long: [Arms],
+) {
+  require is_steady_hold(hold, pushes)
+  require is_left_alone(after_short) and after_short.size > 0 and after_short[0] == hold[0]
+  require is_left_alone(after_long)
+    and after_long.size == after_short.size
+    and after_long[0] == hold[pushes.size]
+
+  // For as long as no arm has snapped after the short hold, none has after the long one.
+  claim every tick in 0..after_short.size {
+    if has_same_shape(after_short[tick], hold[0]) { has_same_shape(after_long[tick], hold[0]) }
+  } by {
+    if has_same_shape(after_short[tick], hold[0]) { stays_tighter(after_short, after_long, tick) }
+  }
+
+  // Whenever an arm does snap, it has at least as much stored after the long hold.
+  claim every one in 0..after_short.size {
+    every other in 0..after_long.size {
+      every i in 0..arm_count {
+        if after_long[other][i].is_flipped() {
+          after_long[other][i].energy() >= after_short[one][i].energy()
+        }
+      }
+    }
+  }
+
+  winds_tighter(hold, pushes, pushes.size)
+  prove every tick in 0..after_short.size {
+    has_crept(after_short[0], after_short[tick], tick)
+  } by {
+    creeps(after_short, tick)
+  }
+
+  prove every tick in 0..after_long.size { has_crept(after_long[0], after_long[tick], tick) } by {
+    creeps(after_long, tick)
+  }
+}
+
+// An arm that's still flipped has kept its energy, and has lost one of its memory for each tick.
+spec fn has_crept(start: Arms, now: Arms, ticks: Int) -> Bool {
+  every i in 0..arm_count {
+    if now[i].is_flipped() {
+      start[i].is_flipped()
+        and now[i].energy() == start[i].energy()
+        and now[i].memory() == start[i].memory() - ticks
+    }
+  }
+}
+
+proof fn creeps(wait: [Arms], tick: Int) {
+  require is_left_alone(wait) and 0 <= tick < wait.size
+  claim has_crept(wait[0], wait[tick], tick)
+
+  if tick > 0 { creeps(wait, tick - 1) }
+}
+
+spec fn is_as_tight(tight: Arms, slack: Arms) -> Bool {
+  every i in 0..arm_count {
+    match (tight[i], slack[i]) {
+      (:flipped(more), :flipped(less)) => more.memory >= less.memory and more.energy >= less.energy
+      (:normal(fainter), :normal(stronger)) => fainter <= stronger
+      else => false
+    }
+  }
+}
+
+proof fn winds_tighter(hold: [Arms], pushes: [Pushes], tick: Int) {
+  require is_steady_hold(hold, pushes) and 0 <= tick < hold.size
+  claim is_as_tight(hold[tick], hold[0])
+
+  if tick > 0 {
+    winds_tighter(hold, pushes, tick - 1)
+    prove follows_rules(hold[tick - 1], pushes[tick - 1], hold[tick])
+  }
+}
+
+proof fn stays_tighter(slack: [Arms], tight: [Arms], tick: Int) {
+  require is_left_alone(slack)
+    and is_left_alone(tight)
+    and 0 <= tick < slack.size
+    and slack.size == tight.size
+  require is_as_tight(tight[0], slack[0]) and has_same_shape(slack[tick], slack[0])
+  claim is_as_tight(tight[tick], slack[tick])
+
+  if tick > 0 {
+    creeps(slack, tick - 1)
+    prove follows_rules(slack[tick - 1], no_pushes, slack[tick])
+    prove follows_rules(tight[tick - 1], no_pushes, tight[tick])
+    stays_tighter(slack, tight, tick - 1)
+  }
+}
