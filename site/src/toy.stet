@@ -2,6 +2,7 @@
 import ./arm { tick_seconds }
 import ./cloak { Cloak, Flash, Pushes, arm_count }
 import ./pose { Pose }
+import ./rules { follows_rules }
 import ./swim { Swim }
 
 pub const flare_ticks = 50
@@ -25,7 +26,7 @@ pub type Toy {
   pub readonly flares: List<Flare> = [],
   pub readonly flash_count: Int = 0,
 }
-  claim every flare in @flares { flare.tick <= @ticks }
+  claim every flare in @flares { 0 <= @ticks - flare.tick < flare_ticks }
   // The squid never moves with more energy than its snaps gave it, or than a hand put in.
   claim @swim.energy <= @cloak.released <= @cloak.work_done
   claim @pop.released <= @pop.stored
@@ -35,6 +36,9 @@ pub fn Toy.new() -> Toy { Toy {} }
 pub fn Toy.is_held(self) -> Bool { cloak.is_held(@pushes) }
 
 pub fn Toy.tick(edit self, pushes: Pushes) -> List<Flash> {
+  claim follows_rules(old @cloak.arms, pushes, @cloak.arms) and @pushes == pushes
+  claim @ticks == old @ticks + 1
+
   // Each change puts exactly one new flash on the screen, and adds one to the count.
   claim every i in 0..arm_count {
     @flares.count(flare => flare.tick == @ticks and flare.flash.arm == i)
@@ -42,6 +46,20 @@ pub fn Toy.tick(edit self, pushes: Pushes) -> List<Flash> {
   }
 
   claim @flash_count == old @flash_count + @flares.count(flare => flare.tick == @ticks)
+
+  // An older flare stays as it is until it's half a second old, and the new ones are those
+  // returned.
+  claim @flares
+    == (old @flares).filter(flare => @ticks - flare.tick < 50)
+      + result.map(flash => Flare { flash, tick: @ticks })
+  claim every flash in result {
+    flash.is_snap == (old @cloak.arms)[flash.arm].is_flipped()
+      and flash.released == (old @cloak.arms)[flash.arm].energy() * 9 / 10
+  }
+
+  // The squid is shot with all that this tick's snaps released and no more, less the water's drag.
+  spec launched = old @swim.energy + result.sum(flash => flash.released)
+  claim @swim.energy == max(launched - launched / 80 - 2, 0)
 
   flashes = @cloak.tick(pushes)
   now = @ticks + 1
@@ -58,7 +76,8 @@ pub fn Toy.tick(edit self, pushes: Pushes) -> List<Flash> {
 }
 
 fn launch(edit body: Swim, edit pop: Pop, flashes: [Flash], now: Int) {
-  claim body.energy <= old body.energy + flashes.sum(flash => flash.released)
+  proved require every flash in flashes { flash.is_snap or flash.released == 0 }
+  claim body.energy == old body.energy + flashes.sum(flash => flash.released)
   claim if old pop.released <= old pop.stored { pop.released <= pop.stored }
 
   for flash in flashes {

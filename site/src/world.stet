@@ -2,6 +2,7 @@
 import ./camera { Camera }
 import ./cloak { Flash, Pushes }
 import ./geometry { Point }
+import ./rules { follows_rules }
 import ./sea { Sea }
 import ./stranger { Stranger }
 import ./toy { Toy }
@@ -18,6 +19,14 @@ pub data World {
 
 // The squid watches the pointer if there's one to watch, and otherwise the other animal.
 pub fn World.tick(edit self, pushes: Pushes, pointer: Point?, is_calm: Bool) -> List<Flash> {
+  // The squid moves on by just one tick, with these pushes, and each change is passed on once.
+  claim @squid.ticks == old @squid.ticks + 1
+  claim follows_rules(old @squid.cloak.arms, pushes, @squid.cloak.arms)
+  claim every i in 0..cloak.arm_count {
+    result.count(flash => flash.arm == i)
+      == if cloak.has_changed(old @squid.cloak, @squid.cloak, i) { 1 } else { 0 }
+  }
+
   flashes = @squid.tick(pushes)
   @water.tick(@squid.swim)
   if @other.tick(@squid.swim) { @meetings += 1 }
