@@ -19,7 +19,7 @@ It's written in Stet, whose pages are experimental, and it has been tried only i
 These are proved for any pushes in any order, by the claims in `cloak.stet` and `toy.stet`.
 
 - **Each arm is either normal or flipped.** Its type has no third case.
-- **Each change makes exactly one flash,** and nothing else makes one. That holds for the list of flashes to paint, and for their count. A flash stays in that list, once, for half a second.
+- **Each change makes exactly one flash,** and nothing else makes one. That holds for the list of flashes to paint, and for their count. A flash stays in that list, once, for half a second, and painting a frame paints each one in the list once. How it looks, and where, is only tested.
 - **An arm flips only when the push on it and its neighbors' pull overcome its resistance.** That goes for coming home too, when the resistance is the rubber's fading memory. An arm that's overcome always changes, unless a finger is pinning it inside out. A plain press is enough for any arm, and an arm that isn't pushed never turns out for just one neighbor, unless that's tugged harder than a plain press.
 - **A snap never releases more energy than its arm had stored.** It releases nine tenths, rounded down. All the work that was ever put in is still stored, was released or was lost as heat. The squid's glide gains just what its snaps release, and the water only takes energy away.
 - **The rubber remembers.** An arm turns out with 200 mJ and a memory of 180. Each tick that the cloak is held adds one to both, up to 500 mJ and 480, and nothing else counts as work. Once it's let go, the energy stays and the memory fades by one a tick.

@@ -50,6 +50,37 @@ test "a flip shows a flash, which fades" {
   expect count_across(tab, :light, 190, 230, 112) <= 2
 }
 
+// A flash has a white heart that's too big for an arm's lamp or a speck.
+fn has_flash_at(tab: BrowserTab, x: Int, y: Int) -> Bool {
+  [(-7, 0), (7, 0), (0, -9), (0, 9)].all(
+    ((right, down)) => stuff_at(tab, x + right, y + down) == :light
+  )
+}
+
+test "all eight arms flash pink as they turn out, and blue as they snap home" {
+  tab = open_sea()
+  tab.resize(640, 600)
+  tab.press("space")
+  wait(200ms)
+
+  // The arms' tips were read from `tab.screenshot`.
+  rising_tips = [
+    (411, 275), (552, 241), (532, 236), (412, 166), (228, 162), (122, 153), (97, 251), (224, 328),
+  ]
+  for (x, y) in rising_tips { expect has_flash_at(tab, x, y) }
+  pink = tab.color_at(canvas, 97, 226)
+  expect pink.r > pink.g
+
+  wait(1500ms)
+  falling_tips = [
+    (377, 389), (460, 349), (441, 346), (376, 278), (260, 268), (176, 301), (180, 351), (268, 400),
+  ]
+  for (x, y) in falling_tips { expect has_flash_at(tab, x, y) }
+  blue = tab.color_at(canvas, 156, 301)
+  expect blue.g > blue.r + 50
+  for (x, y) in rising_tips { expect not has_flash_at(tab, x, y) }
+}
+
 test "after random fiddling, the squid settles" {
   set_time_limit(120s)
   tab = open_sea()

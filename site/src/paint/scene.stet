@@ -15,6 +15,12 @@ import ./water { Lamps }
 const white = rgb(255, 255, 255)
 
 pub fn paint(pen: Pen, lens: Lens, lamps: Lamps, shown: World) {
+  // Each flare in the list is painted once, in its turn.
+  claim flare.calls.size == shown.squid.flares.size
+  claim before flare(_, painted, _, now) {
+    shown.squid.flares.get(flare.calls.size) == painted and now == shown.squid.ticks
+  }
+
   seconds = shown.squid.pose.seconds
   pen.line_cap = :round
   pen.line_join = :round
@@ -64,6 +70,8 @@ fn face(animal: Toy, gaze: Point) -> Face {
 
 // A flash is pink when an arm turns out, and blue when it snaps home.
 fn flare(pen: Pen, shown: Flare, surface: Shape, now: Int) {
+  claim brush.ring.calls.size == 1
+
   fade = (1 - F64(now - shown.tick) / F64(flare_ticks)).powi(2)
   line = surface.arms[shown.flash.arm]
   center = shape.flat(line[line.size - 1])
