@@ -25,6 +25,7 @@ These are proved for any pushes in any order, by the claims in `cloak.stet` and 
 - **The rubber remembers.** An arm turns out with 200 mJ and a memory of 180. Each tick that the cloak is held adds one to both, up to 500 mJ and 480, and nothing else counts as work. Once it's let go, the energy stays and the memory fades by one a tick.
 - **A longer hold never makes the first snap come sooner, or any snap smaller,** so long as no arm changes during the extra time. An arm that flips late remembers only its own part of the hold, so it can snap sooner.
 - **There's no perpetual motion.** With no push, no work is put in, no arm turns out, and every arm is home within five seconds.
+- **Time is the same on every screen.** Frames of any length add up to one tick for each 10 ms. A stalled frame counts as a quarter of a second, so no flash can come and go between two frames.
 
 These are only tested:
 
@@ -55,6 +56,7 @@ It's all in site/src.
 |-|-|
 | `arm`, `cloak`, `swim`, `toy` | The rules and their claims. Forces and energy are whole numbers, and time moves in ticks of 10 ms |
 | `rules`, `holding` | For the proofs alone: a tick's rules written out again, and what follows over many ticks |
+| `pace` | A screen's frames, as ticks |
 | `hand` | Presses and drags, as a push on each arm |
 | `pose`, `shape` | The springs that chase the rules, and the 3D surface that they bend |
 | `sea`, `stranger`, `camera`, `world` | Everything around the squid |

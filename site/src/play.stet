@@ -1,9 +1,10 @@
 // The page's state, and the ways in which time, fingers and keys change it.
-import ./arm { hardest_push, tick_seconds }
+import ./arm { hardest_push }
 import ./camera { Lens }
 import ./cloak { ArmIndex }
 import ./geometry { Point, point }
 import ./hand { Hand, Target }
+import ./pace { Pace }
 import ./sea { Sea }
 import ./shape { Shape }
 import ./sound
@@ -15,25 +16,18 @@ const force_per_pixel = 3.8
 // A finger that means to stay still wanders by about this many pixels.
 const drag_slack = 10.0
 
-// A hidden tab gets no frames, so a longer gap than this counts as a short one.
-const longest_frame = 0.25
-
 pub var scene = World { water: Sea(Random.below(1_000_000)) }
 var fingers = Hand()
 var press_places = Map<Int, Point>()
-var spare_seconds = 0.0
+var frames = Pace()
 
 // Where the pointer is, measured from the squid so that it stays true as the squid swims.
 var pointer_offset: Point? = none
 
 pub fn lens(size: Point) -> Lens { @scene.camera.lens(size) }
 
-pub fn advance(seconds: F64) {
-  @spare_seconds += seconds.clamp(0, longest_frame)
-  while @spare_seconds >= tick_seconds {
-    @spare_seconds -= tick_seconds
-    tick()
-  }
+pub fn advance_to(milliseconds: F64) {
+  for _ in 0..@frames.frame((milliseconds * 1000).round().to_int_clamped()) { tick() }
 }
 
 fn tick() {

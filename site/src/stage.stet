@@ -11,12 +11,9 @@ const most_pixels = 4_000_000.0
 fn animate(canvas: HTMLCanvasElement) {
   pen = canvas.get_context("2d", alpha: false) else return
   lamps = Lamps()
-  var last_frame = await Window.next_frame()
   loop {
+    play.advance_to(await Window.next_frame())
     draw(canvas, pen, lamps)
-    now = await Window.next_frame()
-    play.advance((now - last_frame) / 1000)
-    last_frame = now
   }
 }
 

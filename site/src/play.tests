@@ -1,0 +1,27 @@
+// How the page's time follows the screen's frames.
+import test_tabs { BrowserTab, css, wait }
+import ./helpers { flipped, open_sea }
+
+with test_tabs
+
+fn stored(tab: BrowserTab) -> Text { tab.texts(css(".stored dd"))[0] }
+
+test "the toy keeps the same time on a slow screen and on a fast one" {
+  set_time_limit(120s)
+  tab = open_sea(frames_a_second: each(5, 120))
+  tab.key_down("space")
+  wait(400ms)
+
+  // The arms turn out with 1.6 J, after 17.5 ticks on average, and then gain 8 mJ a tick.
+  expect stored(tab) == "1.78 J"
+}
+
+test "a stalled frame counts as a quarter of a second, so no flash ends unseen" {
+  tab = open_sea(frames_a_second: 1)
+  wait(800ms)
+  tab.key_down("space")
+  wait(1s)
+  expect stored(tab) == "1.66 J"
+  wait(1s)
+  expect stored(tab) == "1.86 J"
+}
