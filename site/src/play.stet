@@ -112,3 +112,11 @@ task let_go_on_blur {
     let_go()
   }
 }
+
+// A hidden tab gets no frames, and the gap that it leaves mustn't count as a stall.
+task skip_hidden_time {
+  loop {
+    await Window.wait_for(["visibilitychange"])
+    @frames = Pace()
+  }
+}

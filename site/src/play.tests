@@ -25,3 +25,18 @@ test "a stalled frame counts as a quarter of a second, so no flash ends unseen" 
   wait(1s)
   expect stored(tab) == "1.86 J"
 }
+
+test "time stops while the tab is hidden" {
+  tab = open_sea()
+  tab.press("space")
+  wait(1500ms)
+
+  // The pop is between 100 and 200 ms away.
+  tab.hide()
+  wait(each(200ms, 1m))
+  tab.show()
+  wait(100ms)
+  expect flipped(tab) == 8
+  wait(100ms)
+  expect flipped(tab) == 0
+}
