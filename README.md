@@ -26,6 +26,7 @@ These are proved for any pushes in any order, by the claims in `cloak.stet` and 
 - **A longer hold never makes the first snap come sooner, or any snap smaller,** so long as no arm changes during the extra time. An arm that flips late remembers only its own part of the hold, so it can snap sooner.
 - **There's no perpetual motion.** With no push, no work is put in, no arm turns out, and every arm is home within five seconds.
 - **Time is the same on every screen.** Frames of any length add up to one tick for each 10 ms. A stalled frame counts as a quarter of a second, so no flash can come and go between two frames.
+- **With reduced motion, every tick leaves the zoom the same.** Noticing that the device asks for it is only tested.
 
 These are only tested:
 

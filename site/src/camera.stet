@@ -4,7 +4,7 @@ import ./stranger { greeting_offset }
 import ./swim { Swim }
 
 const widest_zoom = 0.5
-const calm_zoom = 0.6
+pub const calm_zoom = 0.6
 
 pub data Lens { size: Point, focus: Point, scale: F64 }
 
@@ -25,9 +25,9 @@ pub fn Lens.shows(self, at: Point, radius: F64) -> Bool {
 }
 
 // The camera trails the squid, and draws back as it speeds up, so that a pop looks like a leap.
-pub type Camera { focus: Point = geometry.origin, zoom: F64 = 1 }
+pub type Camera { focus: Point = geometry.origin, pub readonly zoom: F64 }
 
-pub fn Camera.new() -> Camera { Camera {} }
+pub fn Camera.new(is_calm: Bool = false) -> Camera { Camera { zoom: if is_calm { calm_zoom } else { 1 } } }
 
 pub fn Camera.lens(self, size: Point) -> Lens { Lens(size, @focus, @zoom) }
 

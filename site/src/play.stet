@@ -1,6 +1,6 @@
 // The page's state, and the ways in which time, fingers and keys change it.
 import ./arm { hardest_push }
-import ./camera { Lens }
+import ./camera { Camera, Lens }
 import ./cloak { ArmIndex }
 import ./geometry { Point, point }
 import ./hand { Hand, Target }
@@ -16,13 +16,15 @@ const force_per_pixel = 3.8
 // A finger that means to stay still wanders by about this many pixels.
 const drag_slack = 10.0
 
-pub var scene = World { water: Sea(Random.below(1_000_000)) }
+pub var scene = World { water: Sea(Random.below(1_000_000)), camera: Camera(is_calm: is_calm()) }
 var fingers = Hand()
 var press_places = Map<Int, Point>()
 var frames = Pace()
 
 // Where the pointer is, measured from the squid so that it stays true as the squid swims.
 var pointer_offset: Point? = none
+
+fn is_calm() -> Bool { Window.matches_media("(prefers-reduced-motion: reduce)") }
 
 pub fn lens(size: Point) -> Lens { @scene.camera.lens(size) }
 
@@ -32,8 +34,7 @@ pub fn advance_to(milliseconds: F64) {
 
 fn tick() {
   (place, meetings) = (@scene.squid.swim.position, @scene.meetings)
-  is_calm = Window.matches_media("(prefers-reduced-motion: reduce)")
-  flashes = @scene.tick(@fingers.tick(), @pointer_offset.map(offset => place + offset), is_calm)
+  flashes = @scene.tick(@fingers.tick(), @pointer_offset.map(offset => place + offset), is_calm())
   for flash in flashes { sound.flash(flash) }
   if @scene.meetings > meetings { sound.chime() }
 }

@@ -102,3 +102,21 @@ test "after a pop, the arrow points to the animal, and the squid can be grabbed 
   wait(400ms)
   expect flipped(tab) == 8
 }
+
+// The head is 100 pixels wide at a zoom of 1, and about 60 at the zoom that a calm camera keeps.
+fn head_width(tab: BrowserTab) -> Int { 4 * count_across(tab, :smooth_skin, 110, 270, 245) }
+
+test "reduced motion holds the zoom from when it's asked for, and from a page's first frame" {
+  tab = open_sea()
+  expect head_width(tab) == 100
+  tab.set_reduced_motion(true)
+  wait(100ms)
+  expect head_width(tab) == 64
+  tab.reload()
+  expect head_width(tab) == 64
+  wait(300ms)
+  expect head_width(tab) == 64
+  tab.set_reduced_motion(false)
+  wait(1s)
+  expect head_width(tab) > 80
+}

@@ -27,6 +27,8 @@ pub fn World.tick(edit self, pushes: Pushes, pointer: Point?, is_calm: Bool) -> 
       == if cloak.has_changed(old @squid.cloak, @squid.cloak, i) { 1 } else { 0 }
   }
 
+  claim if is_calm { @camera.zoom == camera.calm_zoom }
+
   flashes = @squid.tick(pushes)
   @water.tick(@squid.swim)
   if @other.tick(@squid.swim) { @meetings += 1 }
