@@ -27,6 +27,7 @@ These are proved for any pushes in any order, by the claims in `cloak.stet` and 
 - **There's no perpetual motion.** With no push, no work is put in, no arm turns out, and every arm is home within five seconds.
 - **Time is the same on every screen.** Frames of any length add up to one tick for each 10 ms. A stalled frame counts as a quarter of a second, so no flash can come and go between two frames.
 - **With reduced motion, every tick leaves the zoom the same.** Noticing that the device asks for it is only tested.
+- **A muted page gives the speaker no tones,** and one that isn't muted passes on each one.
 
 These are only tested:
 
@@ -35,7 +36,7 @@ These are only tested:
 - the glide's speed and distance, steering, the camera, the specks and finding the animals
 - the words, the figures and the layout, and a few pixels of the dome, the spines, a flash and the arrow
 
-No test listens to the sound. The springy wobble, the fins, turning and the drift of the specks are animation, and aren't counted as energy.
+The tests of sound listen to a fake speaker, so nothing checks the Web Audio calls in `speaker.stet`, beyond their not failing. The springy wobble, the fins, turning and the drift of the specks are animation, and aren't counted as energy.
 
 ## What the brief left open
 
@@ -47,6 +48,7 @@ No test listens to the sound. The springy wobble, the fins, turning and the drif
 - A quick poke at the squid only dents it. A tapped key or dial button always finishes its press.
 - Time stops while the tab is hidden. Leaving the window or opening the help lets go of the squid.
 - If the device asks for reduced motion, the camera doesn't zoom. The squid still swims.
+- Muting cuts off a tone that's still sounding, and mutes the page's other tabs too.
 - Only the mute setting lasts through a reload.
 
 ## The code
@@ -62,7 +64,7 @@ It's all in site/src.
 | `pose`, `shape` | The springs that chase the rules, and the 3D surface that they bend |
 | `sea`, `stranger`, `camera`, `world` | Everything around the squid |
 | `paint/` | The canvas drawing |
-| `play`, `sound` | The page's state, input and noises |
+| `play`, `sound`, `speaker` | The page's state, input and noises |
 | `app`, `stage`, `panels`, `help`, `readings` | The views, and their words |
 
 The page uses Stet's look, icons, dialog and tooltips. It leaves out widgets/shortcuts, which doesn't report a key's release, and holding a key is the point here. It leaves out widgets/toasts too, because an animal's name belongs in the hint line for as long as the animal stays.

@@ -6,7 +6,13 @@ import ./panels { Dial, Figures }
 import ./play
 import ./readings
 import ./sound
+import ./speaker { BrowserSpeaker, Speaker }
 import ./stage { Stage }
+
+with Speaker = BrowserSpeaker {}
+
+// No tone gets around the one function that checks for the mute.
+claim never uses Speaker.play except [sound.tone]
 
 var shows_help = false
 
@@ -19,12 +25,12 @@ view Page() {
   <main
     class="dark"
     on.keydown={
-      sound.wake()
+      speaker.wake()
       play.key_down(event)
     }
     on.keyup={play.key_up(event)}
-    on.pointerdown={sound.wake()}
-    on.pointerup={sound.wake()}
+    on.pointerdown={speaker.wake()}
+    on.pointerup={speaker.wake()}
   >
     <Stage/>
     <hgroup>

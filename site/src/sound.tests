@@ -1,0 +1,65 @@
+import test_tabs { BrowserTab, role, wait }
+import ./helpers { flipped, open_sea }
+
+type FakeSpeaker {}
+
+FakeSpeaker is Speaker {
+  fn play(self, _note: Tone) {}
+
+  fn hush(self) {}
+}
+
+with test_tabs, Speaker = FakeSpeaker {}
+
+fn flip_and_snap(tab: BrowserTab) {
+  tab.press("2")
+  wait(400ms)
+  expect flipped(tab) == 1
+  wait(1s)
+  expect flipped(tab) == 0
+}
+
+test "a flip plays one tone and a snap plays two, on the arm's own side" {
+  flip_and_snap(open_sea())
+  expect Speaker.play.calls.size == 3 and Speaker.hush.calls.is_empty()
+  expect Speaker.play.calls.all(call => call.args.note.volume > 0 and call.args.note.pan > 0)
+}
+
+test "a muted page is silent, even after a reload, until it's unmuted" {
+  set_time_limit(120s)
+  tab = open_sea(frames_a_second: 5)
+  tab.click(role(:button, "Mute"))
+  flip_and_snap(tab)
+  tab.reload()
+  flip_and_snap(tab)
+  expect Speaker.play.calls.is_empty()
+  tab.click(role(:button, "Unmute"))
+  flip_and_snap(tab)
+  expect Speaker.play.calls.size == 3
+}
+
+test "meeting an animal plays a chime of four notes, unless the page is muted" {
+  set_time_limit(120s)
+  is_muted = each(false, true)
+  tab = open_sea(frames_a_second: 5)
+  if is_muted { tab.click(role(:button, "Mute")) }
+  for _ in 0..2 {
+    tab.press("space")
+    wait(4s)
+  }
+
+  expect tab.is_visible("1 of 5")
+  expect Speaker.play.calls.size == if is_muted { 0 } else { 2 * 8 * 3 + 4 }
+}
+
+test "muting cuts off what's sounding, even from another tab" {
+  tab = open_sea()
+  expect Speaker.hush.calls.is_empty()
+  if each(true, false) {
+    tab.click(role(:button, "Mute"))
+  } else {
+    tab.store(:local, "sound", "false")
+  }
+
+  expect Speaker.hush.calls.size == 1
+}
