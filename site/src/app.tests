@@ -42,6 +42,15 @@ test "a short drag leaves the cloak lopsided, and a long one turns it all" {
   expect flipped(tab) == 8
 }
 
+test "a drag counts by its length, whichever way it goes" {
+  tab = open_sea()
+  press_right_arm(tab)
+  (x, y) = each((340.0, 380.0), (276.0, 412.0))
+  tab.point_at(canvas, x, y)
+  wait(800ms)
+  expect flipped(tab) == 3
+}
+
 test "a flick follows through" {
   tab = open_sea()
   press_right_arm(tab)
@@ -95,11 +104,14 @@ test "the help lets go of a held key, and the keys work again once it's closed" 
   expect flipped(tab) == 8 and not tab.is_visible(role(:dialog, "How to play"))
 }
 
-test "muting lasts through a reload" {
+test "muting lasts through a reload, and nothing else does" {
   tab = open_sea()
+  tab.press("space")
+  wait(300ms)
   tab.click(role(:button, "Mute"))
   tab.reload()
   expect tab.is_visible(role(:button, "Unmute"))
+  expect flipped(tab) == 0 and tab.stored_keys(:local) == ["sound"]
 }
 
 test "nothing overlaps or leaves the window, on a phone or a desktop" {

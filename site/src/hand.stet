@@ -63,6 +63,16 @@ pub fn Hand.cancel(edit self, source: Source) { @grips.retain(grip => not grip.i
 
 // Moves on by one tick, and gives the pushes during it.
 pub fn Hand.tick(edit self) -> Pushes {
+  // An arm is pushed just when a grip is on it or on the head.
+  claim every i in 0..arm_count {
+    (result[i] > 0) == any grip in @grips { grip.target == :head or grip.target == :arm(i) }
+  }
+
+  // Fingers don't add up, so without a drag no push is harder than a plain press.
+  claim if every grip in @grips { grip.drag == 0 } {
+    every push in result { push <= 480 }
+  }
+
   @grips.retain(grip => grip.phase != :finishing(0))
   for edit grip in @grips {
     grip.press = min(grip.press + press_growth, gentle_push)

@@ -54,3 +54,58 @@ test "grabbing twice leaves one grip, which one release ends" {
   hand.release(finger)
   expect hand.tick() == cloak.no_pushes
 }
+
+type Finger = Int where 1 <= it <= 3
+
+type Gesture =
+  | grab(Finger, Target)
+  | drag(Finger, Force)
+  | lift(Finger, finishes_press: Bool)
+  | cancel(Finger)
+  | wait(u8)
+
+test "however three fingers fiddle, only those still down push 0.4 s later" (gestures: [Gesture]) {
+  var hand = Hand(), down = Map<Int, (Target, Int)>()
+  for gesture in gestures {
+    match gesture {
+      :grab(id, target) => {
+        hand.grab(:pointer(id), target)
+        if down.get(id)?.0 != target { down[id] = (target, 0) }
+      }
+      :drag(id, force) => {
+        hand.drag(:pointer(id), force)
+        if edit down.get(id) is some(held) { held.1 = force }
+      }
+      :lift(id, finishes_press) => {
+        hand.release(:pointer(id), finishes_press: finishes_press)
+        _ = down.swap_remove(id)
+      }
+      :cancel(id) => {
+        hand.cancel(:pointer(id))
+        _ = down.swap_remove(id)
+      }
+      :wait(ticks) => for _ in 0..ticks { _ = hand.tick() }
+    }
+  }
+
+  for index, push in after(edit hand, 41) {
+    var hardest = 0
+    for _, (target, drag) in down {
+      if target == :head or target == :arm(index) { hardest = max(hardest, 480 + drag) }
+    }
+
+    expect push == min(hardest, 1000)
+  }
+}
+
+test "a key flips its arm however soon it's let go" {
+  (index, ticks_down) = (each(0..arm_count), each(0..25))
+  var hand = Hand(), rubber = cloak.Cloak()
+  hand.grab(:key("Digit1"), :arm(index))
+  for tick in 0..30 {
+    if tick == ticks_down { hand.release(:key("Digit1"), finishes_press: true) }
+    _ = rubber.tick(hand.tick())
+  }
+
+  expect rubber.arms[index].is_flipped() and rubber.flipped_count() == 1
+}
