@@ -66,6 +66,7 @@ pub proof fn longer_hold_pops_no_sooner_or_smaller(
   }
 
   prove every tick in 0..after_long.size { has_crept(after_long[0], after_long[tick], tick) } by {
+    // The same induction covers both waits.
     creeps(after_long, tick)
   }
 }
@@ -102,10 +103,7 @@ proof fn winds_tighter(hold: [Arms], pushes: [Pushes], tick: Int) {
   require is_steady_hold(hold, pushes) and 0 <= tick < hold.size
   claim is_as_tight(hold[tick], hold[0])
 
-  if tick > 0 {
-    winds_tighter(hold, pushes, tick - 1)
-    prove follows_rules(hold[tick - 1], pushes[tick - 1], hold[tick])
-  }
+  if tick > 0 { winds_tighter(hold, pushes, tick - 1) }
 }
 
 proof fn stays_tighter(slack: [Arms], tight: [Arms], tick: Int) {
