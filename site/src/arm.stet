@@ -1,5 +1,6 @@
 // The rules for one arm. Forces are in thousandths of the hardest push, energy is in millijoules,
 // and time moves in ticks. They're all whole numbers, so that the books balance exactly.
+import ./rules
 
 pub const tick_seconds = 0.01
 pub const hardest_push = 1000
@@ -58,6 +59,7 @@ fn Arm.tug(self) -> Force {
 // How hard a neighbor pulls an arm toward its other shape. The web between two flipped arms is
 // still stretched, and that slight pull is what finally pops a cloak that's wholly inside out.
 pub fn pull(arm: Arm, neighbor: Arm, is_held: Bool) -> Int {
+  claim result == rules.pull_on(arm, neighbor, is_held)
   claim result >= 0
   claim (result == 0) == (not arm.is_flipped() and not neighbor.is_flipped())
 

@@ -27,7 +27,9 @@ pub fn Lens.shows(self, at: Point, radius: F64) -> Bool {
 // The camera trails the squid, and draws back as it speeds up, so that a pop looks like a leap.
 pub type Camera { focus: Point = geometry.origin, pub readonly zoom: F64 }
 
-pub fn Camera.new(is_calm: Bool = false) -> Camera { Camera { zoom: if is_calm { calm_zoom } else { 1 } } }
+pub fn Camera.new(is_calm: Bool = false) -> Camera {
+  Camera { zoom: if is_calm { calm_zoom } else { 1 } }
+}
 
 pub fn Camera.lens(self, size: Point) -> Lens { Lens(size, @focus, @zoom) }
 

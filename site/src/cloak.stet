@@ -113,6 +113,8 @@ pub fn Cloak.tick(edit self, pushes: Pushes) -> List<Flash> {
     if @replace_arm(index, next) is some(flash) { flashes.push(flash) }
   }
 
+  // This makes the proof of `follows_rules` quicker.
+  prove every i in 0..arm_count { @arms[i] == before.arms[i].next(before.setting(i, pushes)) }
   flashes
 }
 

@@ -18,7 +18,7 @@ spec fn tug_of(limb: Arm) -> Int {
 }
 
 // The pulls that README.md gives. This mustn't call `arm.pull`, or a slip there would be here too.
-spec fn pull_on(limb: Arm, neighbor: Arm, is_touched: Bool) -> Int {
+pub spec fn pull_on(limb: Arm, neighbor: Arm, is_touched: Bool) -> Int {
   match neighbor {
     :normal(recoil) => if limb is :flipped(_) { 40 + recoil } else { 0 }
     :flipped(_) if limb is :flipped(_) => 20

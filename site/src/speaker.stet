@@ -6,6 +6,7 @@ pub data Tone { from: F64, to: F64, seconds: F64, volume: F64, pan: F64 = 0, del
 
 pub port Speaker {
   play(note: Tone)
+
   // Cuts off every tone that's sounding or waiting to start.
   hush()
 }
