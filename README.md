@@ -16,31 +16,37 @@ It's written in Stet, whose pages are experimental, and it has been tried only i
 
 ## The rules
 
-These are proved for any pushes in any order, by the claims in `cloak.stet` and `toy.stet`.
+These are proved for any pushes in any order. The sizes of pushes and pulls are in the next section.
 
 - **Each arm is either normal or flipped.** Its type has no third case.
-- **Each change makes exactly one flash,** and nothing else makes one. That holds for the list of flashes to paint, and for their count. A flash stays in that list, once, for half a second, and painting a frame paints each one in the list once. How it looks, and where, is only tested.
-- **An arm flips only when the push on it and its neighbors' pull overcome its resistance.** That goes for coming home too, when the resistance is the rubber's fading memory. An arm that's overcome always changes, unless a finger is pinning it inside out. A plain press is enough for any arm, and an arm that isn't pushed never turns out for just one neighbor, unless that's tugged harder than a plain press.
+- **Each change makes exactly one flash,** and nothing else makes one. It's counted once, and it's in the list of flashes to paint, once, for half a second.
+- **An arm flips only when the push on it and its neighbors' pull overcome its resistance.** That goes for coming home too, when the resistance is the rubber's fading memory. An arm that's overcome always changes, unless a finger is pinning it inside out. A plain press is enough for any arm. An arm that isn't pushed never turns out for just one neighbor, unless that one is tugged harder than a plain press.
 - **A snap never releases more energy than its arm had stored.** It releases nine tenths, rounded down. All the work that was ever put in is still stored, was released or was lost as heat. The squid's glide gains just what its snaps release, and the water only takes energy away.
 - **The rubber remembers.** An arm turns out with 200 mJ and a memory of 180. Each tick that the cloak is held adds one to both, up to 500 mJ and 480, and nothing else counts as work. Once it's let go, the energy stays and the memory fades by one a tick.
 - **A longer hold never makes the first snap come sooner, or any snap smaller,** so long as no arm changes during the extra time. An arm that flips late remembers only its own part of the hold, so it can snap sooner.
 - **There's no perpetual motion.** With no push, no work is put in, no arm turns out, and every arm is home within five seconds.
-- **Time is the same on every screen.** Frames of any length add up to one tick for each 10 ms. A stalled frame counts as a quarter of a second, so no flash can come and go between two frames.
-- **With reduced motion, every tick leaves the zoom the same.** Noticing that the device asks for it is only tested.
-- **A muted page gives the speaker no tones,** and one that isn't muted passes on each one.
 
-These are only tested:
+Around those rules, each proof stops short of the browser. The first and last rows rely on Stet's experimental model of a page.
 
-- turning fingers and keys into pushes, including two fingers at once and a touch that's interrupted
-- how far a rush spreads, how much energy a hold stores, and how long a pop waits
+| Proved | Only tested |
+|-|-|
+| Painting the scene paints each flash in the list once. | That it shows, on its own arm and in its own color. |
+| Frames of up to a quarter of a second add up to one tick for each 10 ms. A longer one counts as a quarter, so no flash can come and go between two frames. | That the page runs those ticks, at 1, 5, 10 and 120 frames a second, and none for the time that it was hidden. |
+| An arm is pushed just when the hand has a grip on it or on the head. Without a drag, no push is harder than a plain press. | How fingers and keys make and end grips, including several at once, a touch that's interrupted, and a flick's follow-through. |
+| A tick that's told to reduce motion leaves the camera at one fixed zoom. | That the page notices what the device asks for, from its first frame. |
+| While the sound is off, no tone goes to the speaker. | That the button turns it off, that a sounding tone is told to stop, and that flashes and meetings make tones. |
+
+These are only tested too:
+
+- how far a rush spreads, and just how long a pop waits
 - the glide's speed and distance, steering, the camera, the specks and finding the animals
-- the words, the figures and the layout, and a few pixels of the dome, the spines, a flash and the arrow
+- the words, the figures and the layout, and a few pixels of the dome, the spines and the arrow
 
-The tests of sound listen to a fake speaker, so nothing checks the Web Audio calls in `speaker.stet`, beyond their not failing. The springy wobble, the fins, turning and the drift of the specks are animation, and aren't counted as energy.
+The tests of sound listen to a fake speaker, so none hears what the Web Audio calls in `speaker.stet` produce. The springy wobble, the fins, turning and the drift of the specks are animation, and aren't counted as energy. No claim says that the page never panics: an index, a sum or a range that the compiler can't prove safe is checked at run time.
 
 ## What the brief left open
 
-- The hardest push is 1000, a plain press is 480, and the arms' stiffness runs from 380 to 440.
+- A tick is 10 ms. The hardest push is 1000, a plain press is 480, and the arms' stiffness runs from 380 to 440.
 - A flipped neighbor pulls a normal arm by 170, and while the cloak is held, by two fifths of its tug too. A tug grows by 120 a tick, up to the push on its arm or nine tenths of a neighbor's tug.
 - A flipped arm is pulled home by 20 for each flipped neighbor, and by 40 for each normal one. A neighbor that has just snapped adds a recoil of 150, which fades by 30 a tick.
 - A finger anywhere on the cloak counts as holding all of its flipped arms.
