@@ -117,7 +117,13 @@ proof fn stays_tighter(slack: [Arms], tight: [Arms], tick: Int) {
   if tick > 0 {
     creeps(slack, tick - 1)
     prove follows_rules(slack[tick - 1], no_pushes, slack[tick])
-    prove follows_rules(tight[tick - 1], no_pushes, tight[tick])
     stays_tighter(slack, tight, tick - 1)
+    stays_tighter_for_a_tick(slack[tick - 1], slack[tick], tight[tick - 1], tight[tick])
   }
+}
+
+proof fn stays_tighter_for_a_tick(slack: Arms, next_slack: Arms, tight: Arms, next_tight: Arms) {
+  require follows_rules(slack, no_pushes, next_slack) and has_same_shape(next_slack, slack)
+  require follows_rules(tight, no_pushes, next_tight) and is_as_tight(tight, slack)
+  claim is_as_tight(next_tight, next_slack)
 }
