@@ -101,6 +101,11 @@ pub fn Cloak.tick(edit self, pushes: Pushes) -> List<Flash> {
     }
   }
 
+  // Nor can a hand that stays on the cloak keep it going. Nothing is released until it's let go,
+  // and each flash uses up one of the normal arms, so a hold makes at most eight.
+  claim if is_held(pushes) { @released == old @released }
+  claim if is_held(pushes) { @flipped_count() == old @flipped_count() + result.size }
+
   // Only what the rules give an arm counts as work.
   claim @work_done - old @work_done == range_list(0, arm_count).sum(i => {
     if @arms[i].is_flipped() { gain((old @arms)[i], is_held(pushes)) } else { 0 }
