@@ -20,11 +20,11 @@ These are proved for any pushes in any order. The sizes of pushes and pulls are 
 
 - **Each arm is either normal or flipped.** Its type has no third case.
 - **Each change makes exactly one flash,** and nothing else makes one. It's counted once, and it's in the list of flashes to paint, once, for half a second.
-- **An arm flips only when the push on it and its neighbors' pull overcome its resistance.** That goes for coming home too, when the resistance is the rubber's fading memory. An arm that's overcome always changes, unless a finger is pinning it inside out. A plain press is enough for any arm. An arm that isn't pushed never turns out for just one neighbor, unless that one is tugged harder than a plain press.
+- **An arm flips only when the push on it and its neighbors' pull overcome its resistance.** That goes for coming home too, when the resistance is the rubber's fading memory. An arm that's overcome always changes, unless it's inside out and the cloak is held. A plain press is enough for any arm. An arm that isn't pushed never turns out for just one neighbor, unless that one is tugged harder than a plain press.
 - **A snap never releases more energy than its arm had stored.** It releases nine tenths, rounded down. All the work that was ever put in is still stored, was released or was lost as heat. The squid's glide gains just what its snaps release, and the water only takes energy away.
 - **The rubber remembers.** An arm turns out with 200 mJ and a memory of 180. Each tick that the cloak is held adds one to both, up to 500 mJ and 480, and nothing else counts as work. Once it's let go, the energy stays and the memory fades by one a tick.
 - **A longer hold never makes the first snap come sooner, or any snap smaller,** so long as no arm changes during the extra time. An arm that flips late remembers only its own part of the hold, so it can snap sooner.
-- **There's no perpetual motion.** With no push, no work is put in, no arm turns out, and every arm is home within five seconds.
+- **There's no perpetual motion.** With no push, no work is put in, no arm turns out, and every arm is home within five seconds. While the cloak is held, nothing is released, and a hold makes at most eight flashes.
 
 Around those rules, each proof stops short of the browser. The first and last rows rely on Stet's experimental model of a page.
 
@@ -49,7 +49,7 @@ The tests of sound listen to a fake speaker, so none hears what the Web Audio ca
 - A tick is 10 ms. The hardest push is 1000, a plain press is 480, and the arms' stiffness runs from 380 to 440.
 - A flipped neighbor pulls a normal arm by 170, and while the cloak is held, by two fifths of its tug too. A tug grows by 120 a tick, up to the push on its arm or nine tenths of a neighbor's tug.
 - A flipped arm is pulled home by 20 for each flipped neighbor, and by 40 for each normal one. A neighbor that has just snapped adds a recoil of 150, which fades by 30 a tick.
-- A finger anywhere on the cloak counts as holding all of its flipped arms.
+- A finger anywhere on the cloak counts as holding all of its flipped arms, even in the middle of a pop.
 - A drag pushes harder by its length, whichever way it goes, and a flick follows through for up to 0.4 seconds.
 - A quick poke at the squid only dents it. A tapped key or dial button always finishes its press.
 - Time stops while the tab is hidden. Leaving the window or opening the help lets go of the squid.

@@ -71,10 +71,10 @@ pub fn pull(arm: Arm, neighbor: Arm, is_held: Bool) -> Int {
   }
 }
 
-// The force toward the arm's other shape. A finger on a flipped arm pins it where it is.
+// The force toward the arm's other shape. A finger anywhere on the cloak pins every flipped arm.
 pub fn Arm.load(self, setting: Setting) -> Int {
   pulls = pull(self, setting.left, setting.is_held) + pull(self, setting.right, setting.is_held)
-  if @is_flipped() and setting.push > 0 { 0 } else { setting.push + pulls }
+  if @is_flipped() and setting.is_held { 0 } else { setting.push + pulls }
 }
 
 pub fn Arm.resistance(self, setting: Setting) -> Int {

@@ -37,11 +37,11 @@ spec fn is_overcome(arms: Arms, pushes: Pushes, index: ArmIndex) -> Bool {
   }
 }
 
-// An arm changes exactly when its resistance is overcome, unless a finger pins it inside out.
+// An arm changes exactly when its resistance is overcome, unless it's being held inside out.
 spec fn ends_flipped(arms: Arms, pushes: Pushes, index: ArmIndex) -> Bool {
   match arms[index] {
     :normal(_) => is_overcome(arms, pushes, index)
-    :flipped(_) => pushes[index] > 0 or not is_overcome(arms, pushes, index)
+    :flipped(_) => is_held(pushes) or not is_overcome(arms, pushes, index)
   }
 }
 
