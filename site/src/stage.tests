@@ -1,5 +1,5 @@
 // These read the picture back from the canvas.
-import test_tabs { BrowserTab, wait }
+import test_tabs { BrowserTab, css, wait }
 import ./helpers { canvas, flipped, open_sea }
 
 with test_tabs
@@ -119,4 +119,17 @@ test "reduced motion holds the zoom from when it's asked for, and from a page's 
   tab.set_reduced_motion(false)
   wait(1s)
   expect head_width(tab) > 80
+}
+
+test "a press on the lining of a lopsided cloak pushes just the arm that it's on" {
+  tab = open_sea()
+  tab.key_down("4")
+  tab.key_down("5")
+  wait(1200ms)
+
+  // The first place is on the far side of the web, and the second on web that covers the head.
+  (x, y, arms) = each((205.0, 352.0, "145"), (192.0, 215.0, "45"))
+  tab.finger_down(canvas, x, y)
+  wait(400ms)
+  expect tab.texts(css(".seat.flipped")).join("") == arms
 }
