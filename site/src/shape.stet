@@ -15,6 +15,11 @@ const tip_rows = 3
 const arm_steps = web_rows + tip_rows
 const arm_length = 2.5
 
+// A finger feels an arm's tip as a string of beads, and one that just misses an arm still pushes
+// it.
+const bead_radius = 0.1
+const widest_miss = 0.55
+
 // The squid is seen from a little below, so that all eight arms show.
 const tilt = 0.27
 
@@ -112,20 +117,57 @@ pub fn Shape.normal(self, strip: Int, row: Int) -> Point3 {
 // The cloak squeezes the head taller as it turns inside out.
 pub fn head_stretch(posed: Pose) -> F64 { 0.92 + 0.2 * ramp(0, 0.7, posed.mean_bend()) }
 
-// What a finger at this place in the picture would push, if it's on the squid at all.
+// What a finger at this place in the picture would push, if it's on the squid or close to it.
 pub fn Shape.target_at(self, finger: Point) -> Target? {
-  var nearest: ArmIndex = 0, least = F64.infinity()
+  is_on_head = (finger - point(0, -0.85)).over(point(0.75, 0.95)).length() < 1
+  match @layers_at(finger).max_by(layer => layer.depth) {
+    some(front) if front.depth > 0 or not is_on_head => :arm(front.arm)
+    _ if is_on_head => :head
+    else => :arm(try @arm_near(finger))
+  }
+}
+
+type Layer { arm: ArmIndex, depth: F64 }
+
+// Every part of the cloak that's under a finger. The web belongs to the nearer of its two arms.
+fn Shape.layers_at(self, finger: Point) -> List<Layer> {
+  var layers = List<Layer>()
+  for strip, own in @web {
+    next = @web[(strip + 1) % strip_count]
+    arm = (strip + strips_per_arm / 2) / strips_per_arm % arm_count
+    for row in 0..web_rows {
+      (a, b, c, d) = (own[row], own[row + 1], next[row + 1], next[row])
+
+      // It takes three triangles to cover a patch that's seen twisted.
+      if is_inside(finger, a, b, c) or is_inside(finger, a, c, d) or is_inside(finger, a, b, d) {
+        layers.push(Layer { arm, depth: (a.z + c.z) / 2 })
+      }
+    }
+  }
+
+  for arm in 0..arm_count {
+    for at in @arms[arm][web_rows..] {
+      if (flat(at) - finger).length() < bead_radius { layers.push(Layer { arm, depth: at.z }) }
+    }
+  }
+
+  layers
+}
+
+fn is_inside(finger: Point, a: Point3, b: Point3, c: Point3) -> Bool {
+  (to_a, to_b, to_c) = (flat(a) - finger, flat(b) - finger, flat(c) - finger)
+  turns = [to_a.cross(to_b), to_b.cross(to_c), to_c.cross(to_a)]
+  turns.any(turn => turn > 0) != turns.any(turn => turn < 0)
+}
+
+fn Shape.arm_near(self, finger: Point) -> ArmIndex? {
+  var nearest: ArmIndex? = none, least = widest_miss
   for index in 0..arm_count {
-    // The roots are too close together to tell apart, and a far arm shows only its end.
-    is_far = @arms[index][1].z < -0.1
-    for at in @arms[index][if is_far { web_rows - 1 } else { 4 }..] {
+    for at in @arms[index] {
       distance = (flat(at) - finger).length() - 0.06 * at.z
       if distance < least { (nearest, least) = (index, distance) }
     }
   }
 
-  // A near arm that has flipped up lies over the head.
-  is_covered = least < 0.2 and @arms[nearest][1].z > 0
-  is_on_head = (finger - point(0, -0.85)).over(point(0.75, 0.95)).length() < 1
-  if is_on_head and not is_covered { :head } else if least < 0.55 { :arm(nearest) } else { none }
+  nearest
 }
