@@ -60,6 +60,17 @@ test "a flick follows through" {
   expect flipped(tab) == 8
 }
 
+test "a drag that has come to rest stores no more once it's let go" {
+  tab = open_sea()
+  press_right_arm(tab)
+  tab.point_at(canvas, 300, 200)
+  wait(1s)
+  stored = tab.texts(css(".stored dd"))
+  tab.pointer_up()
+  wait(500ms)
+  expect flipped(tab) == 8 and tab.texts(css(".stored dd")) == stored
+}
+
 test "two fingers push at once, and an interrupted touch lets go" {
   tab = open_sea()
   tab.finger_down(canvas, 300, 380)
