@@ -96,6 +96,24 @@ test "however three fingers fiddle, only those still down push 0.4 s later" (ges
 
     expect push == min(hardest, 1000)
   }
+
+  // They've all kept still since then, so none pushes for a tick longer than it's down.
+  for id, _ in down { hand.release(:pointer(id), finishes_press: id == 1) }
+  expect hand.tick() == cloak.no_pushes
+}
+
+test "a long drag that's let go on the move turns every arm, whatever its speed" {
+  (index, ticks) = (each(0..arm_count), each(1, 5, 20, 50, 100, 200))
+  var hand = Hand(), rubber = cloak.Cloak()
+  hand.grab(finger, :arm(index))
+  for tick in 1..=ticks {
+    hand.drag(finger, 530 * tick / ticks)
+    _ = rubber.tick(hand.tick())
+  }
+
+  hand.release(finger)
+  for _ in 0..40 { _ = rubber.tick(hand.tick()) }
+  expect rubber.flipped_count() == 8
 }
 
 test "a key flips its arm however soon it's let go" {
