@@ -50,7 +50,7 @@ The tests of sound listen to a fake speaker, so none hears what the Web Audio ca
 - A flipped neighbor pulls a normal arm by 170, and while the cloak is held, by two fifths of its tug too. A tug grows by 120 a tick, up to the push on its arm or nine tenths of a neighbor's tug.
 - A flipped arm is pulled home by 20 for each flipped neighbor, and by 40 for each normal one. A neighbor that has just snapped adds a recoil of 150, which fades by 30 a tick.
 - A finger anywhere on the cloak counts as holding all of its flipped arms, even in the middle of a pop.
-- A drag pushes harder by its length, whichever way it goes, and a flick follows through for up to 0.4 seconds.
+- A drag pushes harder by its length, whichever way it goes, and a flick follows through for up to 0.4 seconds. A drag that has come to rest doesn't.
 - A quick poke at the squid only dents it. A tapped key or dial button always finishes its press.
 - Time stops while the tab is hidden. Leaving the window or opening the help lets go of the squid.
 - If the device asks for reduced motion, the camera doesn't zoom. The squid still swims.

@@ -23,6 +23,9 @@ type Grip {
   phase: Phase = :down,
   press: Int where 0 <= it <= gentle_push = 0,
   drag: Force = 0,
+  // The ticks that it would carry on for if it lifted now. They run out while the finger keeps
+  // still.
+  follow_through: Int where 0 <= it <= longest_follow_through = 0,
 }
 
 fn Grip.force(self) -> Force { min(@press + @drag, hardest_push) }
@@ -44,7 +47,10 @@ pub fn Hand.grab(edit self, take source: Source, target: Target) {
 
 pub fn Hand.drag(edit self, source: Source, force: Force) {
   for edit grip in @grips {
-    if grip.is_down(source) { grip.drag = force }
+    if not grip.is_down(source) { continue }
+    longest = min(force / 12, longest_follow_through)
+    grip.follow_through = (grip.follow_through + force - grip.drag).clamp(0, longest)
+    grip.drag = force
   }
 }
 
@@ -54,8 +60,7 @@ pub fn Hand.release(edit self, source: Source, finishes_press: Bool = false) {
   for edit grip in @grips {
     if not grip.is_down(source) { continue }
     rest_of_press = if finishes_press { (gentle_push - grip.press) / press_growth } else { 0 }
-    follow_through = min(grip.drag / 12, longest_follow_through)
-    grip.phase = :finishing(max(rest_of_press, follow_through))
+    grip.phase = :finishing(max(rest_of_press, grip.follow_through))
   }
 }
 
@@ -76,6 +81,7 @@ pub fn Hand.tick(edit self) -> Pushes {
   @grips.retain(grip => grip.phase != :finishing(0))
   for edit grip in @grips {
     grip.press = min(grip.press + press_growth, gentle_push)
+    grip.follow_through = max(grip.follow_through - 1, 0)
     if grip.phase is :finishing(ticks_left) { grip.phase = :finishing(ticks_left - 1) }
   }
 

@@ -31,7 +31,19 @@ test "a drag pushes harder, and follows through unless it's canceled" {
   hand.release(finger)
   hand.cancel(thumb)
   expect hand.tick() == [1000, 0, 0, 0, 0, 0, 0, 0]
-  expect after(edit hand, 39)[0] == 1000
+
+  // Half of its 40 ticks ran out while it kept still.
+  expect after(edit hand, 19)[0] == 1000
+  expect hand.tick() == cloak.no_pushes
+}
+
+test "a hard flick follows through for 40 ticks, even after a long press" {
+  var hand = Hand()
+  hand.grab(finger, :arm(0))
+  _ = after(edit hand, each(1, 100))
+  hand.drag(finger, 900)
+  hand.release(finger)
+  expect after(edit hand, 40)[0] == 1000
   expect hand.tick() == cloak.no_pushes
 }
 
