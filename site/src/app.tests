@@ -146,3 +146,12 @@ test "Command lets go of a held key, since a Mac would never report its release"
   wait(1500ms)
   expect flipped(tab) == 0
 }
+
+test "Command doesn't let go of the mouse" {
+  tab = open_sea()
+  press_right_arm(tab)
+  wait(300ms)
+  tab.press("meta+k")
+  wait(1500ms)
+  expect flipped(tab) == 1
+}
