@@ -155,3 +155,23 @@ test "Command doesn't let go of the mouse" {
   wait(1500ms)
   expect flipped(tab) == 1
 }
+
+test "no key ends a hold by a finger, on the squid or on the dial" {
+  tab = open_sea()
+  tab.finger_down(canvas, 300, 380)
+  tab.finger_down("Arm 7, normal", 10, 10, finger: 2)
+  for key in ["meta+k", "meta+3", "ctrl+7", "alt+space", "shift", "escape", "tab"] {
+    tab.press(key)
+  }
+
+  wait(2s)
+  expect tab.texts(css(".seat.flipped")) == ["3", "7"]
+}
+
+test "a tapped key finishes its press, whatever shortcut comes next" {
+  tab = open_sea()
+  tab.press("1")
+  for key in ["meta+k", "ctrl+1", "alt+1"] { tab.press(key) }
+  wait(400ms)
+  expect flipped(tab) == 1
+}
