@@ -52,7 +52,7 @@ The tests of sound listen to a fake speaker, so none hears what the Web Audio ca
 - A finger anywhere on the cloak counts as holding all of its flipped arms, even in the middle of a pop.
 - A drag pushes harder by its length, whichever way it goes, and a flick follows through for up to 0.4 seconds. A drag that has come to rest doesn't.
 - A quick poke at the squid only dents it. A tapped key or dial button always finishes its press.
-- Time stops while the tab is hidden. Leaving the window or opening the help lets go of the squid.
+- Time stops while the tab is hidden. Leaving the window or opening the help lets go of the squid, and cuts a tap short. Command lets go of the keys, since a Mac wouldn't report their release.
 - If the device asks for reduced motion, the camera doesn't zoom. The squid still swims.
 - Muting cuts off a tone that's still sounding, and mutes the page's other tabs too.
 - Only the mute setting lasts through a reload.

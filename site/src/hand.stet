@@ -64,6 +64,12 @@ pub fn Hand.release(edit self, source: Source, finishes_press: Bool = false) {
   }
 }
 
+pub fn Hand.release_keys(edit self) {
+  for source in @grips.map(grip => grip.source) {
+    if source is :key(_) { @release(source, finishes_press: true) }
+  }
+}
+
 pub fn Hand.cancel(edit self, source: Source) { @grips.retain(grip => not grip.is_down(source)) }
 
 // Moves on by one tick, and gives the pushes during it.

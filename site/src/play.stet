@@ -92,7 +92,7 @@ fn target_of_key(code: Str) -> Target? {
 
 pub fn key_down(event: KeyEvent) {
   // A Mac reports no key's release while Command is down.
-  if event.meta { let_go() }
+  if event.meta { @fingers.release_keys() }
   if event.ctrl or event.meta or event.alt { return }
   target = target_of_key(event.code) else return
   event.prevent_default()
