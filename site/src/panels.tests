@@ -100,3 +100,16 @@ test "the dial has arms 1 to 4 on the right, as the squid does" {
     expect (seat.x + seat.width / 2 > middle.x + middle.width / 2) == (number <= 4)
   }
 }
+
+test "an animal is named even if the squid is being pushed again as they meet" {
+  set_time_limit(120s)
+  tab = open_sea(frames_a_second: 5)
+  tab.press("space")
+  wait(3s)
+  tab.press("space")
+  wait(1800ms)
+  expect figure(tab, "met") == ["0 of 5"]
+  tab.key_down("space")
+  wait(2s)
+  expect figure(tab, "met") == ["1 of 5"] and hint(tab).starts_with("An alarm jelly!")
+}
