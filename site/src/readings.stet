@@ -16,9 +16,9 @@ pub fn gauge_percent(squid: Toy, index: ArmIndex) -> Int {
 }
 
 pub fn hint(squid: Toy, other: Stranger) -> Text {
+  if other.phase != :hiding { return "{other.species.title}! {other.species.fact}" }
   if squid.is_held() { return hint_while_held(squid) }
   if squid.cloak.flipped_count() > 0 { return "It's creeping back. Wait for it…" }
-  if other.phase != :hiding { return "{other.species.title}! {other.species.fact}" }
   if squid.swim.energy > 0 { return "Pop!" }
   if squid.pop.snaps > 0 { return directions(squid, other) }
   "Grab an arm and drag it up, until the cloak snaps inside out."
