@@ -25,12 +25,12 @@ view Page() {
   <main
     class="dark"
     on.keydown={
-      speaker.wake()
+      Speaker.wake()
       play.key_down(event)
     }
     on.keyup={play.key_up(event)}
-    on.pointerdown={speaker.wake()}
-    on.pointerup={speaker.wake()}
+    on.pointerdown={Speaker.wake()}
+    on.pointerup={Speaker.wake()}
   >
     <Stage/>
     <hgroup>

@@ -4,6 +4,8 @@ import ./helpers { flipped, open_sea }
 type FakeSpeaker {}
 
 FakeSpeaker is Speaker {
+  fn wake(self) {}
+
   fn play(self, _note: Tone) {}
 
   fn hush(self) {}

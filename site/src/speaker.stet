@@ -5,6 +5,9 @@ import browser
 pub data Tone { from: F64, to: F64, seconds: F64, volume: F64, pan: F64 = 0, delay: F64 = 0 }
 
 pub port Speaker {
+  // A browser only lets sound begin during a press or a key, so nothing plays until one calls this.
+  wake()
+
   play(note: Tone)
 
   // Cuts off every tone that's sounding or waiting to start.
@@ -14,6 +17,8 @@ pub port Speaker {
 pub data BrowserSpeaker {}
 
 pub BrowserSpeaker is Speaker {
+  fn wake(self) { start_audio() }
+
   fn play(self, note: Tone) { start_tone(note) }
 
   fn hush(self) { close_outlet() }
@@ -24,8 +29,7 @@ var audio: AudioContext? = none
 // Every tone goes out through this, so unplugging it silences them all.
 var outlet: GainNode? = none
 
-// A browser only lets sound begin during a press or a key.
-pub fn wake() {
+fn start_audio() {
   if @audio is none and window.supports("AudioContext") { @audio = AudioContext() }
   context = @audio else return
   if context.state == :running { return }
