@@ -65,3 +65,10 @@ test "muting cuts off what's sounding, even from another tab" {
 
   expect Speaker.hush.calls.size == 1
 }
+
+test "Space on a dial button wakes the speaker" {
+  tab = open_sea()
+  tab.press_in("Arm 1, normal", "space")
+  wait(400ms)
+  expect flipped(tab) == 1 and not Speaker.wake.calls.is_empty()
+}
