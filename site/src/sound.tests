@@ -1,5 +1,5 @@
 import test_tabs { BrowserTab, role, wait }
-import ./helpers { flipped, open_sea }
+import ./helpers { canvas, flipped, open_sea }
 
 type FakeSpeaker {}
 
@@ -66,9 +66,21 @@ test "muting cuts off what's sounding, even from another tab" {
   expect Speaker.hush.calls.size == 1
 }
 
-test "Space on a dial button wakes the speaker" {
-  tab = open_sea()
-  tab.press_in("Arm 1, normal", "space")
+type Way = digit | enter_on_dial | space_on_dial | bare_click | click_on_dial | tap_on_dial | finger
+
+test "every way of flipping an arm wakes the speaker" {
+  set_time_limit(120s)
+  tab = open_sea(frames_a_second: 5)
+  match Way.all[each(0..Way.all.size)] {
+    :digit => tab.press("1")
+    :enter_on_dial => tab.press_in("Arm 1, normal", "enter")
+    :space_on_dial => tab.press_in("Arm 1, normal", "space")
+    :bare_click => tab.fire_event("Arm 1, normal", "click")
+    :click_on_dial => tab.click("Arm 1, normal")
+    :tap_on_dial => tab.tap("Arm 1, normal")
+    :finger => tab.finger_down(canvas, 300, 380)
+  }
+
   wait(400ms)
   expect flipped(tab) == 1 and not Speaker.wake.calls.is_empty()
 }
