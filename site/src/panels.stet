@@ -34,16 +34,24 @@ view ArmButton(index: ArmIndex) {
   </div>
 }
 
-// A pointer can hold this down. A click with no count came from a keyboard or a screen reader.
+// A pointer can hold this down. Any other click, as from a keyboard or a screen reader, is a tap.
 view PushButton(target: Target, children: view(), ...button) {
+  var was_pressed = false
+
   <button
     type="button"
     class="plain"
-    on.pointerdown={play.press(event, target)}
+    on.pointerdown={
+      @was_pressed = true
+      play.press(event, target)
+    }
     on.pointermove={play.drag(event)}
     on.pointerup={play.lift(event, finishes_press: true)}
     on.pointercancel={play.cancel(event)}
-    on.click={if event.click_count == 0 { play.tap(target) }}
+    on.click={
+      if event.click_count == 0 or not @was_pressed { play.tap(target) }
+      @was_pressed = false
+    }
     on.contextmenu={event.prevent_default()}
     ...
   >

@@ -77,6 +77,17 @@ test "pushing a flipped arm again makes no second flash" {
   expect flipped(tab) == 1 and figure(tab, "flashes") == ["1"]
 }
 
+test "a hold on the dial ends when it's let go, and its click adds no tap" {
+  tab = open_sea()
+  tab.hover("Arm 5, normal")
+  tab.pointer_down()
+  wait(500ms)
+  stored = figure(tab, "stored")
+  tab.pointer_up()
+  wait(400ms)
+  expect flipped(tab) == 1 and figure(tab, "stored") == stored
+}
+
 test "the keyboard works a dial button that has the focus" {
   tab = open_sea()
   tab.press_in("Arm 7, normal", each("enter", "space"))
