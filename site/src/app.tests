@@ -127,7 +127,7 @@ test "muting lasts through a reload, and nothing else does" {
 
 test "nothing overlaps or leaves the window, on a phone or a desktop" {
   tab = open_sea()
-  (width, height) = each((320, 568), (667, 340), (1280, 720))
+  (width, height) = each((320, 568), (667, 340), (1280, 720), (320, 256))
   tab.resize(width, height)
   boxes = tab.bounding_boxes(css("hgroup, .hint, .figures, .dial, .tools"))
   expect boxes.size == 5
