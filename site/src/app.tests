@@ -125,9 +125,7 @@ test "muting lasts through a reload, and nothing else does" {
   expect flipped(tab) == 0 and tab.stored_keys(:local) == ["sound"]
 }
 
-test "nothing overlaps or leaves the window, on a phone or a desktop" {
-  tab = open_sea()
-  (width, height) = each((320, 568), (667, 340), (1280, 720), (320, 256))
+fn expect_fit(tab: BrowserTab, width: Int, height: Int) {
   tab.resize(width, height)
   boxes = tab.bounding_boxes(css("hgroup, .hint, .figures, .dial, .tools"))
   expect boxes.size == 5
@@ -135,6 +133,28 @@ test "nothing overlaps or leaves the window, on a phone or a desktop" {
     expect 0 <= box.x <= F64(width) - box.width and 0 <= box.y <= F64(height) - box.height
     expect not boxes[..index].any(other => other.overlaps(box))
   }
+
+  // The hint has room for a few words on each line.
+  expect tab.bounding_box(css(".hint")).width >= 180
+}
+
+test "nothing overlaps or leaves a window of any shape, at first or with the longest words" {
+  set_time_limit(120s)
+  tab = open_sea(frames_a_second: 5)
+  if each(false, true) {
+    for _ in 0..2 {
+      tab.press("space")
+      wait(4s)
+    }
+
+    expect tab.has_text(css(".hint"), "An alarm jelly!")
+  }
+
+  for width in [320, 400, 480, 560, 568, 667, 770, 1280] {
+    for height in [280, 340, 490, 568, 720] { expect_fit(tab, width, height) }
+  }
+
+  expect_fit(tab, 320, 256)
 }
 
 test "Command lets go of a held key, since a Mac would never report its release" {
