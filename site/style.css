@@ -121,6 +121,7 @@ hgroup p { margin: 0; font: italic 1rem var(--serif); color: var(--quiet) }
   .figures { width: min(9.75rem, 44vw); gap: 0.2rem; font-size: 0.8125rem }
 }
 
-@media (max-width: 760px) and (orientation: portrait) {
+/* There's no room for the hint between the dial and the figures. */
+@media (max-width: 560px), (max-width: 760px) and (orientation: portrait) {
   .hint { inset: 3.6rem var(--edge) auto }
 }
