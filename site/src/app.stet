@@ -31,7 +31,6 @@ view Page() {
     on.keyup={play.key_up(event)}
     on.pointerdown={Speaker.wake()}
     on.pointerup={Speaker.wake()}
-    on.click={Speaker.wake()}
   >
     <Stage/>
     <hgroup>

@@ -8,6 +8,7 @@ import ./pace { Pace }
 import ./sea { Sea }
 import ./shape { Shape }
 import ./sound
+import ./speaker { Speaker }
 import ./world { World }
 
 // A drag of about 150 pixels turns a gentle press into the hardest push.
@@ -79,6 +80,8 @@ pub fn cancel(event: PointerEvent) {
 }
 
 pub fn tap(target: Target) {
+  // A click can come with no key or pointer that the page hears.
+  Speaker.wake()
   @fingers.grab(:click, target)
   @fingers.release(:click, finishes_press: true)
 }
