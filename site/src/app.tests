@@ -195,3 +195,11 @@ test "a tapped key finishes its press, whatever shortcut comes next" {
   wait(400ms)
   expect flipped(tab) == 1
 }
+
+test "the help opens at its title" {
+  tab = open_sea()
+  tab.resize(667, 340)
+  tab.click("Help")
+  wait(400ms)
+  expect tab.bounding_box(css(".help h2")).y > tab.bounding_box(css(".help")).y
+}
