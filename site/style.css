@@ -106,7 +106,7 @@ hgroup p { margin: 0; font: italic 1rem var(--serif); color: var(--quiet) }
 .tools svg { width: 1.35rem; height: 1.35rem }
 
 .help { border: 1px solid #6fc8f533; background: #08172e; color: inherit }
-.help h2 { font: 400 1.5rem var(--serif) }
+.help h2 { font: 400 1.5rem var(--serif); outline: none }
 .help dl { display: grid; grid-template-columns: auto 1fr; gap: 0.6rem 1rem; margin-block: 1rem 1.25rem }
 .help dt { color: var(--pink); font: inherit }
 .help dd { margin: 0 }

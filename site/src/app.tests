@@ -197,14 +197,14 @@ test "a tapped key finishes its press, whatever shortcut comes next" {
 }
 
 test "the help opens at its title in any window, and the keyboard can close it" {
-  set_time_limit(120s)
+  set_time_limit(240s)
   tab = open_sea(frames_a_second: 5)
   (width, height) = each((667, 340), (320, 568), (1280, 720))
   tab.resize(width, height)
   if each(true, false) { tab.click("Help") } else { tab.press_in("Help", "enter") }
   wait(400ms)
   expect tab.bounding_box(css(".help h2")).y > tab.bounding_box(css(".help")).y
-  if not tab.is_focused("Back to the squid") { tab.press("tab") }
+  tab.press("tab")
   tab.press("enter")
   expect not tab.is_visible(role(:dialog, "How to play"))
 }

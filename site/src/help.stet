@@ -2,7 +2,7 @@ import widgets/dialog
 
 pub view Help(on.close) {
   <dialog.Dialog class="help" aria-label="How to play" on.close={on.close()}>
-    <h2>"How to play"</h2>
+    <h2 tabindex="-1" autofocus>"How to play"</h2>
     <p>
       "A frightened vampire squid really does turn its cloak inside out, to show spines that are "
       "quite soft. This one is made of rubber."
