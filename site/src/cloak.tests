@@ -89,6 +89,15 @@ test "an arm that joins a hold late remembers only its own part, so it can snap 
   expect hold_and_let_go(pushes, 5) is Outcome { flipped: 4, delay: 121, .. }
 }
 
+test "a drag at the end of a long hold brings even the first arm's snap forward" {
+  (drag_ticks, expected_wait) = each((0, 401), (30, 157))
+  var cloak = Cloak(), waited = 0
+  _ = run(edit cloak, push_on(0, 480), 320)
+  _ = run(edit cloak, push_on(0, 1000), drag_ticks)
+  while not cloak.tick(no_pushes).any(flash => flash.arm == 0) { waited += 1 }
+  expect waited == expected_wait
+}
+
 test "after a rush, the first snap takes the other arms with it" {
   var cloak = Cloak()
   _ = run(edit cloak, push_on(each(0..arm_count), 1000), 60)
