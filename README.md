@@ -14,6 +14,12 @@ It's written in Stet, whose pages are experimental, and it has been tried only i
     stet prove          # proves the claims
     stet release        # writes the site to site/dist
 
+## Open questions
+
+- **Should an arm that flips late share the cloak's memory?** Each arm remembers only its own hold. One that's held for three seconds snaps 4.0 s after it's let go. If a last-moment drag flips the others, they set it off after 1.6 s, though the help says that a longer hold pops later. Sharing the memory would make every arm wait the longer time.
+- **Should the keyboard be able to drag?** Keys can flip any arm or all eight, but can't start a rush from one arm, and the hint tells them to "drag farther" all the same. While a button has the focus, Space only clicks it, so holding all eight then takes 1, 3, 5 and 7. Shift could drag, and Space could hold a dial button down.
+- **What should "Last pop" measure when two pops overlap?** It's the distance since the latest one began, so a small pop gets the credit for the rest of an earlier glide. It could count every snap until the squid stops as one pop.
+
 ## The rules
 
 These are proved for any pushes in any order. The sizes of pushes and pulls are in the next section.
@@ -32,9 +38,9 @@ Around those rules, each proof stops short of the browser. The first and last ro
 |-|-|
 | Painting the scene paints each flash in the list once. | That it shows, on its own arm and in its own color. |
 | Frames of up to a quarter of a second add up to one tick for each 10 ms. A longer one counts as a quarter, so no flash can come and go between two frames. | That the page runs those ticks, at 1, 5, 10 and 120 frames a second, and none for the time that it was hidden. |
-| An arm is pushed just when the hand has a grip on it or on the head. Without a drag, no push is harder than a plain press. | How fingers and keys make and end grips, including several at once, a touch that's interrupted, and a flick's follow-through. |
+| An arm is pushed just when the hand has a grip on it or on the head. Without a drag, no push is harder than a plain press. | That a grip builds up to a plain press, and which arm a finger is on. How fingers and keys make and end grips, including several at once, a touch that's interrupted, and a flick's follow-through. |
 | A tick that's told to reduce motion leaves the camera at one fixed zoom. | That the page notices what the device asks for, from its first frame. |
-| While the sound is off, no tone goes to the speaker. | That the button turns it off, that a sounding tone is told to stop, and that flashes and meetings make tones. |
+| While the sound is off, no tone goes to the speaker. | That the button turns it off, that a sounding tone is told to stop, that any press wakes the speaker, and that flashes and meetings make tones. |
 
 These are only tested too:
 
@@ -50,6 +56,7 @@ The tests of sound listen to a fake speaker, so none hears what the Web Audio ca
 - A flipped neighbor pulls a normal arm by 170, and while the cloak is held, by two fifths of its tug too. A tug grows by 120 a tick, up to the push on its arm or nine tenths of a neighbor's tug.
 - A flipped arm is pulled home by 20 for each flipped neighbor, and by 40 for each normal one. A neighbor that has just snapped adds a recoil of 150, which fades by 30 a tick.
 - A finger anywhere on the cloak counts as holding all of its flipped arms, even in the middle of a pop.
+- A press goes to whatever is in front, and the web belongs to the nearer of its two arms. The fins aren't for pushing.
 - A drag pushes harder by its length, whichever way it goes, and a flick follows through for up to 0.4 seconds. A drag that has come to rest doesn't.
 - A quick poke at the squid only dents it. A tapped key or dial button always finishes its press.
 - Time stops while the tab is hidden. Leaving the window or opening the help lets go of the squid, and cuts a tap short. Command lets go of the keys, since a Mac wouldn't report their release.
