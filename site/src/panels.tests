@@ -1,5 +1,5 @@
 import test_tabs { BrowserTab, css, role, wait }
-import ./helpers { flipped, open_sea }
+import ./helpers { canvas, flipped, open_sea }
 
 with test_tabs
 
@@ -123,4 +123,40 @@ test "an animal is named even if the squid is being pushed again as they meet" {
   tab.key_down("space")
   wait(2s)
   expect figure(tab, "met") == ["1 of 5"] and hint(tab).starts_with("An alarm jelly!")
+}
+
+fn expect_first_snap(tab: BrowserTab, delay: Duration) {
+  arms = flipped(tab)
+  wait(delay)
+  expect flipped(tab) == arms
+  wait(100ms)
+  expect flipped(tab) == 0
+}
+
+test "a drag at the end of a long hold keeps the hold's wait, but not its energy" {
+  set_time_limit(120s)
+  tab = open_sea()
+  tab.point_at(canvas, 235, 455)
+  tab.pointer_down()
+  wait(3300ms)
+  expect tab.texts(css(".seat.flipped")) == ["1"]
+  tab.point_at(canvas, 235, 305)
+  wait(500ms)
+  tab.pointer_up()
+  expect flipped(tab) == 8 and figure(tab, "stored")[0] < "2.50 J"
+  expect_first_snap(tab, 4400ms)
+  expect figure(tab, "flashes") == ["16"]
+}
+
+test "an arm that's added to a long hold waits as long as the first" {
+  set_time_limit(120s)
+  tab = open_sea()
+  tab.key_down("1")
+  wait(3300ms)
+  tab.key_down("5")
+  wait(300ms)
+  tab.key_up("1")
+  tab.key_up("5")
+  expect tab.texts(css(".seat.flipped")) == ["1", "5"] and figure(tab, "stored") == ["0.71 J"]
+  expect_first_snap(tab, 4s)
 }
