@@ -77,6 +77,13 @@ pub fn Cloak.tick(edit self, pushes: Pushes) -> List<Flash> {
     if pushes[i] >= 480 { @arms[i].is_flipped() }
   }
 
+  // A hold is never forgotten. No arm turns out with less memory than another already had.
+  claim every i in 0..arm_count {
+    if @arms[i].is_flipped() and not (old @arms)[i].is_flipped() {
+      every other in old @arms { @arms[i].memory() >= other.memory() }
+    }
+  }
+
   // Each change makes exactly one flash, and nothing else makes any.
   claim every i in 0..arm_count {
     result.count(flash => flash.arm == i) == if has_changed(old self, self, i) { 1 } else { 0 }

@@ -83,6 +83,25 @@ test "holding any push for longer never releases less" (
   if long.flipped == short.flipped { expect long.delay >= short.delay }
 }
 
+// The ticks until the first snap, if the cloak were let go now.
+fn wait_for_snap(take cloak: Cloak) -> Int {
+  var waited = 0
+  while cloak.flipped_count() > 0 and cloak.tick(no_pushes).is_empty() { waited += 1 }
+  waited
+}
+
+test "however a hold goes on, its first snap never comes more than 0.2 s sooner" (
+  moves: [(ArmIndex, Force, HoldTicks)],
+) {
+  var cloak = Cloak(), longest = 0
+  for (index, force, ticks) in moves {
+    _ = run(edit cloak, push_on(index, max(force, 1)), ticks)
+    waited = wait_for_snap(cloak)
+    expect waited >= longest - 20
+    longest = max(longest, waited)
+  }
+}
+
 test "an arm that joins a hold late remembers only its own part, so it can snap sooner" {
   pushes: Pushes = [87, 0, 0, 0, 0, 381, 0, 411]
   expect hold_and_let_go(pushes, 3) is Outcome { flipped: 3, delay: 123, .. }
