@@ -16,7 +16,6 @@ It's written in Stet, whose pages are experimental, and it has been tried only i
 
 ## Open questions
 
-- **Should an arm that flips late share the cloak's memory?** Each arm remembers only its own hold. One that's held for three seconds snaps 4.0 s after it's let go. If a last-moment drag flips the others, they set it off after 1.6 s, though the help says that a longer hold pops later. Sharing the memory would make every arm wait the longer time.
 - **Should the keyboard be able to drag?** Keys can flip any arm or all eight, but can't start a rush from one arm, and the hint tells them to "drag farther" all the same. While a button has the focus, Space only clicks it, so holding all eight then takes 1, 3, 5 and 7. Shift could drag, and Space could hold a dial button down.
 - **What should "Last pop" measure when two pops overlap?** It's the distance since the latest one began, so a small pop gets the credit for the rest of an earlier glide. It could count every snap until the squid stops as one pop.
 
@@ -28,8 +27,8 @@ These are proved for any pushes in any order. The sizes of pushes and pulls are 
 - **Each change makes exactly one flash,** and nothing else makes one. It's counted once, and it's in the list of flashes to paint, once, for half a second.
 - **An arm flips only when the push on it and its neighbors' pull overcome its resistance.** That goes for coming home too, when the resistance is the rubber's fading memory. An arm that's overcome always changes, unless it's inside out and the cloak is held. A plain press is enough for any arm. An arm that isn't pushed never turns out for just one neighbor, unless that one is tugged harder than a plain press.
 - **A snap never releases more energy than its arm had stored.** It releases nine tenths, rounded down. All the work that was ever put in is still stored, was released or was lost as heat. The squid's glide gains just what its snaps release, and the water only takes energy away.
-- **The rubber remembers.** An arm turns out with 200 mJ and a memory of 180. Each tick that the cloak is held adds one to both, up to 500 mJ and 480, and nothing else counts as work. Once it's let go, the energy stays and the memory fades by one a tick.
-- **A longer hold never makes the first snap come sooner, or any snap smaller,** so long as no arm changes during the extra time. An arm that flips late remembers only its own part of the hold, so it can snap sooner.
+- **The rubber remembers.** An arm turns out with the most memory that any arm had as that tick began, or with 180 if that's more. Energy isn't shared, so it always starts with 200 mJ. Each tick that the cloak is held adds one to both in every flipped arm, up to 500 mJ and 480, and nothing else counts as work. Once it's let go, the energy stays and the memory fades by one a tick.
+- **A longer hold never makes the first snap come sooner, or any snap smaller,** so long as no arm changes during the extra time.
 - **There's no perpetual motion.** With no push, no work is put in, no arm turns out, and every arm is home within five seconds. While the cloak is held, nothing is released, and a hold makes at most eight flashes.
 
 Around those rules, each proof stops short of the browser. The first and last rows rely on Stet's experimental model of a page.

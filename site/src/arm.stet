@@ -20,10 +20,11 @@ const recoil_fade = 30
 const tug_growth = 120
 
 pub type Force = Int where 0 <= it <= hardest_push
+pub type Memory = Int where 0 <= it <= most_memory
 
 pub data Stretch {
   // How hard the rubber resists going home.
-  memory: Int where 0 <= it <= most_memory,
+  memory: Memory,
   energy: Int where 0 <= it <= most_energy,
   // How much of the hand's push has reached this arm through the web.
   tug: Force,
@@ -40,6 +41,8 @@ pub data Setting {
   right: Arm,
   // Whether a hand is anywhere on the cloak.
   is_held: Bool,
+  // The most that any arm has, which an arm shares as it turns out.
+  cloak_memory: Memory,
 }
 
 pub fn Arm.is_flipped(self) -> Bool { self is :flipped(_) }
@@ -48,7 +51,7 @@ pub fn Arm.energy(self) -> Int {
   if self is :flipped(stretch) { stretch.energy } else { 0 }
 }
 
-pub fn Arm.memory(self) -> Int {
+pub fn Arm.memory(self) -> Memory {
   if self is :flipped(stretch) { stretch.memory } else { 0 }
 }
 
@@ -85,8 +88,10 @@ pub fn Arm.resistance(self, setting: Setting) -> Int {
 pub fn Arm.next(self, setting: Setting) -> Arm {
   gives_way = @load(setting) > @resistance(setting)
   match self {
-    :normal(_) if gives_way =>
-      :flipped(Stretch { memory: first_memory, energy: first_energy, tug: 0 })
+    :normal(_) if gives_way => {
+      memory = max(setting.cloak_memory, first_memory)
+      :flipped(Stretch { memory, energy: first_energy, tug: 0 })
+    }
     :normal(recoil) => :normal(max(recoil - recoil_fade, 0))
     :flipped(_) if gives_way => :normal(first_recoil)
     :flipped(stretch) if setting.is_held => :flipped(stretch.held(setting))

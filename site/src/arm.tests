@@ -1,5 +1,13 @@
 const resting = Arm.normal(0)
-const alone = Setting { push: 0, stiffness: 400, left: resting, right: resting, is_held: false }
+
+const alone = Setting {
+  push: 0,
+  stiffness: 400,
+  left: resting,
+  right: resting,
+  is_held: false,
+  cloak_memory: 0,
+}
 
 fn turned(memory: Int) -> Arm { :flipped(Stretch { memory, energy: 300, tug: 0 }) }
 
@@ -27,4 +35,10 @@ test "a neighbor's recoil sets off an arm that's nearly ready, but not one that 
 
 test "the lightest touch pins a flipped arm" {
   expect turned(0).next(Setting { ..alone, push: 1, is_held: true }).is_flipped()
+}
+
+test "an arm turns out with the cloak's memory or with 180, and always with 200 mJ" {
+  (cloak_memory, memory) = each((0, 180), (179, 180), (181, 181), (480, 480))
+  pushed = Setting { ..alone, push: 401, is_held: true, cloak_memory }
+  expect resting.next(pushed) == :flipped(Stretch { memory, energy: 200, tug: 0 })
 }

@@ -1,6 +1,6 @@
 // The ring of eight arms, and the books that account for its energy. The brief's rules are the
 // claims in this file.
-import ./arm { Arm, Force, Setting }
+import ./arm { Arm, Force, Memory, Setting }
 import ./rules { follows_rules, gain, left_of, right_of }
 
 pub const arm_count = 8
@@ -35,6 +35,12 @@ pub fn Cloak.stored(self) -> Int { @arms.sum(it => it.energy()) }
 
 pub fn Cloak.flipped_count(self) -> Int { @arms.count(it => it.is_flipped()) }
 
+fn Cloak.memory(self) -> Memory {
+  var most: Memory = 0
+  for limb in @arms { most = max(most, limb.memory()) }
+  most
+}
+
 pub fn is_held(pushes: Pushes) -> Bool {
   claim result == (pushes != [0; arm_count])
 
@@ -48,6 +54,7 @@ pub fn Cloak.setting(self, index: ArmIndex, pushes: Pushes) -> Setting {
     left: @arms[(index + arm_count - 1) % arm_count],
     right: @arms[(index + 1) % arm_count],
     is_held: is_held(pushes),
+    cloak_memory: @memory(),
   }
 }
 

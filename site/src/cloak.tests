@@ -72,7 +72,7 @@ fn hold_and_let_go(pushes: Pushes, ticks: Int) -> Outcome {
   Outcome { flipped, delay, released: cloak.released }
 }
 
-// The proof in holding.stet leaves out a hold during which more arms flip.
+// The proof in holding.stet of a snap's size leaves out a hold during which more arms flip.
 test "holding any push for longer never releases less" (
   pushes: Pushes,
   ticks: HoldTicks,
@@ -102,19 +102,20 @@ test "however a hold goes on, its first snap never comes more than 0.2 s sooner"
   }
 }
 
-test "an arm that joins a hold late remembers only its own part, so it can snap sooner" {
-  pushes: Pushes = [87, 0, 0, 0, 0, 381, 0, 411]
-  expect hold_and_let_go(pushes, 3) is Outcome { flipped: 3, delay: 123, .. }
-  expect hold_and_let_go(pushes, 5) is Outcome { flipped: 4, delay: 121, .. }
+test "an arm that joins a hold late can snap 0.2 s sooner, if both its neighbors are normal" {
+  var cloak = Cloak()
+  _ = run(edit cloak, [480, 480, 0, 0, 0, 0, 0, 0], 320)
+  expect wait_for_snap(cloak) == 421
+  _ = run(edit cloak, push_on(4, 480), 1)
+  expect wait_for_snap(cloak) == 401
 }
 
-test "a drag at the end of a long hold brings even the first arm's snap forward" {
-  (drag_ticks, expected_wait) = each((0, 401), (30, 157))
-  var cloak = Cloak(), waited = 0
+test "a drag at the end of a long hold doesn't bring any snap forward" {
+  (drag_ticks, expected_wait) = each((0, 401), (30, 441))
+  var cloak = Cloak()
   _ = run(edit cloak, push_on(0, 480), 320)
   _ = run(edit cloak, push_on(0, 1000), drag_ticks)
-  while not cloak.tick(no_pushes).any(flash => flash.arm == 0) { waited += 1 }
-  expect waited == expected_wait
+  expect wait_for_snap(cloak) == expected_wait
 }
 
 test "after a rush, the first snap takes the other arms with it" {

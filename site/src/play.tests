@@ -47,7 +47,7 @@ test "keys that catch the cloak as it pops don't set it flashing for ever" {
   tab.press("space")
   wait(1500ms)
   tab.set_frame_rate(100)
-  wait(140ms)
+  wait(150ms)
   expect 0 < flipped(tab) < 8
   tab.press("7")
   tab.key_down("6")

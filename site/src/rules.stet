@@ -63,9 +63,16 @@ pub spec fn gain(limb: Arm, is_touched: Bool) -> Int {
   if is_touched and stretch.energy < 500 { 1 } else { 0 }
 }
 
-spec fn next_memory(limb: Arm, is_touched: Bool) -> Int {
-  :flipped(stretch) = limb else return 180
-  if is_touched { min(stretch.memory + 1, 480) } else { stretch.memory - 1 }
+spec fn is_next_memory(arms: Arms, index: ArmIndex, is_touched: Bool, memory: Int) -> Bool {
+  :flipped(stretch) = arms[index] else return is_shared_memory(arms, memory)
+  memory == if is_touched { min(stretch.memory + 1, 480) } else { stretch.memory - 1 }
+}
+
+// An arm turns out with the most memory that any arm has, or with 180 if that's more.
+spec fn is_shared_memory(arms: Arms, memory: Int) -> Bool {
+  memory >= 180
+    and (every i in 0..arm_count { memory >= arms[i].memory() })
+    and (memory == 180 or any i in 0..arm_count { memory == arms[i].memory() })
 }
 
 // All that one tick does to the arms.
@@ -73,7 +80,7 @@ pub spec fn follows_rules(before: Arms, pushes: Pushes, after: Arms) -> Bool {
   every i in 0..arm_count {
     (after[i] is :flipped(_)) == ends_flipped(before, pushes, i) and match after[i] {
       :normal(recoil) => recoil == next_recoil(before[i])
-      :flipped(stretch) => stretch.memory == next_memory(before[i], is_held(pushes))
+      :flipped(stretch) => is_next_memory(before, i, is_held(pushes), stretch.memory)
         and stretch.energy == before[i].energy() + gain(before[i], is_held(pushes))
         and stretch.tug == next_tug(before, pushes, i)
     }

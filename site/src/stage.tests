@@ -73,7 +73,7 @@ test "all eight arms flash pink as they turn out, and blue as they snap home" {
 
   wait(1500ms)
   falling_tips = [
-    (377, 389), (460, 349), (441, 346), (376, 278), (260, 268), (176, 301), (180, 351), (268, 400),
+    (375, 395), (462, 358), (446, 340), (377, 284), (260, 272), (175, 303), (178, 354), (264, 397),
   ]
   for (x, y) in falling_tips { expect has_flash_at(tab, x, y) }
   blue = tab.color_at(canvas, 156, 301)
