@@ -29,6 +29,7 @@ These are proved for any pushes in any order. The sizes of pushes and pulls are 
 - **A snap never releases more energy than its arm had stored.** It releases nine tenths, rounded down. All the work that was ever put in is still stored, was released or was lost as heat. The squid's glide gains just what its snaps release, and the water only takes energy away.
 - **The rubber remembers.** An arm turns out with the most memory that any arm had as that tick began, or with 180 if that's more. Energy isn't shared, so it always starts with 200 mJ. Each tick that the cloak is held adds one to both in every flipped arm, up to 500 mJ and 480, and nothing else counts as work. Once it's let go, the energy stays and the memory fades by one a tick.
 - **A longer hold never makes the first snap come sooner, or any snap smaller,** so long as no arm changes during the extra time.
+- **A late flip brings the first snap at most 0.2 s sooner.** It can do that much because an arm is pulled home harder by normal neighbors. This leaves out the 50 ms after a snap, when a neighbor's recoil can set the new arm off at once.
 - **There's no perpetual motion.** With no push, no work is put in, no arm turns out, and every arm is home within five seconds. While the cloak is held, nothing is released, and a hold makes at most eight flashes.
 
 Around those rules, each proof stops short of the browser. The first and last rows rely on Stet's experimental model of a page.

@@ -1,18 +1,21 @@
 // What the rules add up to over many ticks. A history has the arms as they were at each tick.
-import ./cloak { Arms, Pushes, arm_count, is_held, no_pushes }
-import ./rules { follows_rules }
+import ./cloak { ArmIndex, Arms, Pushes, arm_count, is_held, no_pushes }
+import ./rules { follows_rules, left_of, pull_on, right_of }
 
 spec fn is_left_alone(history: [Arms]) -> Bool {
   every tick in 1..history.size { follows_rules(history[tick - 1], no_pushes, history[tick]) }
 }
 
-// A hand stays on the cloak, and no arm changes.
-spec fn is_steady_hold(history: [Arms], pushes: [Pushes]) -> Bool {
+// A hand stays on the cloak.
+spec fn is_hold(history: [Arms], pushes: [Pushes]) -> Bool {
   history.size == pushes.size + 1 and every tick in 0..pushes.size {
-    is_held(pushes[tick])
-      and follows_rules(history[tick], pushes[tick], history[tick + 1])
-      and has_same_shape(history[tick], history[tick + 1])
+    is_held(pushes[tick]) and follows_rules(history[tick], pushes[tick], history[tick + 1])
   }
+}
+
+spec fn is_steady_hold(history: [Arms], pushes: [Pushes]) -> Bool {
+  is_hold(history, pushes)
+    and every tick in 0..pushes.size { has_same_shape(history[tick], history[tick + 1]) }
 }
 
 spec fn has_same_shape(one: Arms, other: Arms) -> Bool {
@@ -126,4 +129,82 @@ proof fn stays_tighter_for_a_tick(slack: Arms, next_slack: Arms, tight: Arms, ne
   require follows_rules(slack, no_pushes, next_slack) and has_same_shape(next_slack, slack)
   require follows_rules(tight, no_pushes, next_tight) and is_as_tight(tight, slack)
   claim is_as_tight(next_tight, next_slack)
+}
+
+// As above, but any arms may turn out during the extra time.
+pub proof fn late_flips_pop_at_most_20_ticks_sooner(
+  hold: [Arms],
+  pushes: [Pushes],
+  after_short: [Arms],
+  after_long: [Arms],
+  tick: Int,
+) {
+  require is_hold(hold, pushes) and has_no_recoil(hold[0])
+  require any i in 0..arm_count { hold[0][i].is_flipped() }
+  require 0 <= tick < after_long.size and tick + 20 < after_short.size
+  require is_left_alone(after_short) and after_short[0] == hold[0]
+  require is_left_alone(after_long) and after_long[0] == hold[pushes.size]
+  claim if has_same_shape(after_short[tick + 20], after_short[0]) {
+    has_same_shape(after_long[tick], after_long[0])
+  }
+
+  keeps_memory(hold, pushes, pushes.size)
+  waits_until_overcome(after_short, tick + 20)
+  waits_until_overcome(after_long, tick)
+  late_flips_cost_20_ticks(after_short[0], after_long[0], tick)
+}
+
+spec fn has_no_recoil(arms: Arms) -> Bool {
+  every i in 0..arm_count { arms[i].is_flipped() or arms[i] == :normal(0) }
+}
+
+// No arm has lost any memory, and those that have turned out since have as much as any had.
+spec fn remembers(now: Arms, start: Arms) -> Bool {
+  has_no_recoil(now) and every i in 0..arm_count {
+    if start[i].is_flipped() {
+      now[i].is_flipped() and now[i].memory() >= start[i].memory()
+    } else {
+      if now[i].is_flipped() {
+        every j in 0..arm_count { now[i].memory() >= start[j].memory() }
+      }
+    }
+  }
+}
+
+proof fn keeps_memory(hold: [Arms], pushes: [Pushes], tick: Int) {
+  require is_hold(hold, pushes) and has_no_recoil(hold[0]) and 0 <= tick < hold.size
+  claim remembers(hold[tick], hold[0])
+
+  if tick > 0 { keeps_memory(hold, pushes, tick - 1) }
+}
+
+spec fn pull_home(arms: Arms, index: ArmIndex) -> Int {
+  pull_on(arms[index], left_of(arms, index), false)
+    + pull_on(arms[index], right_of(arms, index), false)
+}
+
+// Whether every flipped arm's memory would withstand its neighbors for this many ticks.
+spec fn outlasts(arms: Arms, ticks: Int) -> Bool {
+  ticks == 0 or every i in 0..arm_count {
+    if arms[i].is_flipped() { arms[i].memory() - (ticks - 1) >= pull_home(arms, i) }
+  }
+}
+
+proof fn waits_until_overcome(wait: [Arms], tick: Int) {
+  require is_left_alone(wait) and 0 <= tick < wait.size and has_no_recoil(wait[0])
+  claim has_same_shape(wait[tick], wait[0]) == outlasts(wait[0], tick)
+  claim if has_same_shape(wait[tick], wait[0]) { has_no_recoil(wait[tick]) }
+
+  if tick > 0 {
+    creeps(wait, tick - 1)
+    prove follows_rules(wait[tick - 1], no_pushes, wait[tick])
+    waits_until_overcome(wait, tick - 1)
+  }
+}
+
+// Some arm at the edge of those that were flipped was pulled by 60 or more, and none is by over 80.
+proof fn late_flips_cost_20_ticks(start: Arms, now: Arms, ticks: Int) {
+  require has_no_recoil(start) and remembers(now, start) and ticks >= 0
+  require any i in 0..arm_count { start[i].is_flipped() }
+  claim if outlasts(start, ticks + 20) { outlasts(now, ticks) }
 }
