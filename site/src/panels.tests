@@ -160,3 +160,40 @@ test "an arm that's added to a long hold waits as long as the first" {
   expect tab.texts(css(".seat.flipped")) == ["1", "5"] and figure(tab, "stored") == ["0.71 J"]
   expect_first_snap(tab, 4s)
 }
+
+test "a key is told to hold Shift, which starts a rush" {
+  tab = open_sea()
+  tab.key_down("3")
+  wait(1s)
+  expect tab.texts(css(".seat.flipped")) == ["3"]
+  expect hint(tab) == "The next arms are straining. Hold Shift, and they'll follow."
+  tab.key_down("shift")
+  wait(1s)
+  expect flipped(tab) == 8 and figure(tab, "flashes") == ["8"]
+}
+
+test "Shift alone pushes nothing, and a key that comes after it starts a rush" {
+  tab = open_sea()
+  tab.key_down("shift")
+  wait(1s)
+  expect figure(tab, "flashes") == ["0"] and hint(tab).starts_with("Grab an arm")
+  tab.key_down("3")
+  wait(1s)
+  expect flipped(tab) == 8
+}
+
+test "Space holds a dial button until it's let go, even if the focus has moved to Mute" {
+  set_time_limit(120s)
+  tab = open_sea()
+  for _ in 0..9 { tab.press("tab") }
+  expect tab.is_focused("All arms")
+  tab.key_down("space")
+  wait(3300ms)
+  expect figure(tab, "stored") == ["4.00 J"]
+  tab.press("tab")
+  expect tab.is_focused(role(:button, "Mute"))
+  tab.key_up("space")
+  expect_first_snap(tab, 4400ms)
+  expect figure(tab, "pop")[1] == "3.60 J of 4.00 J released"
+  expect tab.is_visible(role(:button, "Mute"))
+}
