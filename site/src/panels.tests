@@ -197,3 +197,65 @@ test "Space holds a dial button until it's let go, even if the focus has moved t
   expect figure(tab, "pop")[1] == "3.60 J of 4.00 J released"
   expect tab.is_visible(role(:button, "Mute"))
 }
+
+type Holder = digit | space_on_dial | mouse_on_dial | mouse_on_squid | mouse_and_digit
+
+test "however one arm is held, doing what the hint says turns the rest" {
+  set_time_limit(120s)
+  tab = open_sea(frames_a_second: 5)
+  holder = Holder.all[each(0..Holder.all.size)]
+  has_mouse = holder is :mouse_on_dial | :mouse_on_squid | :mouse_and_digit
+  if holder is :digit | :mouse_and_digit { tab.key_down("3") }
+  if holder == :space_on_dial {
+    tab.focus("Arm 3, normal")
+    tab.key_down("space")
+  }
+
+  if holder == :mouse_on_dial { tab.hover("Arm 3, normal") } else { tab.point_at(canvas, 300, 380) }
+  if has_mouse { tab.pointer_down() }
+  wait(600ms)
+  expect tab.texts(css(".seat.flipped")) == ["3"]
+  advice = if has_mouse { "Drag farther" } else { "Hold Shift" }
+  expect hint(tab) == "The next arms are straining. {advice}, and they'll follow."
+  if has_mouse { tab.point_at(canvas, 300, 200) } else { tab.key_down("shift") }
+  wait(600ms)
+  expect flipped(tab) == 8
+}
+
+test "Space holds what it began on, wherever the focus goes, and its release clicks nothing" {
+  set_time_limit(240s)
+  tab = open_sea(frames_a_second: 5)
+  (start, arms) = each((none, "12345678"), (some("Arm 7, normal"), "7"))
+  if start is some(button) { tab.focus(button) }
+  tab.key_down("space")
+  wait(400ms)
+  tab.focus(
+    each(css(".seat:nth-child(7) button"), css(".seat:nth-child(2) button"), "Mute", "Help")
+  )
+  tab.key_repeat("space")
+  before = figure(tab, "stored")
+  wait(400ms)
+  stored = figure(tab, "stored")
+  expect tab.texts(css(".seat.flipped")).join("") == arms and stored > before
+  tab.key_up("space")
+  wait(400ms)
+  expect figure(tab, "stored") == stored
+  expect tab.is_visible(role(:button, "Mute")) and not tab.is_visible(role(:dialog, "How to play"))
+}
+
+test "Space clicks Mute and Help, and pushes nothing there" {
+  tab = open_sea(frames_a_second: 5)
+  tab.press_in("Mute", "space")
+  wait(400ms)
+  expect tab.is_visible(role(:button, "Unmute")) and flipped(tab) == 0
+  tab.press_in("Help", "space")
+  expect tab.is_visible(role(:dialog, "How to play"))
+}
+
+test "Enter only taps a dial button, however long it's down" {
+  tab = open_sea(frames_a_second: 5)
+  tab.focus("Arm 7, normal")
+  tab.key_down("enter")
+  wait(1s)
+  expect figure(tab, "stored") == ["0.20 J"]
+}
