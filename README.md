@@ -5,7 +5,7 @@ A vampire squid that works like a rubber popping toy, drawn on a 2D canvas. Push
 - **Press an arm** until it flips. **Drag** it, and its neighbors follow: a few for a short drag, and all of them in a rush for a long one. Pressing the head flips all eight.
 - **Hold on** for up to three seconds, for a later and bigger pop.
 - **A lopsided pop steers.** Five other animals hide in the dark, and a gold arrow points to the next.
-- The dial shows all eight arms, and its buttons push them. So do the keys 1 to 8, and Space pushes the head.
+- The dial shows all eight arms, and its buttons push them. So do the keys 1 to 8, and Space pushes the head, or holds a dial button that has the focus.
 
 It's written in Stet, whose pages are experimental, and it has been tried only in Chromium. Running it needs Node 22.15 or later, and its page tests need Chromium.
 
@@ -58,6 +58,7 @@ The tests of sound listen to a fake speaker, so none hears what the Web Audio ca
 - A finger anywhere on the cloak counts as holding all of its flipped arms, even in the middle of a pop.
 - A press goes to whatever is in front, and the web belongs to the nearer of its two arms. The fins aren't for pushing.
 - A drag pushes harder by its length, whichever way it goes, and a flick follows through for up to 0.4 seconds. A drag that has come to rest doesn't.
+- Space keeps the grip that it began with until it's let go, wherever the focus goes. Enter only taps.
 - A quick poke at the squid only dents it. A tapped key or dial button always finishes its press.
 - Time stops while the tab is hidden. Leaving the window or opening the help lets go of the squid, and cuts a tap short. Command lets go of the keys, since a Mac wouldn't report their release.
 - If the device asks for reduced motion, the camera doesn't zoom. The squid still swims.

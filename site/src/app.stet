@@ -39,9 +39,12 @@ view Page() {
     </hgroup>
     <p class="hint" role="status">{readings.hint(play.scene.squid, play.scene.other)}</p>
     <Figures/>
-    // Space belongs to a button that has the focus, so a mouse mustn't leave the focus on one.
+    // Unless it's holding the squid, Space belongs to a button that has the focus. So a mouse
+    // mustn't leave the focus on one.
     <div
-      on.keydown={if event.code == "Space" { event.stop_propagation() }}
+      on.keydown={
+        if event.code == "Space" and not play.is_holding(event) { event.stop_propagation() }
+      }
       on.mousedown={event.prevent_default()}
     >
       <Dial/>

@@ -38,6 +38,8 @@ pub type Hand { grips: List<Grip> = [] }
 
 pub fn Hand.new() -> Hand { Hand {} }
 
+pub fn Hand.is_down(self, source: Source) -> Bool { @grips.any(grip => grip.is_down(source)) }
+
 // A key that repeats, or a pointer whose release was lost, still has only one grip.
 pub fn Hand.grab(edit self, take source: Source, target: Target) {
   if @grips.any(grip => grip.is_down(source) and grip.target == target) { return }

@@ -34,7 +34,8 @@ view ArmButton(index: ArmIndex) {
   </div>
 }
 
-// A pointer can hold this down. Any other click, as from a keyboard or a screen reader, is a tap.
+// A pointer or Space can hold this down. Any other click, as from Enter or a screen reader, is a
+// tap.
 view PushButton(target: Target, children: view(), ...button) {
   var was_pressed = false
 
@@ -48,6 +49,7 @@ view PushButton(target: Target, children: view(), ...button) {
     on.pointermove={play.drag(event)}
     on.pointerup={play.lift(event, finishes_press: true)}
     on.pointercancel={play.cancel(event)}
+    on.keydown={if event.code == "Space" { play.hold_with_key(event, target) }}
     on.click={
       if event.click_count == 0 or not @was_pressed { play.tap(target) }
       @was_pressed = false

@@ -93,16 +93,26 @@ fn target_of_key(code: Str) -> Target? {
   :arm(try ArmIndex.of((try digit.to_int()) - 1))
 }
 
+pub fn is_holding(event: KeyEvent) -> Bool { @fingers.is_down(:key(event.code)) }
+
+// A key keeps the grip that it began with, even if it repeats after the focus has moved.
+pub fn hold_with_key(event: KeyEvent, target: Target) {
+  if event.ctrl or event.meta or event.alt { return }
+  event.prevent_default()
+  if not is_holding(event) { @fingers.grab(:key(event.code), target) }
+}
+
 pub fn key_down(event: KeyEvent) {
   // A Mac reports no key's release while Command is down.
   if event.meta { @fingers.release_keys() }
-  if event.ctrl or event.meta or event.alt { return }
-  target = target_of_key(event.code) else return
-  event.prevent_default()
-  @fingers.grab(:key(event.code), target)
+  if target_of_key(event.code) is some(target) { hold_with_key(event, target) }
 }
 
-pub fn key_up(event: KeyEvent) { @fingers.release(:key(event.code), finishes_press: true) }
+pub fn key_up(event: KeyEvent) {
+  // The end of a hold mustn't click the button that has the focus.
+  if is_holding(event) { event.prevent_default() }
+  @fingers.release(:key(event.code), finishes_press: true)
+}
 
 pub fn let_go() {
   @fingers = Hand()
