@@ -5,7 +5,7 @@ A vampire squid that works like a rubber popping toy, drawn on a 2D canvas. Push
 - **Press an arm** until it flips. **Drag** it, and its neighbors follow: a few for a short drag, and all of them in a rush for a long one. Pressing the head flips all eight.
 - **Hold on** for up to three seconds, for a later and bigger pop.
 - **A lopsided pop steers.** Five other animals hide in the dark, and a gold arrow points to the next.
-- The dial shows all eight arms, and its buttons push them. So do the keys 1 to 8, and Space pushes the head, or holds a dial button that has the focus.
+- The dial shows all eight arms, and its buttons push them. So do the keys 1 to 8, and Space pushes the head, or holds a dial button that has the focus. **Shift** is the keyboard's drag.
 
 It's written in Stet, whose pages are experimental, and it has been tried only in Chromium. Running it needs Node 22.15 or later, and its page tests need Chromium.
 
@@ -16,7 +16,6 @@ It's written in Stet, whose pages are experimental, and it has been tried only i
 
 ## Open questions
 
-- **Should the keyboard be able to drag?** Keys can flip any arm or all eight, but can't start a rush from one arm, and the hint tells them to "drag farther" all the same. While a button has the focus, Space only clicks it, so holding all eight then takes 1, 3, 5 and 7. Shift could drag, and Space could hold a dial button down.
 - **What should "Last pop" measure when two pops overlap?** It's the distance since the latest one began, so a small pop gets the credit for the rest of an earlier glide. It could count every snap until the squid stops as one pop.
 
 ## The rules
@@ -38,7 +37,7 @@ Around those rules, each proof stops short of the browser. The first and last ro
 |-|-|
 | Painting the scene paints each flash in the list once. | That it shows, on its own arm and in its own color. |
 | Frames of up to a quarter of a second add up to one tick for each 10 ms. A longer one counts as a quarter, so no flash can come and go between two frames. | That the page runs those ticks, at 1, 5, 10 and 120 frames a second, and none for the time that it was hidden. |
-| An arm is pushed just when the hand has a grip on it or on the head. Without a drag, no push is harder than a plain press. | That a grip builds up to a plain press, and which arm a finger is on. How fingers and keys make and end grips, including several at once, a touch that's interrupted, and a flick's follow-through. |
+| An arm is pushed just when the hand has a grip on it or on the head. With Shift, a key that's down gives the hardest push. Without a drag, no other push is harder than a plain press. | That a grip builds up to a plain press, which arm a finger is on, and that the page notices Shift. How fingers and keys make and end grips, including several at once, a touch that's interrupted, and a flick's follow-through. |
 | A tick that's told to reduce motion leaves the camera at one fixed zoom. | That the page notices what the device asks for, from its first frame. |
 | While the sound is off, no tone goes to the speaker. | That the button turns it off, that a sounding tone is told to stop, that any press wakes the speaker, and that flashes and meetings make tones. |
 
@@ -58,6 +57,7 @@ The tests of sound listen to a fake speaker, so none hears what the Web Audio ca
 - A finger anywhere on the cloak counts as holding all of its flipped arms, even in the middle of a pop.
 - A press goes to whatever is in front, and the web belongs to the nearer of its two arms. The fins aren't for pushing.
 - A drag pushes harder by its length, whichever way it goes, and a flick follows through for up to 0.4 seconds. A drag that has come to rest doesn't.
+- Shift gives the hardest push at once, and never follows through. The hint asks for it whenever no pointer has a grip, and for a drag otherwise.
 - Space keeps the grip that it began with until it's let go, wherever the focus goes. Enter only taps.
 - A quick poke at the squid only dents it. A tapped key or dial button always finishes its press.
 - Time stops while the tab is hidden. Leaving the window or opening the help lets go of the squid, and cuts a tap short. Command lets go of the keys, since a Mac wouldn't report their release.

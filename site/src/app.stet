@@ -37,7 +37,9 @@ view Page() {
       <h1>"The Inside-Out Squid"</h1>
       <p>"Vampyroteuthis infernalis, in rubber"</p>
     </hgroup>
-    <p class="hint" role="status">{readings.hint(play.scene.squid, play.scene.other)}</p>
+    <p class="hint" role="status">
+      {readings.hint(play.scene.squid, play.scene.other, play.can_drag)}
+    </p>
     <Figures/>
     // Unless it's holding the squid, Space belongs to a button that has the focus. So a mouse
     // mustn't leave the focus on one.

@@ -208,3 +208,26 @@ test "the help opens at its title in any window, and the keyboard can close it" 
   tab.press("enter")
   expect not tab.is_visible(role(:dialog, "How to play"))
 }
+
+test "letting go of Shift returns a key to a plain press" {
+  tab = open_sea(frames_a_second: 5)
+  tab.key_down("shift")
+  tab.key_down("3")
+  tab.key_up("shift")
+  wait(800ms)
+  expect flipped(tab) == 1
+}
+
+test "Shift doesn't change the mouse's push" {
+  tab = open_sea(frames_a_second: 5)
+  tab.key_down("shift")
+  press_right_arm(tab)
+  wait(800ms)
+  expect flipped(tab) == 1
+}
+
+test "the help mentions Shift" {
+  tab = open_sea()
+  tab.click("Help")
+  expect tab.texts(css(".help kbd")) == ["1", "8", "Space", "Shift"]
+}

@@ -28,17 +28,23 @@ type Grip {
   follow_through: Int where 0 <= it <= longest_follow_through = 0,
 }
 
-fn Grip.force(self) -> Force { min(@press + @drag, hardest_push) }
+// Shift is the keyboard's drag.
+fn Grip.force(self, is_shift_down: Bool) -> Force {
+  if is_shift_down and @source is :key(_) and @phase == :down { return hardest_push }
+  min(@press + @drag, hardest_push)
+}
 
 fn Grip.is_down(self, source: Source) -> Bool { @phase == :down and @source == source }
 
 fn Grip.bears_on(self, index: ArmIndex) -> Bool { @target == :head or @target == :arm(index) }
 
-pub type Hand { grips: List<Grip> = [] }
+pub type Hand { grips: List<Grip> = [], pub is_shift_down: Bool = false }
 
 pub fn Hand.new() -> Hand { Hand {} }
 
 pub fn Hand.is_down(self, source: Source) -> Bool { @grips.any(grip => grip.is_down(source)) }
+
+pub fn Hand.has_pointer(self) -> Bool { @grips.any(grip => grip.source is :pointer(_)) }
 
 // A key that repeats, or a pointer whose release was lost, still has only one grip.
 pub fn Hand.grab(edit self, take source: Source, target: Target) {
@@ -74,6 +80,14 @@ pub fn Hand.release_keys(edit self) {
 
 pub fn Hand.cancel(edit self, source: Source) { @grips.retain(grip => not grip.is_down(source)) }
 
+spec fn is_under_key(grips: [Grip], index: ArmIndex) -> Bool {
+  any grip in grips {
+    grip.source is :key(_)
+      and grip.phase == :down
+      and (grip.target == :head or grip.target == :arm(index))
+  }
+}
+
 // Moves on by one tick, and gives the pushes during it.
 pub fn Hand.tick(edit self) -> Pushes {
   // An arm is pushed just when a grip is on it or on the head.
@@ -81,9 +95,14 @@ pub fn Hand.tick(edit self) -> Pushes {
     (result[i] > 0) == any grip in @grips { grip.target == :head or grip.target == :arm(i) }
   }
 
-  // Fingers don't add up, so without a drag no push is harder than a plain press.
-  claim if every grip in @grips { grip.drag == 0 } {
-    every push in result { push <= 480 }
+  // Shift gives the hardest push to each arm that a key is holding down. Fingers don't add up, so
+  // without a drag no other push is harder than a plain press.
+  claim every i in 0..arm_count {
+    if old @is_shift_down and is_under_key(@grips, i) {
+      result[i] == 1000
+    } else {
+      result[i] <= 480 or any grip in @grips { grip.drag > 0 }
+    }
   }
 
   @grips.retain(grip => grip.phase != :finishing(0))
@@ -100,7 +119,9 @@ fn Hand.pushes(self) -> Pushes {
   var pushes = cloak.no_pushes
   for grip in @grips {
     for index in 0..arm_count {
-      if grip.bears_on(index) { pushes[index] = max(pushes[index], grip.force()) }
+      if grip.bears_on(index) {
+        pushes[index] = max(pushes[index], grip.force(@is_shift_down))
+      }
     }
   }
 

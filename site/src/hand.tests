@@ -139,3 +139,54 @@ test "a key flips its arm however soon it's let go" {
 
   expect rubber.arms[index].is_flipped() and rubber.flipped_count() == 1
 }
+
+test "Shift hardens only a key that's down, and leaves nothing behind" {
+  var hand = Hand()
+  hand.grab(:key("Digit1"), :arm(0))
+  hand.grab(finger, :arm(1))
+  hand.is_shift_down = true
+  hand.grab(:key("Digit3"), :arm(2))
+  expect hand.tick() == [1000, 24, 1000, 0, 0, 0, 0, 0]
+  hand.release(:key("Digit3"), finishes_press: true)
+  expect hand.tick() == [1000, 48, 48, 0, 0, 0, 0, 0]
+  expect after(edit hand, 50) == [1000, 480, 0, 0, 0, 0, 0, 0]
+  hand.is_shift_down = false
+  expect hand.tick() == [480, 480, 0, 0, 0, 0, 0, 0]
+  hand.release(:key("Digit1"), finishes_press: true)
+  expect hand.tick() == [0, 480, 0, 0, 0, 0, 0, 0]
+}
+
+type Typing = down(ArmIndex) | up(ArmIndex) | shift(Bool) | wait(u8)
+
+test "however keys and Shift come and go, only keys still down push 0.2 s later" (steps: [Typing]) {
+  var hand = Hand(), is_down = [false; arm_count]
+  for step in steps {
+    match step {
+      :down(index) => {
+        hand.grab(:key("Digit{index + 1}"), :arm(index))
+        is_down[index] = true
+      }
+      :up(index) => {
+        hand.release(:key("Digit{index + 1}"), finishes_press: true)
+        is_down[index] = false
+      }
+      :shift(is_shift_down) => hand.is_shift_down = is_shift_down
+      :wait(ticks) => for _ in 0..ticks { _ = hand.tick() }
+    }
+  }
+
+  force = if hand.is_shift_down { 1000 } else { 480 }
+  for index, push in after(edit hand, 21) {
+    expect push == if is_down[index] { force } else { 0 }
+  }
+
+  hand.release_keys()
+  expect hand.tick() == cloak.no_pushes
+}
+
+test "Shift and any one key turn every arm" {
+  var hand = Hand { is_shift_down: true }, rubber = cloak.Cloak()
+  hand.grab(:key("Space"), :arm(each(0..arm_count)))
+  for _ in 0..40 { _ = rubber.tick(hand.tick()) }
+  expect rubber.flipped_count() == 8
+}

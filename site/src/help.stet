@@ -18,7 +18,8 @@ pub view Help(on.close) {
       <dd>"A pop on one side turns the squid the other way. Follow the gold arrow."</dd>
       <dt>"Keys"</dt>
       <dd>
-        <kbd>"1"</kbd>" to "<kbd>"8"</kbd>" press the arms, and "<kbd>"Space"</kbd>" the head."
+        <kbd>"1"</kbd>" to "<kbd>"8"</kbd>" press the arms, and "<kbd>"Space"</kbd>" the head. "
+        "Hold "<kbd>"Shift"</kbd>" as well, and an arm's neighbors follow."
       </dd>
     </dl>
     <button type="button" class="primary" on.click={on.close()}>"Back to the squid"</button>

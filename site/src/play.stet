@@ -22,6 +22,9 @@ var fingers = Hand()
 var press_places = Map<Int, Point>()
 var frames = Pace()
 
+// Whether a pointer had a part in the latest tick's pushes.
+pub var can_drag = false
+
 // Where the pointer is, measured from the squid so that it stays true as the squid swims.
 var pointer_offset: Point? = none
 
@@ -36,6 +39,7 @@ pub fn advance_to(milliseconds: F64) {
 fn tick() {
   (place, meetings) = (@scene.squid.swim.position, @scene.meetings)
   flashes = @scene.tick(@fingers.tick(), @pointer_offset.map(offset => place + offset), is_calm())
+  @can_drag = @fingers.has_pointer()
   for flash in flashes { sound.flash(flash) }
   if @scene.meetings > meetings { sound.chime() }
 }
@@ -103,12 +107,16 @@ pub fn hold_with_key(event: KeyEvent, target: Target) {
 }
 
 pub fn key_down(event: KeyEvent) {
+  @fingers.is_shift_down = event.shift
+
   // A Mac reports no key's release while Command is down.
   if event.meta { @fingers.release_keys() }
   if target_of_key(event.code) is some(target) { hold_with_key(event, target) }
 }
 
 pub fn key_up(event: KeyEvent) {
+  @fingers.is_shift_down = event.shift
+
   // The end of a hold mustn't click the button that has the focus.
   if is_holding(event) { event.prevent_default() }
   @fingers.release(:key(event.code), finishes_press: true)

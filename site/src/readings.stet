@@ -15,9 +15,9 @@ pub fn gauge_percent(squid: Toy, index: ArmIndex) -> Int {
   min(100 * limb.load(setting) / setting.stiffness, 100)
 }
 
-pub fn hint(squid: Toy, other: Stranger) -> Text {
+pub fn hint(squid: Toy, other: Stranger, can_drag: Bool) -> Text {
   if other.phase != :hiding { return "{other.species.title}! {other.species.fact}" }
-  if squid.is_held() { return hint_while_held(squid) }
+  if squid.is_held() { return hint_while_held(squid, can_drag) }
   if squid.cloak.flipped_count() > 0 { return "It's creeping back. Wait for it…" }
   if squid.swim.energy > 0 { return "Pop!" }
   if squid.pop.snaps > 0 { return directions(squid, other) }
@@ -33,11 +33,12 @@ fn directions(squid: Toy, other: Stranger) -> Text {
   }
 }
 
-fn hint_while_held(squid: Toy) -> Text {
+fn hint_while_held(squid: Toy, can_drag: Bool) -> Text {
   flipped = squid.cloak.flipped_count()
   if flipped == 0 { return "Keep pushing…" }
   if flipped < arm_count {
-    return "The next arms are straining. Drag farther, and they'll follow."
+    advice = if can_drag { "Drag farther" } else { "Hold Shift" }
+    return "The next arms are straining. {advice}, and they'll follow."
   }
 
   if squid.cloak.stored() < most_stored { return "Inside out! Keep holding. The rubber remembers." }
