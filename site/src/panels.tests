@@ -259,3 +259,21 @@ test "Enter only taps a dial button, however long it's down" {
   wait(1s)
   expect figure(tab, "stored") == ["0.20 J"]
 }
+
+test "a pop in the middle of a glide is added to the figure, and one from rest starts afresh" {
+  set_time_limit(120s)
+  tab = open_sea()
+  tab.key_down("space")
+  wait(3300ms)
+  tab.key_up("space")
+  expect_first_snap(tab, 4400ms)
+  wait(100ms)
+  tab.press("1")
+  wait(4s)
+  expect figure(tab, "pop") == ["4.2 m", "3.78 J of 4.20 J released"]
+  expect tab.texts(css(".pop dt")) == ["Last 2 pops"]
+  tab.press("1")
+  wait(2500ms)
+  expect figure(tab, "pop") == ["0.3 m", "0.18 J of 0.20 J released"]
+  expect tab.texts(css(".pop dt")) == ["Last pop"]
+}
