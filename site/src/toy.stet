@@ -30,6 +30,8 @@ pub type Toy {
   // The squid never moves with more energy than its snaps gave it, or than a hand put in.
   claim @swim.energy <= @cloak.released <= @cloak.work_done
   claim @pop.released <= @pop.stored
+  // The glide that the pop figure measures is all paid for by the snaps that it counts.
+  claim @swim.energy <= @pop.released
 
 pub fn Toy.new() -> Toy { Toy {} }
 
