@@ -14,10 +14,6 @@ It's written in Stet, whose pages are experimental, and it has been tried only i
     stet prove          # proves the claims
     stet release        # writes the site to site/dist
 
-## Open questions
-
-- **What should "Last pop" measure when two pops overlap?** It's the distance since the latest one began, so a small pop gets the credit for the rest of an earlier glide. It could count every snap until the squid stops as one pop.
-
 ## The rules
 
 These are proved for any pushes in any order. The sizes of pushes and pulls are in the next section.
@@ -26,6 +22,7 @@ These are proved for any pushes in any order. The sizes of pushes and pulls are 
 - **Each change makes exactly one flash,** and nothing else makes one. It's counted once, and it's in the list of flashes to paint, once, for half a second.
 - **An arm flips only when the push on it and its neighbors' pull overcome its resistance.** That goes for coming home too, when the resistance is the rubber's fading memory. An arm that's overcome always changes, unless it's inside out and the cloak is held. A plain press is enough for any arm. An arm that isn't pushed never turns out for just one neighbor, unless that one is tugged harder than a plain press.
 - **A snap never releases more energy than its arm had stored.** It releases nine tenths, rounded down. All the work that was ever put in is still stored, was released or was lost as heat. The squid's glide gains just what its snaps release, and the water only takes energy away.
+- **The pop figure's energies are those of every snap since the squid last set off from rest,** and no other snap has a share in the glide that it measures. Its distance and its count of pops are only tested.
 - **The rubber remembers.** An arm turns out with the most memory that any arm had as that tick began, or with 180 if that's more. Energy isn't shared, so it always starts with 200 mJ. Each tick that the cloak is held adds one to both in every flipped arm, up to 500 mJ and 480, and nothing else counts as work. Once it's let go, the energy stays and the memory fades by one a tick.
 - **A longer hold never makes the first snap come sooner, or any snap smaller,** so long as no arm changes during the extra time.
 - **A late flip brings the first snap at most 0.2 s sooner.** It can do that much because an arm is pulled home harder by normal neighbors. This leaves out the 50 ms after a snap, when a neighbor's recoil can set the new arm off at once.
@@ -60,6 +57,7 @@ The tests of sound listen to a fake speaker, so none hears what the Web Audio ca
 - Shift gives the hardest push at once, and never follows through. The hint asks for it whenever no pointer has a grip, and for a drag otherwise.
 - Space keeps the grip that it began with until it's let go, wherever the focus goes. Enter only taps.
 - A quick poke at the squid only dents it. A tapped key or dial button always finishes its press.
+- A pop that begins during a glide is added to the figure, as in "Last 2 pops". Snaps within 0.3 s of each other are one pop.
 - Time stops while the tab is hidden. Leaving the window or opening the help lets go of the squid, and cuts a tap short. Command lets go of the keys, since a Mac wouldn't report their release.
 - If the device asks for reduced motion, the camera doesn't zoom. The squid still swims.
 - Muting cuts off a tone that's still sounding, and mutes the page's other tabs too.

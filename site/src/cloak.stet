@@ -27,7 +27,7 @@ pub type Cloak {
 }
   // All the work that a hand ever did is still in the rubber, was released, or warmed the sea.
   claim @work_done == @arms.sum(it => it.energy()) + @released + @lost_as_heat
-  claim @released >= 0 and @lost_as_heat >= 0
+  claim 0 <= @released <= @work_done and @lost_as_heat >= 0
 
 pub fn Cloak.new() -> Cloak { Cloak {} }
 

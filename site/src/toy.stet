@@ -13,14 +13,23 @@ pub data Flare { flash: Flash, tick: Int }
 // Snaps that follow each other within this many ticks count as one pop.
 const pop_ticks = 30
 
-pub data Pop { snaps: Int = 0, stored: Int = 0, released: Int = 0, meters: F64 = 0, tick: Int = 0 }
+// A pop from rest, added up with any that began before the squid had stopped.
+pub data Pop {
+  count: Int = 0,
+  snaps: Int = 0,
+  stored: Int = 0,
+  released: Int = 0,
+  meters: F64 = 0,
+  // When the latest snap came.
+  tick: Int = 0,
+}
 
 pub type Toy {
   pub readonly cloak: Cloak = Cloak(),
   pub readonly pushes: Pushes = cloak.no_pushes,
   pub readonly pose: Pose = Pose(),
   pub readonly swim: Swim = Swim(),
-  // The latest pop, which has no snaps until there has been one.
+  // This has no snaps until there has been a pop.
   pub readonly pop: Pop = Pop {},
   pub readonly ticks: Int = 0,
   pub readonly flares: List<Flare> = [],
@@ -63,6 +72,16 @@ pub fn Toy.tick(edit self, pushes: Pushes) -> List<Flash> {
   spec launched = old @swim.energy + result.sum(flash => flash.released)
   claim @swim.energy == max(launched - launched / 80 - 2, 0)
 
+  // A snap from rest starts the pop figure afresh, and every snap is added to it.
+  spec earlier = if old @swim.energy == 0 and result.any(flash => flash.is_snap) {
+    Pop {}
+  } else {
+    old @pop
+  }
+
+  claim @pop.released == earlier.released + result.sum(flash => flash.released)
+  claim @pop.stored == earlier.stored + result.sum(flash => flash.stored)
+
   flashes = @cloak.tick(pushes)
   now = @ticks + 1
   @ticks = now
@@ -71,6 +90,7 @@ pub fn Toy.tick(edit self, pushes: Pushes) -> List<Flash> {
   @flares.retain(flare => now - flare.tick < flare_ticks)
   @flares.append(flashes.map(flash => Flare { flash, tick: now }))
   @flash_count += flashes.size
+  if @swim.energy == 0 and flashes.any(flash => flash.is_snap) { @pop = Pop {} }
   launch(edit @swim, edit @pop, flashes, now)
   @pop.meters += @swim.meters_per_second() * tick_seconds
   @swim.tick()
@@ -78,14 +98,16 @@ pub fn Toy.tick(edit self, pushes: Pushes) -> List<Flash> {
 }
 
 fn launch(edit body: Swim, edit pop: Pop, flashes: [Flash], now: Int) {
-  proved require every flash in flashes { flash.is_snap or flash.released == 0 }
+  proved require every flash in flashes { flash.is_snap or flash.stored == 0 }
   claim body.energy == old body.energy + flashes.sum(flash => flash.released)
+  claim pop.released == old pop.released + flashes.sum(flash => flash.released)
+  claim pop.stored == old pop.stored + flashes.sum(flash => flash.stored)
   claim if old pop.released <= old pop.stored { pop.released <= pop.stored }
 
   for flash in flashes {
     if not flash.is_snap { continue }
     body.kick(flash.arm, flash.released)
-    if now - pop.tick > pop_ticks { pop = Pop {} }
+    if pop.snaps == 0 or now - pop.tick > pop_ticks { pop.count += 1 }
     pop.snaps += 1
     pop.stored += flash.stored
     pop.released += flash.released

@@ -14,10 +14,37 @@ fn push_and_wait(edit toy: Toy, pushes: Pushes) {
 test "snaps that come together make one pop, and a later snap starts another" {
   var toy = Toy()
   push_and_wait(edit toy, [480; 8])
-  expect toy.pop is Pop { snaps: 8, stored: 1600, released: 1440, .. }
+  expect toy.pop is Pop { count: 1, snaps: 8, stored: 1600, released: 1440, .. }
   expect toy.pop.meters.is_near(-toy.swim.position.y * 0.15, 0.000001)
   push_and_wait(edit toy, [480, 0, 0, 0, 0, 0, 0, 0])
-  expect toy.pop is Pop { snaps: 1, stored: 200, released: 180, .. }
+  expect toy.pop is Pop { count: 1, snaps: 1, stored: 200, released: 180, .. }
+}
+
+fn wait_for_snap(edit toy: Toy) -> Int {
+  while not toy.tick(cloak.no_pushes).any(flash => flash.is_snap) {}
+  toy.ticks
+}
+
+test "snaps up to 0.3 s apart are one pop, and later ones in the same glide are two" {
+  (gap, count) = each((30, 1), (31, 2))
+  var toy = Toy()
+
+  // Arm 1 has crept for a while when arm 5 turns out, so it has less than 180 to share.
+  _ = toy.tick([480, 0, 0, 0, 0, 0, 0, 0])
+  for _ in 0..=gap { _ = toy.tick(cloak.no_pushes) }
+  _ = toy.tick([0, 0, 0, 0, 480, 0, 0, 0])
+  first = wait_for_snap(edit toy)
+  expect wait_for_snap(edit toy) == first + gap
+  expect toy.pop.count == count and toy.pop.snaps == 2
+}
+
+test "each pop is counted for as long as the squid keeps gliding" {
+  var toy = Toy()
+  for count in 1..=4 {
+    _ = toy.tick([480; 8])
+    _ = wait_for_snap(edit toy)
+    expect toy.pop.count == count and toy.pop.released == 1440 * count
+  }
 }
 
 test "the pop figure has all the snaps and all the distance since the squid was last at rest" (
