@@ -1,5 +1,5 @@
 // These read the picture back from the canvas.
-import test_tabs { BrowserTab, css, wait }
+import test_tabs { BrowserTab, TestColor, css, wait }
 import ./helpers { canvas, flipped, open_sea }
 
 with test_tabs
@@ -132,4 +132,57 @@ test "a press on the lining of a lopsided cloak pushes just the arm that it's on
   tab.finger_down(canvas, x, y)
   wait(400ms)
   expect tab.texts(css(".seat.flipped")).join("") == arms
+}
+
+// Gives a tab in which a full pop snapped 0.3 s ago. A small window is quicker to wait in.
+fn full_pop_in(width: Int, height: Int) -> BrowserTab {
+  tab = open_sea(frames_a_second: 5)
+  tab.key_down("space")
+  wait(3400ms)
+  tab.key_up("space")
+  wait(4400ms)
+  tab.resize(width, height)
+  tab.set_frame_rate(10)
+  wait(300ms)
+  tab
+}
+
+fn is_arrow_at(tab: BrowserTab, x: Int, y: Int) -> Bool {
+  tab.color_at(canvas, F64(x), F64(y)) is TestColor { r: 255, g: 226, b: 166, .. }
+}
+
+test "in a full pop, the head stays in the window, with water between it and the arrow" {
+  set_time_limit(240s)
+  (width, height) = each((1280, 720), (390, 844), (1920, 480))
+  tab = full_pop_in(width, height)
+  for _ in 0..2 {
+    rows = List.filled_by(height / 2, y => y)
+    arrow = rows.first_where(y => is_arrow_at(tab, width / 2, y)) else panic("there's no arrow")
+    head = rows[arrow + 4..].first_where(y => stuff_at(tab, width / 2, y) == :smooth_skin)
+    expect (head else panic("there's no head")) >= arrow + 15
+    wait(300ms)
+  }
+}
+
+// Most specks are green or blue, where the distant flakes are gray.
+fn has_speck(tab: BrowserTab, from: Int, to: Int) -> Bool {
+  for y in 0..360 by 3 {
+    water = tab.color_at(canvas, F64(from), F64(y))
+    for x in from..to by 2 {
+      color = tab.color_at(canvas, F64(x), F64(y))
+      if color.g - water.g > 2 * (color.r - water.r).abs() + 6 { return true }
+    }
+  }
+
+  false
+}
+
+test "in a full pop, there are specks in the outermost tenth of each side" {
+  set_time_limit(240s)
+  (width, height) = each((1280, 720), (390, 844), (1920, 480))
+  tab = full_pop_in(width, height)
+  for _ in 0..2 {
+    expect has_speck(tab, 0, width / 10) and has_speck(tab, width - width / 10, width)
+    wait(300ms)
+  }
 }
