@@ -74,7 +74,9 @@ pub view Figures() {
       </dd>
     </div>
     <div class="pop">
-      <dt>if @pop.count > 1 { "Last {@pop.count} pops" } else { "Last pop" }</dt>
+      <dt>
+        if @pop.count > 1 { "Last {@pop.count} pops" } else { "Last pop" }
+      </dt>
       if @pop.snaps == 0 {
         <dd>"none yet"</dd>
       } else {

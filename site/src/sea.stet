@@ -2,6 +2,7 @@
 import math { tau }
 import random { Rng }
 import ./arm { tick_seconds }
+import ./camera { Lens }
 import ./geometry { Point, mix, point, ramp }
 import ./swim { Swim }
 
@@ -11,6 +12,7 @@ const patch_size = point(32, 24)
 const speck_count = 1900
 
 const wake_radius = 3.6
+const widest_glow = point(0.5, 0.5)
 
 pub data Speck {
   position: Point,
@@ -62,6 +64,12 @@ fn wrap_around(edit speck: Speck, center: Point) {
   if x.abs() <= patch_size.x / 2 and y.abs() <= patch_size.y / 2 { return }
   speck.position -= point(x, y).over(patch_size).map(share => share.round()).times(patch_size)
   speck.glow = 0
+}
+
+// The specks that may show in a window.
+pub fn Sea.specks_in(self, lens: Lens) -> List<Speck> {
+  (from, to) = (lens.to_sea(geometry.origin) - widest_glow, lens.to_sea(lens.size) + widest_glow)
+  @specks.filter(speck => from.x <= speck.position.x <= to.x and from.y <= speck.position.y <= to.y)
 }
 
 // Lights the specks near a place, and pushes them away from it.

@@ -1,9 +1,10 @@
 // Paints the other animals, which are drawn in specks like constellations.
 import browser
+import ../arrow
 import ../camera { Lens }
 import ../geometry { Point, point }
 import ../stranger { Species, Stranger }
-import ../swim { Swim }
+import ../toy { Toy }
 import ./brush { Color, Pen, css, rgb }
 
 // These are SVG paths, in a box that's 130 wide and 80 high.
@@ -82,15 +83,11 @@ fn constellation(pen: Pen, species: Species, seconds: F64) {
   }
 }
 
-// An arrow that circles the squid, and points to the animal that's hiding.
-pub fn beacon(pen: Pen, lens: Lens, other: Stranger, body: Swim, seconds: F64) {
-  toward = (other.position - body.position).normalize_or_zero()
-  at = lens.to_screen(body.position + toward * (2.05 + 0.05 * (seconds * 3).sin()))
-
-  // An upright phone has its hint along the top.
-  top = if lens.size.x < lens.size.y { 118.0 } else { 14.0 }
+pub fn beacon(pen: Pen, lens: Lens, other: Stranger, squid: Toy) {
+  toward = (other.position - squid.swim.position).normalize_or_zero()
+  at = arrow.place(lens, squid, toward) else return
   pen.save()
-  pen.translate(max(min(at.x, lens.size.x - 14), 14.0), max(at.y, top))
+  pen.translate(at.x, at.y)
   pen.rotate(toward.y.atan2(toward.x))
   brush.glow(pen, geometry.origin, 34, rgb(255, 214, 130), 0.5)
   stroke(pen, Path2D("M-5 -9 L5 0 L-5 9"), 3, "#ffe2a6")

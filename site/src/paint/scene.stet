@@ -25,13 +25,13 @@ pub fn paint(pen: Pen, lens: Lens, lamps: Lamps, shown: World) {
   pen.line_cap = :round
   pen.line_join = :round
   water.backdrop(pen, lens)
-  water.specks(pen, lens, lamps, shown.water.specks, seconds)
+  water.specks(pen, lens, lamps, shown.water.specks_in(lens), seconds)
   water.slime(pen, lens, lamps, shown.water.slime)
   water.gloom(pen, lens)
   creatures.paint(pen, lens, shown.other, seconds)
   swimmer(pen, lens, shown.squid, shown.gaze)
   if shown.other.phase == :hiding and shown.squid.pop.snaps > 0 {
-    creatures.beacon(pen, lens, shown.other, shown.squid.swim, seconds)
+    creatures.beacon(pen, lens, shown.other, shown.squid)
   }
 }
 

@@ -88,7 +88,6 @@ pub fn specks(pen: Pen, lens: Lens, lamps: Lamps, all: [Speck], seconds: F64) {
   for speck in all {
     at = lens.to_screen(speck.position)
     radius = lens.scale * mix(0.05, 0.14, speck.grain * speck.grain) * (1 + 2.2 * speck.glow)
-    if not lens.shows(at, radius) { continue }
     twinkle = 0.42 + 0.25 * (seconds * (0.6 + speck.grain) + speck.grain * 400).sin()
     lamps.shine(pen, at, radius, twinkle + speck.glow, (speck.grain * 1000).to_int_clamped())
   }
