@@ -41,7 +41,8 @@ Around those rules, each proof stops short of the browser. The first and last ro
 These are only tested too:
 
 - how far a rush spreads, and just how long a pop waits
-- the glide's speed and distance, steering, the camera, the specks and finding the animals
+- the glide's speed and distance, steering and finding the animals
+- that a big pop stays in view at any heading, with the arrow clear of it and specks to every edge
 - the words, the figures and the layout, and a few pixels of the dome, the spines and the arrow
 
 The tests of sound listen to a fake speaker, so none hears what the Web Audio calls in `speaker.stet` produce. The springy wobble, the fins, turning and the drift of the specks are animation, and aren't counted as energy. No claim says that the page never panics: an index, a sum or a range that the compiler can't prove safe is checked at run time.
@@ -59,6 +60,8 @@ The tests of sound listen to a fake speaker, so none hears what the Web Audio ca
 - A quick poke at the squid only dents it. A tapped key or dial button always finishes its press.
 - A pop that begins during a glide is added to the figure, as in "Last 2 pops". Snaps within 0.3 s of each other are one pop.
 - Time stops while the tab is hidden. Leaving the window or opening the help lets go of the squid, and cuts a tap short. Command lets go of the keys, since a Mac wouldn't report their release.
+- The camera trails a pop only by as much as keeps the whole squid in view. The arrow stands clear of the squid, and goes round it if the window leaves no room on the animal's side.
+- Specks fill a window of any shape. Those far out in a very wide or tall one are copies, which nothing lights.
 - If the device asks for reduced motion, the camera doesn't zoom. The squid still swims.
 - Muting cuts off a tone that's still sounding, and mutes the page's other tabs too.
 - Only the mute setting lasts through a reload.
@@ -74,7 +77,7 @@ It's all in site/src.
 | `pace` | A screen's frames, as ticks |
 | `hand` | Presses and drags, as a push on each arm |
 | `pose`, `shape` | The springs that chase the rules, and the 3D surface that they bend |
-| `sea`, `stranger`, `camera`, `world` | Everything around the squid |
+| `sea`, `stranger`, `camera`, `arrow`, `world` | Everything around the squid |
 | `paint/` | The canvas drawing |
 | `play`, `sound`, `speaker` | The page's state, input and noises |
 | `app`, `stage`, `panels`, `help`, `readings` | The views, and their words |

@@ -42,12 +42,19 @@ pub fn Camera.follow(
   company: F64 = 0,
   is_calm: Bool = false,
 ) {
-  subject = body.position + body.direction() * (0.6 * bend) + greeting_offset * (0.45 * company)
-  @focus = @focus.mix(subject, 0.075)
+  middle = body.position + greeting_offset * (0.45 * company)
+  @focus = @focus.mix(middle + body.direction() * (0.6 * bend), 0.075)
   zoom = mix(1, widest_zoom, max(ramp(3, 14, body.speed()), company))
   @zoom = if is_calm {
     calm_zoom
   } else {
     mix(@zoom, zoom, if zoom < @zoom { 0.045 } else { 0.016 })
   }
+
+  lead = (middle - @focus).dot(body.direction())
+  @focus += body.direction() * max(lead - longest_lead(body, @zoom), 0.0)
 }
+
+// The squid may get only as far ahead of the camera as drawing back has made room for. Speed
+// lengthens its head, which takes some of that room.
+fn longest_lead(body: Swim, zoom: F64) -> F64 { 1.7 / zoom - 1.4 - 3 * (body.streamlining().y - 1) }

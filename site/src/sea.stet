@@ -66,10 +66,23 @@ fn wrap_around(edit speck: Speck, center: Point) {
   speck.glow = 0
 }
 
-// The specks that may show in a window.
+// The specks that may show in a window. One that sees past the patch gets copies of it, which are
+// unlit so that there's only one wake.
 pub fn Sea.specks_in(self, lens: Lens) -> List<Speck> {
   (from, to) = (lens.to_sea(geometry.origin) - widest_glow, lens.to_sea(lens.size) + widest_glow)
-  @specks.filter(speck => from.x <= speck.position.x <= to.x and from.y <= speck.position.y <= to.y)
+  var found = List<Speck>()
+  for speck in @specks {
+    first = (from - speck.position).over(patch_size).map(share => share.ceil())
+    last = (to - speck.position).over(patch_size).map(share => share.floor())
+    for across in first.x.to_int_clamped()..=last.x.to_int_clamped() {
+      for down in first.y.to_int_clamped()..=last.y.to_int_clamped() {
+        position = speck.position + point(F64(across), F64(down)).times(patch_size)
+        found.push(Speck { ..speck, position, glow: if across == 0 and down == 0 { speck.glow } else { 0.0 } })
+      }
+    }
+  }
+
+  found
 }
 
 // Lights the specks near a place, and pushes them away from it.

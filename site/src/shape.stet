@@ -117,6 +117,22 @@ pub fn Shape.normal(self, strip: Int, row: Int) -> Point3 {
 // The cloak squeezes the head taller as it turns inside out.
 pub fn head_stretch(posed: Pose) -> F64 { 0.92 + 0.2 * ramp(0, 0.7, posed.mean_bend()) }
 
+// The head and its fins stay within these corners, and their mirror images.
+const head_corners = [point(0.8, -1.85), point(1.08, -1.55), point(1.08, -1), point(0.64, -0.4)]
+
+// Points in the picture, such that a string drawn tight around them holds the whole squid.
+pub fn Shape.outline(self, posed: Pose) -> List<Point> {
+  stretch = head_stretch(posed)
+  var points = List<Point>()
+  for side in [-1.0, 1.0] {
+    points.extend(head_corners.map(at => at.times(point(side * 0.95 / stretch, stretch))))
+  }
+
+  for thread in @web { points.extend(thread.map(flat)) }
+  for thread in @arms { points.extend(thread.map(flat)) }
+  points
+}
+
 // What a finger at this place in the picture would push, if it's on the squid or close to it.
 pub fn Shape.target_at(self, finger: Point) -> Target? {
   is_on_head = (finger - point(0, -0.85)).over(point(0.75, 0.95)).length() < 1

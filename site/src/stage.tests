@@ -73,10 +73,10 @@ test "all eight arms flash pink as they turn out, and blue as they snap home" {
 
   wait(1500ms)
   falling_tips = [
-    (375, 395), (462, 358), (446, 340), (377, 284), (260, 272), (175, 303), (178, 354), (264, 397),
+    (375, 405), (462, 368), (446, 350), (377, 294), (260, 282), (175, 312), (178, 363), (264, 407),
   ]
   for (x, y) in falling_tips { expect has_flash_at(tab, x, y) }
-  blue = tab.color_at(canvas, 156, 301)
+  blue = tab.color_at(canvas, 156, 311)
   expect blue.g > blue.r + 50
   for (x, y) in rising_tips { expect not has_flash_at(tab, x, y) }
 }

@@ -26,6 +26,12 @@ pub fn Swim.meters_per_second(self) -> F64 { (2 * F64(@energy) / 1000 / kilogram
 
 pub fn Swim.speed(self) -> F64 { @meters_per_second() / meters_per_unit }
 
+// How much the water narrows and lengthens a squid that's moving fast.
+pub fn Swim.streamlining(self) -> Point {
+  rush = geometry.ramp(2, 20, @speed())
+  point(1 - 0.3 * rush, 1 + 0.15 * rush)
+}
+
 pub fn Swim.direction(self) -> Point { geometry.turned(point(0, -1), @heading) }
 
 // Converts a place in the sea to the squid's own frame.

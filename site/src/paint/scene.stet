@@ -43,10 +43,8 @@ fn swimmer(pen: Pen, lens: Lens, animal: Toy, gaze: Point) {
   pen.scale(lens.scale, lens.scale)
   pen.rotate(animal.swim.heading)
   halo(pen, F64(animal.cloak.stored()) / F64(cloak.most_stored))
-
-  // The water streamlines a squid that's moving fast.
-  rush = ramp(2, 20, animal.swim.speed())
-  pen.scale(1 - 0.3 * rush, 1 + 0.15 * rush)
+  streamlining = animal.swim.streamlining()
+  pen.scale(streamlining.x, streamlining.y)
   squid.paint(pen, animal.pose, surface, face(animal, gaze))
   for each_flare in animal.flares { flare(pen, each_flare, surface, animal.ticks) }
   if animal.flash_count == 0 and not animal.is_held() { invitation(pen, animal.pose.seconds) }
