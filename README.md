@@ -7,12 +7,12 @@ A vampire squid that works like a rubber popping toy, drawn on a 2D canvas. Push
 - **A lopsided pop steers.** Five other animals hide in the dark, and a gold arrow points to the next.
 - The dial shows all eight arms, and its buttons push them. So do the keys 1 to 8, and Space pushes the head, or holds a dial button that has the focus. **Shift** is the keyboard's drag.
 
-It's written in Stet, whose pages are experimental, and it has been tried only in Chromium. Running it needs Node 22.15 or later, and its page tests need Chromium.
+It's written in Stet, whose pages are experimental, and it has been tried only in Chromium. Running it needs Node 22.15 or later, its page tests need Chromium, and the test of its real sound needs Python 3.10 too.
 
-    stet run --watch    # serves the page
-    stet test           # runs the tests
-    stet prove          # proves the claims
-    stet release        # writes the site to site/dist
+    stet run --watch       # serves the page
+    stet test --scripts    # runs the tests
+    stet prove             # proves the claims
+    stet release           # writes the site to site/dist
 
 ## The rules
 
@@ -45,7 +45,7 @@ These are only tested too:
 - that a big pop stays in view at any heading, with the arrow clear of it and specks to every edge
 - the words, the figures and the layout, and a few pixels of the dome, the spines and the arrow
 
-The tests of sound listen to a fake speaker, so none hears what the Web Audio calls in `speaker.stet` produce. The springy wobble, the fins, turning and the drift of the specks are animation, and aren't counted as energy. No claim says that the page never panics: an index, a sum or a range that the compiler can't prove safe is checked at run time.
+The page tests of sound listen to a fake speaker. `site/test/sound.py` measures Chromium's real output, which has to sound in a pop and be silent while muted, but it doesn't check the tune. The springy wobble, the fins, turning and the drift of the specks are animation, and aren't counted as energy. No claim says that the page never panics: an index, a sum or a range that the compiler can't prove safe is checked at run time.
 
 ## What the brief left open
 
