@@ -19,7 +19,7 @@ pub view Help(on.close) {
       <dt>"Keys"</dt>
       <dd>
         <kbd>"1"</kbd>" to "<kbd>"8"</kbd>" press the arms, and "<kbd>"Space"</kbd>" the head. "
-        "Hold "<kbd>"Shift"</kbd>" as well, and an arm's neighbors follow."
+        "Hold "<kbd>"Shift"</kbd>" to drag."
       </dd>
     </dl>
     <button type="button" class="primary" on.click={on.close()}>"Back to the squid"</button>
