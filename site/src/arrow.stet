@@ -17,9 +17,11 @@ const margin_under_hint = 118.0
 // on that side of the squid, it goes round to the nearest side that has some.
 pub fn place(lens: Lens, squid: Toy, toward: Point) -> Point? {
   mouth = lens.to_screen(squid.swim.position)
-  outline = Shape(squid.pose).outline(squid.pose).map(
-    at => geometry.turned(at.times(squid.swim.streamlining()), squid.swim.heading) * lens.scale
-  )
+  outline = Shape(squid.pose)
+    .outline(squid.pose)
+    .map(
+      at => geometry.turned(at.times(squid.swim.streamlining()), squid.swim.heading) * lens.scale
+    )
   bob = 0.05 * (squid.pose.seconds * 3).sin()
   for step in 0..=steps_each_way {
     for way in [1.0, -1.0] {

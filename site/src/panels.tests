@@ -161,6 +161,14 @@ test "an arm that's added to a long hold waits as long as the first" {
   expect_first_snap(tab, 4s)
 }
 
+test "a tap of Space pops about 1.5 s after its press has finished" {
+  tab = open_sea()
+  tab.press("space")
+  wait(200ms)
+  expect flipped(tab) == 8
+  expect_first_snap(tab, 1400ms)
+}
+
 test "a key is told to hold Shift, which starts a rush" {
   tab = open_sea()
   tab.key_down("3")

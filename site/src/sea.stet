@@ -77,7 +77,11 @@ pub fn Sea.specks_in(self, lens: Lens) -> List<Speck> {
     for across in first.x.to_int_clamped()..=last.x.to_int_clamped() {
       for down in first.y.to_int_clamped()..=last.y.to_int_clamped() {
         position = speck.position + point(F64(across), F64(down)).times(patch_size)
-        found.push(Speck { ..speck, position, glow: if across == 0 and down == 0 { speck.glow } else { 0.0 } })
+        found.push(Speck {
+          ..speck,
+          position,
+          glow: if across == 0 and down == 0 { speck.glow } else { 0.0 },
+        })
       }
     }
   }
