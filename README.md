@@ -42,7 +42,7 @@ These are only tested too:
 
 - how far a rush spreads, and just how long a pop waits
 - the glide's speed and distance, steering and finding the animals
-- that a big pop stays in view at any heading, with the arrow clear of it and specks to every edge
+- the camera, the arrow and the specks, including big pops at many headings and in nine shapes of window
 - the words, the figures and the layout, and a few pixels of the dome, the spines and the arrow
 
 The page tests of sound listen to a fake speaker. `site/test/sound.py` measures Chromium's real output, which has to sound in a pop and be silent while muted, but it doesn't check the tune. The springy wobble, the fins, turning and the drift of the specks are animation, and aren't counted as energy. No claim says that the page never panics: an index, a sum or a range that the compiler can't prove safe is checked at run time.
@@ -60,7 +60,7 @@ The page tests of sound listen to a fake speaker. `site/test/sound.py` measures 
 - A quick poke at the squid only dents it. A tapped key or dial button always finishes its press.
 - A pop that begins during a glide is added to the figure, as in "Last 2 pops". Snaps within 0.3 s of each other are one pop.
 - Time stops while the tab is hidden. Leaving the window or opening the help lets go of the squid, and cuts a tap short. Command lets go of the keys, since a Mac wouldn't report their release.
-- The camera trails a pop only by as much as keeps the whole squid in view. The arrow stands clear of the squid, and goes round it if the window leaves no room on the animal's side.
+- The whole squid stays in view through a pop of all eight arms. At other times the camera is closer, and an outstretched arm can cross the side of an upright window. The arrow stands clear of the squid, and goes round it if the window leaves no room on the animal's side.
 - Specks fill a window of any shape. Those far out in a very wide or tall one are copies, which nothing lights.
 - If the device asks for reduced motion, the camera doesn't zoom. The squid still swims.
 - Muting cuts off a tone that's still sounding, and mutes the page's other tabs too.
