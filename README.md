@@ -3,9 +3,10 @@
 A vampire squid that works like a rubber popping toy, drawn on a 2D canvas. Push its cloak until it snaps inside out, let go, and wait for the pop that shoots it through a sea of glowing specks.
 
 - **Press an arm** until it flips. **Drag** it, and its neighbors follow: a few for a short drag, and all of them in a rush for a long one. Pressing the head flips all eight.
-- **Hold on** for up to three seconds, for a later and bigger pop.
+- **Hold on** for a later and bigger pop: up to three seconds in Classic rubber, one in Quick and four in Tough.
 - **A lopsided pop steers.** Five other animals hide in the dark, and a gold arrow points to the next.
 - The dial shows all eight arms, and its buttons push them. So do the keys 1 to 8, and Space pushes the head, or holds a dial button that has the focus. **Shift** is the keyboard's drag.
+- **Choose a rubber** with its button or R, and beat your best glide in each. The logbook keeps your bests and the animals that you've met, and meeting all five earns Tough.
 
 It's written in Stet, whose pages are experimental, and it has been tried only in Chromium. Running it needs Node 22.15 or later, its page tests need Chromium, and the test of its real sound needs Python 3.10 too.
 
@@ -47,6 +48,22 @@ These are only tested too:
 
 The page tests of sound listen to a fake speaker. `site/test/sound.py` measures Chromium's real output, which has to sound in a pop and be silent while muted, but it doesn't check the tune. The springy wobble, the fins, turning and the drift of the specks are animation, and aren't counted as energy. No claim says that the page never panics: an index, a sum or a range that the compiler can't prove safe is checked at run time.
 
+## Rubbers, bests and the logbook
+
+| Rubber | Memory, first to most | An arm's energy, first to most | Stiffness | Home within |
+|-|-|-|-|-|
+| Classic | 180 to 480 | 200 to 500 mJ | 380 to 440 | 5 s |
+| Quick | 100 to 200 | 100 to 200 mJ | 380 to 440 | 5 s |
+| Tough | 240 to 640 | 400 to 800 mJ | 415 to 475 | 7 s |
+
+- Each rubber has its own skin color and pitch. The bar, the gauges, the hints and the help go by the rubber in use.
+- The button or R chooses the next rubber, and skips Tough until all five animals have been met. Holding R chooses once.
+- Choosing doesn't let go of the squid. The change waits until nothing is pushed, every arm is normal and the squid has stopped. Choosing again moves on from the waiting choice, and coming round to the rubber in use cancels it.
+- When the squid stops, the pop figure's distance becomes that rubber's best if it's greater, to a tenth of a meter. The label reads "New best" until the next snap or change of rubber.
+- The bests, the animals met, the latest choice of rubber and the mute last through a reload. The first animal not yet met then hides dead ahead, or the jelly if all are met.
+- Open tabs share one logbook, and each keeps its own rubber. No play, reload or second tab lowers a best or forgets an animal.
+- A saved logbook that can't be read counts as a first visit. If the browser won't save, everything still works for that visit.
+
 ## What the brief left open
 
 - A tick is 10 ms. The hardest push is 1000, a plain press is 480, and the arms' stiffness runs from 380 to 440.
@@ -59,12 +76,11 @@ The page tests of sound listen to a fake speaker. `site/test/sound.py` measures 
 - Space keeps the grip that it began with until it's let go, wherever the focus goes. Enter only taps.
 - A quick poke at the squid only dents it. A tapped key or dial button always finishes its press.
 - A pop that begins during a glide is added to the figure, as in "Last 2 pops". Snaps within 0.3 s of each other are one pop.
-- Time stops while the tab is hidden. Leaving the window or opening the help lets go of the squid, and cuts a tap short. Command lets go of the keys, since a Mac wouldn't report their release.
+- Time stops while the tab is hidden. Leaving the window, or opening the help or the logbook, lets go of the squid, and cuts a tap short. Command lets go of the keys, since a Mac wouldn't report their release.
 - The whole squid stays in view through a pop of all eight arms. At other times the camera is closer, and an outstretched arm can cross the side of an upright window. The arrow stands clear of the squid, and goes round it if the window leaves no room on the animal's side.
 - Specks fill a window of any shape. Those far out in a very wide or tall one are copies, which nothing lights.
 - If the device asks for reduced motion, the camera doesn't zoom. The squid still swims.
 - Muting cuts off a tone that's still sounding, and mutes the page's other tabs too.
-- Only the mute setting lasts through a reload.
 
 ## The code
 
