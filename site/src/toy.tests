@@ -1,3 +1,5 @@
+import random
+
 test "a flash stays on the screen for half a second, and is counted once" {
   var toy = Toy()
   for _ in 0..50 { _ = toy.tick([480, 0, 0, 0, 0, 0, 0, 0]) }
@@ -64,4 +66,23 @@ test "the pop figure has all the snaps and all the distance since the squid was 
       expect toy.pop.meters.is_near(meters, 0.000001)
     }
   }
+}
+
+// These figures were recorded from the toy as it was when Classic was its only rubber.
+test "ten minutes of fiddling in Classic go just as they always have" {
+  var toy = Toy(), rng = random.new(14), flash_ticks = 0
+  while toy.ticks < 60_000 {
+    var pushes = cloak.no_pushes
+    for _ in 0..=rng.below(8) { pushes[rng.below(8)] = rng.below(1001) }
+    (held, rested) = (rng.below(400), rng.below(500))
+    for tick in 0..held + rested {
+      flashes = toy.tick(if tick < held { pushes } else { cloak.no_pushes })
+      flash_ticks += flashes.size * toy.ticks
+    }
+  }
+
+  expect toy.flash_count == 680 and flash_ticks == 21_828_670
+  expect toy.cloak.work_done == 147_285 and toy.cloak.released == 128_890
+  expect toy.swim.position.x.is_near(-654.063, 0.001)
+  expect toy.swim.position.y.is_near(-596.017, 0.001)
 }
