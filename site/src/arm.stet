@@ -1,17 +1,10 @@
 // The rules for one arm. Forces are in thousandths of the hardest push, energy is in millijoules,
 // and time moves in ticks. They're all whole numbers, so that the books balance exactly.
+import ./rubber { Rubber }
 import ./rules
 
 pub const tick_seconds = 0.01
 pub const hardest_push = 1000
-
-// An arm takes this much work to turn out, and one more millijoule for each tick that it's held.
-pub const first_energy = 200
-pub const most_energy = 500
-
-// Memory grows by one for each tick that the rubber is held, and fades as fast once it's let go.
-pub const first_memory = 180
-pub const most_memory = 480
 
 const first_recoil = 150
 const recoil_fade = 30
@@ -20,12 +13,12 @@ const recoil_fade = 30
 const tug_growth = 120
 
 pub type Force = Int where 0 <= it <= hardest_push
-pub type Memory = Int where 0 <= it <= most_memory
+pub type Memory = Int where 0 <= it <= Rubber.tough.most_memory
 
 pub data Stretch {
   // How hard the rubber resists going home.
   memory: Memory,
-  energy: Int where 0 <= it <= most_energy,
+  energy: Int where 0 <= it <= Rubber.tough.most_energy,
   // How much of the hand's push has reached this arm through the web.
   tug: Force,
 }
@@ -35,6 +28,7 @@ pub type Arm = normal(recoil: Force) | flipped(Stretch)
 
 // Everything that acts on an arm during one tick.
 pub data Setting {
+  rubber: Rubber,
   push: Force,
   stiffness: Force,
   left: Arm,
@@ -89,8 +83,8 @@ pub fn Arm.next(self, setting: Setting) -> Arm {
   gives_way = @load(setting) > @resistance(setting)
   match self {
     :normal(_) if gives_way => {
-      memory = max(setting.cloak_memory, first_memory)
-      :flipped(Stretch { memory, energy: first_energy, tug: 0 })
+      memory = max(setting.cloak_memory, setting.rubber.first_memory)
+      :flipped(Stretch { memory, energy: setting.rubber.first_energy, tug: 0 })
     }
     :normal(recoil) => :normal(max(recoil - recoil_fade, 0))
     :flipped(_) if gives_way => :normal(first_recoil)
@@ -102,8 +96,8 @@ pub fn Arm.next(self, setting: Setting) -> Arm {
 fn Stretch.held(self, setting: Setting) -> Stretch {
   passed_on = max(setting.left.tug(), setting.right.tug()) * 9 / 10
   Stretch {
-    memory: min(@memory + 1, most_memory),
-    energy: min(@energy + 1, most_energy),
+    memory: min(@memory + 1, setting.rubber.most_memory),
+    energy: min(@energy + 1, setting.rubber.most_energy),
     tug: min(@tug + tug_growth, max(setting.push, passed_on)),
   }
 }

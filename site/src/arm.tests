@@ -1,6 +1,7 @@
 const resting = Arm.normal(0)
 
 const alone = Setting {
+  rubber: :classic,
   push: 0,
   stiffness: 400,
   left: resting,

@@ -1,10 +1,10 @@
 // The ring of eight arms, and the books that account for its energy. The brief's rules are the
 // claims in this file.
 import ./arm { Arm, Force, Memory, Setting }
-import ./rules { follows_rules, gain, left_of, right_of }
+import ./rubber { Rubber }
+import ./rules { fits, follows_rules, gain, left_of, right_of }
 
 pub const arm_count = 8
-pub const most_stored = arm_count * arm.most_energy
 
 pub type ArmIndex = Int where 0 <= it < arm_count
 pub type Arms = [Arm; arm_count]
@@ -20,6 +20,7 @@ pub data Flash { arm: ArmIndex, is_snap: Bool, stored: Int, released: Int }
   where 0 <= released <= stored
 
 pub type Cloak {
+  pub readonly rubber: Rubber,
   pub readonly arms: Arms = [Arm.normal(0); arm_count],
   pub readonly work_done: Int = 0,
   pub readonly released: Int = 0,
@@ -28,10 +29,13 @@ pub type Cloak {
   // All the work that a hand ever did is still in the rubber, was released, or warmed the sea.
   claim @work_done == @arms.sum(it => it.energy()) + @released + @lost_as_heat
   claim 0 <= @released <= @work_done and @lost_as_heat >= 0
+  claim fits(@rubber, @arms)
 
-pub fn Cloak.new() -> Cloak { Cloak {} }
+pub fn Cloak.new(rubber: Rubber = :classic) -> Cloak { Cloak { rubber } }
 
 pub fn Cloak.stored(self) -> Int { @arms.sum(it => it.energy()) }
+
+pub fn Cloak.most_stored(self) -> Int { arm_count * @rubber.most_energy }
 
 pub fn Cloak.flipped_count(self) -> Int { @arms.count(it => it.is_flipped()) }
 
@@ -49,8 +53,9 @@ pub fn is_held(pushes: Pushes) -> Bool {
 
 pub fn Cloak.setting(self, index: ArmIndex, pushes: Pushes) -> Setting {
   Setting {
+    rubber: @rubber,
     push: pushes[index],
-    stiffness: stiffness[index],
+    stiffness: stiffness[index] + @rubber.extra_stiffness,
     left: @arms[(index + arm_count - 1) % arm_count],
     right: @arms[(index + 1) % arm_count],
     is_held: is_held(pushes),
@@ -65,14 +70,14 @@ pub spec fn has_changed(before: Cloak, after: Cloak, index: ArmIndex) -> Bool {
 // Moves every arm on by one tick. Each sees its neighbors as they were before the tick, so the
 // order of the arms makes no difference.
 pub fn Cloak.tick(edit self, pushes: Pushes) -> List<Flash> {
-  claim follows_rules(old @arms, pushes, @arms)
+  claim @rubber == old @rubber and follows_rules(@rubber, old @arms, pushes, @arms)
 
   // No arm turns out for next to nothing. It takes a firm push, two flipped neighbors, or one
   // that's being dragged harder than a plain press.
   claim every i in 0..arm_count {
     if @arms[i].is_flipped() and not (old @arms)[i].is_flipped() {
       match (left_of(old @arms, i), right_of(old @arms, i)) {
-        (:normal(_), :normal(_)) => pushes[i] > 380
+        (:normal(_), :normal(_)) => pushes[i] > if @rubber == :tough { 415 } else { 380 }
         (:flipped(one), :normal(_)) | (:normal(_), :flipped(one)) => pushes[i] > 0 or one.tug > 480
         (:flipped(_), :flipped(_)) => is_held(pushes)
       }
@@ -122,7 +127,7 @@ pub fn Cloak.tick(edit self, pushes: Pushes) -> List<Flash> {
 
   // Only what the rules give an arm counts as work.
   claim @work_done - old @work_done == range_list(0, arm_count).sum(i => {
-    if @arms[i].is_flipped() { gain((old @arms)[i], is_held(pushes)) } else { 0 }
+    if @arms[i].is_flipped() { gain(@rubber, (old @arms)[i], is_held(pushes)) } else { 0 }
   })
 
   before = copy self

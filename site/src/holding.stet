@@ -1,20 +1,24 @@
-// What the rules add up to over many ticks. A history has the arms as they were at each tick.
+// What the rules add up to over many ticks. A history has the arms as they were at each tick, all
+// in one rubber.
 import ./cloak { ArmIndex, Arms, Pushes, arm_count, is_held, no_pushes }
-import ./rules { follows_rules, left_of, pull_on, right_of }
+import ./rubber { Rubber }
+import ./rules { fits, follows_rules, left_of, pull_on, right_of }
 
-spec fn is_left_alone(history: [Arms]) -> Bool {
-  every tick in 1..history.size { follows_rules(history[tick - 1], no_pushes, history[tick]) }
-}
-
-// A hand stays on the cloak.
-spec fn is_hold(history: [Arms], pushes: [Pushes]) -> Bool {
-  history.size == pushes.size + 1 and every tick in 0..pushes.size {
-    is_held(pushes[tick]) and follows_rules(history[tick], pushes[tick], history[tick + 1])
+spec fn is_left_alone(rubber: Rubber, history: [Arms]) -> Bool {
+  every tick in 1..history.size {
+    follows_rules(rubber, history[tick - 1], no_pushes, history[tick])
   }
 }
 
-spec fn is_steady_hold(history: [Arms], pushes: [Pushes]) -> Bool {
-  is_hold(history, pushes)
+// A hand stays on the cloak. It begins with arms that fit their rubber, as every Cloak's do.
+spec fn is_hold(rubber: Rubber, history: [Arms], pushes: [Pushes]) -> Bool {
+  history.size == pushes.size + 1 and fits(rubber, history[0]) and every tick in 0..pushes.size {
+    is_held(pushes[tick]) and follows_rules(rubber, history[tick], pushes[tick], history[tick + 1])
+  }
+}
+
+spec fn is_steady_hold(rubber: Rubber, history: [Arms], pushes: [Pushes]) -> Bool {
+  is_hold(rubber, history, pushes)
     and every tick in 0..pushes.size { has_same_shape(history[tick], history[tick + 1]) }
 }
 
@@ -23,23 +27,25 @@ spec fn has_same_shape(one: Arms, other: Arms) -> Bool {
 }
 
 // No arm is ever stuck inside out.
-pub proof fn comes_home_within_five_seconds(wait: [Arms]) {
-  require is_left_alone(wait) and wait.size > 500
-  claim every i in 0..arm_count { wait[500][i] is :normal(_) }
+pub proof fn comes_home_in_time(rubber: Rubber, wait: [Arms], ticks: Int) {
+  require ticks == if rubber == :tough { 700 } else { 500 }
+  require is_left_alone(rubber, wait) and wait.size > ticks and fits(rubber, wait[0])
+  claim every i in 0..arm_count { wait[ticks][i] is :normal(_) }
 
-  creeps(wait, 500)
+  creeps(rubber, wait, ticks)
 }
 
 // One hand lets go where `hold` begins, and another where it ends.
 pub proof fn longer_hold_pops_no_sooner_or_smaller(
+  rubber: Rubber,
   hold: [Arms],
   pushes: [Pushes],
   after_short: [Arms],
   after_long: [Arms],
 ) {
-  require is_steady_hold(hold, pushes)
-  require is_left_alone(after_short) and after_short.size > 0 and after_short[0] == hold[0]
-  require is_left_alone(after_long)
+  require is_steady_hold(rubber, hold, pushes)
+  require is_left_alone(rubber, after_short) and after_short.size > 0 and after_short[0] == hold[0]
+  require is_left_alone(rubber, after_long)
     and after_long.size == after_short.size
     and after_long[0] == hold[pushes.size]
 
@@ -47,7 +53,9 @@ pub proof fn longer_hold_pops_no_sooner_or_smaller(
   claim every tick in 0..after_short.size {
     if has_same_shape(after_short[tick], hold[0]) { has_same_shape(after_long[tick], hold[0]) }
   } by {
-    if has_same_shape(after_short[tick], hold[0]) { stays_tighter(after_short, after_long, tick) }
+    if has_same_shape(after_short[tick], hold[0]) {
+      stays_tighter(rubber, after_short, after_long, tick)
+    }
   }
 
   // Whenever an arm does snap, it has at least as much stored after the long hold.
@@ -61,16 +69,16 @@ pub proof fn longer_hold_pops_no_sooner_or_smaller(
     }
   }
 
-  winds_tighter(hold, pushes, pushes.size)
+  winds_tighter(rubber, hold, pushes, pushes.size)
   prove every tick in 0..after_short.size {
     has_crept(after_short[0], after_short[tick], tick)
   } by {
-    creeps(after_short, tick)
+    creeps(rubber, after_short, tick)
   }
 
   prove every tick in 0..after_long.size { has_crept(after_long[0], after_long[tick], tick) } by {
     // The same induction covers both waits.
-    creeps(after_long, tick)
+    creeps(rubber, after_long, tick)
   }
 }
 
@@ -85,11 +93,11 @@ spec fn has_crept(start: Arms, now: Arms, ticks: Int) -> Bool {
   }
 }
 
-proof fn creeps(wait: [Arms], tick: Int) {
-  require is_left_alone(wait) and 0 <= tick < wait.size
+proof fn creeps(rubber: Rubber, wait: [Arms], tick: Int) {
+  require is_left_alone(rubber, wait) and 0 <= tick < wait.size
   claim has_crept(wait[0], wait[tick], tick)
 
-  if tick > 0 { creeps(wait, tick - 1) }
+  if tick > 0 { creeps(rubber, wait, tick - 1) }
 }
 
 spec fn is_as_tight(tight: Arms, slack: Arms) -> Bool {
@@ -102,55 +110,62 @@ spec fn is_as_tight(tight: Arms, slack: Arms) -> Bool {
   }
 }
 
-proof fn winds_tighter(hold: [Arms], pushes: [Pushes], tick: Int) {
-  require is_steady_hold(hold, pushes) and 0 <= tick < hold.size
-  claim is_as_tight(hold[tick], hold[0])
+proof fn winds_tighter(rubber: Rubber, hold: [Arms], pushes: [Pushes], tick: Int) {
+  require is_steady_hold(rubber, hold, pushes) and 0 <= tick < hold.size
+  claim is_as_tight(hold[tick], hold[0]) and fits(rubber, hold[tick])
 
-  if tick > 0 { winds_tighter(hold, pushes, tick - 1) }
+  if tick > 0 { winds_tighter(rubber, hold, pushes, tick - 1) }
 }
 
-proof fn stays_tighter(slack: [Arms], tight: [Arms], tick: Int) {
-  require is_left_alone(slack)
-    and is_left_alone(tight)
+proof fn stays_tighter(rubber: Rubber, slack: [Arms], tight: [Arms], tick: Int) {
+  require is_left_alone(rubber, slack)
+    and is_left_alone(rubber, tight)
     and 0 <= tick < slack.size
     and slack.size == tight.size
   require is_as_tight(tight[0], slack[0]) and has_same_shape(slack[tick], slack[0])
   claim is_as_tight(tight[tick], slack[tick])
 
   if tick > 0 {
-    creeps(slack, tick - 1)
-    prove follows_rules(slack[tick - 1], no_pushes, slack[tick])
-    stays_tighter(slack, tight, tick - 1)
-    stays_tighter_for_a_tick(slack[tick - 1], slack[tick], tight[tick - 1], tight[tick])
+    creeps(rubber, slack, tick - 1)
+    prove follows_rules(rubber, slack[tick - 1], no_pushes, slack[tick])
+    stays_tighter(rubber, slack, tight, tick - 1)
+    stays_tighter_for_a_tick(rubber, slack[tick - 1], slack[tick], tight[tick - 1], tight[tick])
   }
 }
 
-proof fn stays_tighter_for_a_tick(slack: Arms, next_slack: Arms, tight: Arms, next_tight: Arms) {
-  require follows_rules(slack, no_pushes, next_slack) and has_same_shape(next_slack, slack)
-  require follows_rules(tight, no_pushes, next_tight) and is_as_tight(tight, slack)
+proof fn stays_tighter_for_a_tick(
+  rubber: Rubber,
+  slack: Arms,
+  next_slack: Arms,
+  tight: Arms,
+  next_tight: Arms,
+) {
+  require follows_rules(rubber, slack, no_pushes, next_slack) and has_same_shape(next_slack, slack)
+  require follows_rules(rubber, tight, no_pushes, next_tight) and is_as_tight(tight, slack)
   claim is_as_tight(next_tight, next_slack)
 }
 
 // As above, but any arms may turn out during the extra time.
 pub proof fn late_flips_pop_at_most_20_ticks_sooner(
+  rubber: Rubber,
   hold: [Arms],
   pushes: [Pushes],
   after_short: [Arms],
   after_long: [Arms],
   tick: Int,
 ) {
-  require is_hold(hold, pushes) and has_no_recoil(hold[0])
+  require is_hold(rubber, hold, pushes) and has_no_recoil(hold[0])
   require any i in 0..arm_count { hold[0][i].is_flipped() }
   require 0 <= tick < after_long.size and tick + 20 < after_short.size
-  require is_left_alone(after_short) and after_short[0] == hold[0]
-  require is_left_alone(after_long) and after_long[0] == hold[pushes.size]
+  require is_left_alone(rubber, after_short) and after_short[0] == hold[0]
+  require is_left_alone(rubber, after_long) and after_long[0] == hold[pushes.size]
   claim if has_same_shape(after_short[tick + 20], after_short[0]) {
     has_same_shape(after_long[tick], after_long[0])
   }
 
-  keeps_memory(hold, pushes, pushes.size)
-  waits_until_overcome(after_short, tick + 20)
-  waits_until_overcome(after_long, tick)
+  keeps_memory(rubber, hold, pushes, pushes.size)
+  waits_until_overcome(rubber, after_short, tick + 20)
+  waits_until_overcome(rubber, after_long, tick)
   late_flips_cost_20_ticks(after_short[0], after_long[0], tick)
 }
 
@@ -171,11 +186,11 @@ spec fn remembers(now: Arms, start: Arms) -> Bool {
   }
 }
 
-proof fn keeps_memory(hold: [Arms], pushes: [Pushes], tick: Int) {
-  require is_hold(hold, pushes) and has_no_recoil(hold[0]) and 0 <= tick < hold.size
-  claim remembers(hold[tick], hold[0])
+proof fn keeps_memory(rubber: Rubber, hold: [Arms], pushes: [Pushes], tick: Int) {
+  require is_hold(rubber, hold, pushes) and has_no_recoil(hold[0]) and 0 <= tick < hold.size
+  claim remembers(hold[tick], hold[0]) and fits(rubber, hold[tick])
 
-  if tick > 0 { keeps_memory(hold, pushes, tick - 1) }
+  if tick > 0 { keeps_memory(rubber, hold, pushes, tick - 1) }
 }
 
 spec fn pull_home(arms: Arms, index: ArmIndex) -> Int {
@@ -190,15 +205,15 @@ spec fn outlasts(arms: Arms, ticks: Int) -> Bool {
   }
 }
 
-proof fn waits_until_overcome(wait: [Arms], tick: Int) {
-  require is_left_alone(wait) and 0 <= tick < wait.size and has_no_recoil(wait[0])
+proof fn waits_until_overcome(rubber: Rubber, wait: [Arms], tick: Int) {
+  require is_left_alone(rubber, wait) and 0 <= tick < wait.size and has_no_recoil(wait[0])
   claim has_same_shape(wait[tick], wait[0]) == outlasts(wait[0], tick)
   claim if has_same_shape(wait[tick], wait[0]) { has_no_recoil(wait[tick]) }
 
   if tick > 0 {
-    creeps(wait, tick - 1)
-    prove follows_rules(wait[tick - 1], no_pushes, wait[tick])
-    waits_until_overcome(wait, tick - 1)
+    creeps(rubber, wait, tick - 1)
+    prove follows_rules(rubber, wait[tick - 1], no_pushes, wait[tick])
+    waits_until_overcome(rubber, wait, tick - 1)
   }
 }
 

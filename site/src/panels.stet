@@ -1,5 +1,5 @@
 // The dial and the figures that float over the sea.
-import ./cloak { ArmIndex, arm_count, most_stored }
+import ./cloak { ArmIndex, arm_count }
 import ./hand { Target }
 import ./play
 import ./readings { joules }
@@ -63,6 +63,7 @@ view PushButton(target: Target, children: view(), ...button) {
 
 pub view Figures() {
   live stored = play.scene.squid.cloak.stored()
+  live most_stored = play.scene.squid.cloak.most_stored()
   live pop = play.scene.squid.pop
 
   <dl class="figures">
@@ -70,7 +71,7 @@ pub view Figures() {
       <dt>"In the rubber"</dt>
       <dd>
         {joules(@stored)}
-        <span class="bar"><span style.width="{100 * @stored / most_stored}%"></span></span>
+        <span class="bar"><span style.width="{100 * @stored / @most_stored}%"></span></span>
       </dd>
     </div>
     <div class="pop">

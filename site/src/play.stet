@@ -40,7 +40,7 @@ fn tick() {
   (place, meetings) = (@scene.squid.swim.position, @scene.meetings)
   flashes = @scene.tick(@fingers.tick(), @pointer_offset.map(offset => place + offset), is_calm())
   @can_drag = @fingers.has_pointer()
-  for flash in flashes { sound.flash(flash) }
+  for flash in flashes { sound.flash(flash, @scene.squid.cloak.rubber) }
   if @scene.meetings > meetings { sound.chime() }
 }
 

@@ -1,6 +1,5 @@
 // What the page says about the squid, in words and figures.
-import ./arm { most_memory }
-import ./cloak { ArmIndex, arm_count, most_stored }
+import ./cloak { ArmIndex, arm_count }
 import ./stranger { Stranger }
 import ./swim { meters_per_unit }
 import ./toy { Toy }
@@ -10,7 +9,7 @@ pub fn joules(millijoules: Int) -> Text { "{(F64(millijoules) / 1000).to_fixed(2
 // For a normal arm, this is how near it is to giving way. For a flipped one, it's the memory left.
 pub fn gauge_percent(squid: Toy, index: ArmIndex) -> Int {
   limb = squid.cloak.arms[index]
-  if limb.is_flipped() { return 100 * limb.memory() / most_memory }
+  if limb.is_flipped() { return 100 * limb.memory() / squid.cloak.rubber.most_memory }
   setting = squid.cloak.setting(index, squid.pushes)
   min(100 * limb.load(setting) / setting.stiffness, 100)
 }
@@ -41,6 +40,9 @@ fn hint_while_held(squid: Toy, can_drag: Bool) -> Text {
     return "The next arms are straining. {advice}, and they'll follow."
   }
 
-  if squid.cloak.stored() < most_stored { return "Inside out! Keep holding. The rubber remembers." }
+  if squid.cloak.stored() < squid.cloak.most_stored() {
+    return "Inside out! Keep holding. The rubber remembers."
+  }
+
   "That's all it can store. Let go!"
 }

@@ -1,4 +1,5 @@
 import ./cloak { Pushes }
+import ./rubber { Rubber }
 import ./swim { Swim }
 
 test "whatever is done to the squid, an animal is named for as long as it stays" (
@@ -15,4 +16,23 @@ test "whatever is done to the squid, an animal is named for as long as it stays"
       expect hint(squid, other, can_drag).starts_with("An alarm jelly!") == (other.phase != :hiding)
     }
   }
+}
+
+test "the gauges and the hint are full just when the rubber in use is" {
+  (rubber, first_percent, ticks) =
+    each((Rubber.classic, 37, 300), (Rubber.quick, 50, 100), (Rubber.tough, 37, 400))
+  var squid = Toy(rubber: rubber)
+  _ = squid.tick([480; 8])
+  expect gauge_percent(squid, 0) == first_percent
+  for _ in 1..ticks { _ = squid.tick([480; 8]) }
+  expect gauge_percent(squid, 0) == 99 and hint(squid, Stranger(), false).starts_with("Inside out!")
+  _ = squid.tick([480; 8])
+  expect gauge_percent(squid, 0) == 100 and hint(squid, Stranger(), false).ends_with("Let go!")
+}
+
+test "a push fills less of a normal arm's gauge in Tough" {
+  (rubber, percent) = each((Rubber.classic, 75), (Rubber.tough, 68))
+  var squid = Toy(rubber: rubber)
+  _ = squid.tick([300; 8])
+  expect gauge_percent(squid, 0) == percent
 }

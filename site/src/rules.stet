@@ -2,8 +2,30 @@
 // follow it. The numbers are written out again on purpose, so that a slip in the code's is caught.
 import ./arm { Arm }
 import ./cloak { ArmIndex, Arms, Pushes, arm_count, is_held }
+import ./rubber { Rubber }
 
 const stiffness = [400, 385, 425, 395, 440, 380, 430, 410]
+
+data Limits { first: Int, most: Int }
+
+table memory_of(rubber: Rubber) -> Limits {
+  :classic => Limits { first: 180, most: 480 }
+  :quick   => Limits { first: 100, most: 200 }
+  :tough   => Limits { first: 240, most: 640 }
+}
+
+table energy_of(rubber: Rubber) -> Limits {
+  :classic => Limits { first: 200, most: 500 }
+  :quick   => Limits { first: 100, most: 200 }
+  :tough   => Limits { first: 400, most: 800 }
+}
+
+// No arm has more memory or energy than its rubber can hold.
+pub spec fn fits(rubber: Rubber, arms: Arms) -> Bool {
+  every i in 0..arm_count {
+    arms[i].memory() <= memory_of(rubber).most and arms[i].energy() <= energy_of(rubber).most
+  }
+}
 
 pub spec fn left_of(arms: Arms, index: ArmIndex) -> Arm {
   arms[if index == 0 { 7 } else { index - 1 }]
@@ -27,21 +49,21 @@ pub spec fn pull_on(limb: Arm, neighbor: Arm, is_touched: Bool) -> Int {
 }
 
 // The brief's rule for a flip. A push helps an arm to turn out, and works against its coming home.
-spec fn is_overcome(arms: Arms, pushes: Pushes, index: ArmIndex) -> Bool {
+spec fn is_overcome(rubber: Rubber, arms: Arms, pushes: Pushes, index: ArmIndex) -> Bool {
   is_touched = is_held(pushes)
   pulls = pull_on(arms[index], left_of(arms, index), is_touched)
     + pull_on(arms[index], right_of(arms, index), is_touched)
   match arms[index] {
-    :normal(_) => pushes[index] + pulls > stiffness[index]
+    :normal(_) => pushes[index] + pulls > stiffness[index] + if rubber == :tough { 35 } else { 0 }
     :flipped(stretch) => pulls - pushes[index] > stretch.memory
   }
 }
 
 // An arm changes exactly when its resistance is overcome, unless it's being held inside out.
-spec fn ends_flipped(arms: Arms, pushes: Pushes, index: ArmIndex) -> Bool {
+spec fn ends_flipped(rubber: Rubber, arms: Arms, pushes: Pushes, index: ArmIndex) -> Bool {
   match arms[index] {
-    :normal(_) => is_overcome(arms, pushes, index)
-    :flipped(_) => is_held(pushes) or not is_overcome(arms, pushes, index)
+    :normal(_) => is_overcome(rubber, arms, pushes, index)
+    :flipped(_) => is_held(pushes) or not is_overcome(rubber, arms, pushes, index)
   }
 }
 
@@ -58,30 +80,39 @@ spec fn next_tug(arms: Arms, pushes: Pushes, index: ArmIndex) -> Int {
 }
 
 // These two are about an arm that ends the tick flipped.
-pub spec fn gain(limb: Arm, is_touched: Bool) -> Int {
-  :flipped(stretch) = limb else return 200
-  if is_touched and stretch.energy < 500 { 1 } else { 0 }
+pub spec fn gain(rubber: Rubber, limb: Arm, is_touched: Bool) -> Int {
+  :flipped(stretch) = limb else return energy_of(rubber).first
+  if is_touched and stretch.energy < energy_of(rubber).most { 1 } else { 0 }
 }
 
-spec fn is_next_memory(arms: Arms, index: ArmIndex, is_touched: Bool, memory: Int) -> Bool {
-  :flipped(stretch) = arms[index] else return is_shared_memory(arms, memory)
-  memory == if is_touched { min(stretch.memory + 1, 480) } else { stretch.memory - 1 }
+spec fn is_next_memory(
+  rubber: Rubber,
+  arms: Arms,
+  index: ArmIndex,
+  is_touched: Bool,
+  memory: Int,
+) -> Bool {
+  :flipped(stretch) = arms[index] else return is_shared_memory(rubber, arms, memory)
+  most = memory_of(rubber).most
+  memory == if is_touched { min(stretch.memory + 1, most) } else { stretch.memory - 1 }
 }
 
-// An arm turns out with the most memory that any arm has, or with 180 if that's more.
-spec fn is_shared_memory(arms: Arms, memory: Int) -> Bool {
-  memory >= 180
+// An arm turns out with the most memory that any arm has, or with its rubber's first if that's
+// more.
+spec fn is_shared_memory(rubber: Rubber, arms: Arms, memory: Int) -> Bool {
+  first = memory_of(rubber).first
+  memory >= first
     and (every i in 0..arm_count { memory >= arms[i].memory() })
-    and (memory == 180 or any i in 0..arm_count { memory == arms[i].memory() })
+    and (memory == first or any i in 0..arm_count { memory == arms[i].memory() })
 }
 
 // All that one tick does to the arms.
-pub spec fn follows_rules(before: Arms, pushes: Pushes, after: Arms) -> Bool {
+pub spec fn follows_rules(rubber: Rubber, before: Arms, pushes: Pushes, after: Arms) -> Bool {
   every i in 0..arm_count {
-    (after[i] is :flipped(_)) == ends_flipped(before, pushes, i) and match after[i] {
+    (after[i] is :flipped(_)) == ends_flipped(rubber, before, pushes, i) and match after[i] {
       :normal(recoil) => recoil == next_recoil(before[i])
-      :flipped(stretch) => is_next_memory(before, i, is_held(pushes), stretch.memory)
-        and stretch.energy == before[i].energy() + gain(before[i], is_held(pushes))
+      :flipped(stretch) => is_next_memory(rubber, before, i, is_held(pushes), stretch.memory)
+        and stretch.energy == before[i].energy() + gain(rubber, before[i], is_held(pushes))
         and stretch.tug == next_tug(before, pushes, i)
     }
   }

@@ -1,7 +1,7 @@
 // The toy's noises, which are all made on the spot from sine waves.
 import storage
-import ./arm { most_energy }
 import ./cloak { Flash }
+import ./rubber { Rubber }
 import ./shape
 import ./speaker { Speaker, Tone }
 
@@ -13,7 +13,7 @@ pub live is_on = @setting.value
 
 pub fn toggle() { @setting.set(not @is_on) }
 
-pub fn flash(change: Flash) {
+pub fn flash(change: Flash, rubber: Rubber) {
   note = arm_notes[change.arm]
   pan = 0.6 * shape.bearing(F64(change.arm)).sin()
   if not change.is_snap {
@@ -22,7 +22,7 @@ pub fn flash(change: Flash) {
   }
 
   // Eight snaps can sound at once, and together they stay below full volume.
-  size = F64(change.released) / F64(most_energy)
+  size = F64(change.released) / F64(rubber.most_energy)
   tone(Tone { from: note * 1.5, to: note * 4, seconds: 0.09, volume: 0.05, pan })
   tone(Tone { from: 240, to: 100 - 50 * size, seconds: 0.2 + 0.4 * size, volume: 0.07, pan })
 }

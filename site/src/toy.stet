@@ -2,6 +2,7 @@
 import ./arm { tick_seconds }
 import ./cloak { Cloak, Flash, Pushes, arm_count }
 import ./pose { Pose }
+import ./rubber { Rubber }
 import ./rules { follows_rules }
 import ./swim { Swim }
 
@@ -25,7 +26,7 @@ pub data Pop {
 }
 
 pub type Toy {
-  pub readonly cloak: Cloak = Cloak(),
+  pub readonly cloak: Cloak,
   pub readonly pushes: Pushes = cloak.no_pushes,
   pub readonly pose: Pose = Pose(),
   pub readonly swim: Swim = Swim(),
@@ -42,12 +43,13 @@ pub type Toy {
   // The glide that the pop figure measures is all paid for by the snaps that it counts.
   claim @swim.energy <= @pop.released
 
-pub fn Toy.new() -> Toy { Toy {} }
+pub fn Toy.new(rubber: Rubber = :classic) -> Toy { Toy { cloak: Cloak(rubber: rubber) } }
 
 pub fn Toy.is_held(self) -> Bool { cloak.is_held(@pushes) }
 
 pub fn Toy.tick(edit self, pushes: Pushes) -> List<Flash> {
-  claim follows_rules(old @cloak.arms, pushes, @cloak.arms) and @pushes == pushes
+  claim @cloak.rubber == old @cloak.rubber
+  claim follows_rules(@cloak.rubber, old @cloak.arms, pushes, @cloak.arms) and @pushes == pushes
   claim @ticks == old @ticks + 1
 
   // Each change puts exactly one new flash on the screen, and adds one to the count.

@@ -21,7 +21,8 @@ pub data World {
 pub fn World.tick(edit self, pushes: Pushes, pointer: Point?, is_calm: Bool) -> List<Flash> {
   // The squid moves on by just one tick, with these pushes, and each change is passed on once.
   claim @squid.ticks == old @squid.ticks + 1
-  claim follows_rules(old @squid.cloak.arms, pushes, @squid.cloak.arms)
+  claim @squid.cloak.rubber == old @squid.cloak.rubber
+  claim follows_rules(@squid.cloak.rubber, old @squid.cloak.arms, pushes, @squid.cloak.arms)
   claim every i in 0..cloak.arm_count {
     result.count(flash => flash.arm == i)
       == if cloak.has_changed(old @squid.cloak, @squid.cloak, i) { 1 } else { 0 }

@@ -1,7 +1,6 @@
 // Paints one frame.
 import browser
 import ../camera { Lens }
-import ../cloak
 import ../geometry { Point, point, ramp }
 import ../shape { Shape }
 import ../toy { Flare, Toy, flare_ticks }
@@ -42,7 +41,7 @@ fn swimmer(pen: Pen, lens: Lens, animal: Toy, gaze: Point) {
   pen.translate(place.x, place.y)
   pen.scale(lens.scale, lens.scale)
   pen.rotate(animal.swim.heading)
-  halo(pen, F64(animal.cloak.stored()) / F64(cloak.most_stored))
+  halo(pen, F64(animal.cloak.stored()) / F64(animal.cloak.most_stored()))
   streamlining = animal.swim.streamlining()
   pen.scale(streamlining.x, streamlining.y)
   squid.paint(pen, animal.pose, surface, face(animal, gaze))
