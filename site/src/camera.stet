@@ -1,10 +1,16 @@
 // Maps the sea to the screen.
 import ./geometry { Point, mix, point, ramp }
+import ./rubber { Rubber }
 import ./stranger { greeting_offset }
 import ./swim { Swim }
 
 const widest_zoom = 0.5
 pub const calm_zoom = 0.6
+
+// Tough leaps before the camera can draw back, and Quick's glide is too slow to draw it back far.
+fn closest_zoom(rubber: Rubber) -> F64 {
+  if rubber == :classic { 1 } else { 0.93 }
+}
 
 pub data Lens { size: Point, focus: Point, scale: F64 }
 
@@ -38,13 +44,14 @@ pub fn Camera.lens(self, size: Point) -> Lens { Lens(size, @focus, @zoom) }
 pub fn Camera.follow(
   edit self,
   body: Swim,
+  rubber: Rubber = :classic,
   bend: F64 = 0,
   company: F64 = 0,
   is_calm: Bool = false,
 ) {
   middle = body.position + greeting_offset * (0.45 * company)
   @focus = @focus.mix(middle + body.direction() * (0.6 * bend), 0.075)
-  zoom = mix(1, widest_zoom, max(ramp(3, 14, body.speed()), company))
+  zoom = mix(closest_zoom(rubber), widest_zoom, max(ramp(3, 14, body.speed()), company))
   @zoom = if is_calm {
     calm_zoom
   } else {

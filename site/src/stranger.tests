@@ -1,9 +1,10 @@
 import ./cloak { ArmIndex }
+import ./rubber { Rubber }
 
 // Pops some arms, waits until all is still, and gives the animals that were met.
-fn pop(edit body: Swim, edit other: Stranger, arms: [ArmIndex]) -> List<Species> {
+fn pop(edit body: Swim, edit other: Stranger, arms: [ArmIndex], rubber: Rubber) -> List<Species> {
   var met = List<Species>()
-  for index in arms { body.kick(index, 180) }
+  for index in arms { body.kick(index, rubber.first_energy * 9 / 10) }
   for _ in 0..1000 {
     body.tick()
     if other.tick(body) { met.push(other.species) }
@@ -14,23 +15,27 @@ fn pop(edit body: Swim, edit other: Stranger, arms: [ArmIndex]) -> List<Species>
 
 test "following the directions finds every animal once, and then starts again" {
   var body = Swim(), other = Stranger(), met = List<Species>()
-  for _ in 0..40 {
+  (rubber, pops) = each((Rubber.classic, 40), (Rubber.quick, 80), (Rubber.tough, 40))
+  for _ in 0..pops {
     arms: List<ArmIndex> = match other.side(body) {
       :left => [1]
       :right => [5]
       :ahead => [0, 1, 2, 3, 4, 5, 6, 7]
     }
 
-    met.append(pop(edit body, edit other, arms))
+    met.append(pop(edit body, edit other, arms, rubber))
   }
 
   expect met[..6] == [:jelly, :angler, :dumbo, :gulper, :whale, :jelly]
 }
 
-test "however the squid wanders, an animal is within two good pops" (pops: [[ArmIndex; 3]]) {
+test "however the squid wanders, an animal is within two good pops" (
+  rubber: Rubber,
+  pops: [[ArmIndex; 3]],
+) {
   var body = Swim(), other = Stranger()
   for arms in pops {
-    _ = pop(edit body, edit other, arms)
+    _ = pop(edit body, edit other, arms, rubber)
     expect other.distance(body) <= 36
   }
 }

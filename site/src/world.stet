@@ -34,7 +34,13 @@ pub fn World.tick(edit self, pushes: Pushes, pointer: Point?, is_calm: Bool) -> 
   @water.tick(@squid.swim)
   if @other.tick(@squid.swim) { @meetings += 1 }
   bend = @squid.pose.mean_bend()
-  @camera.follow(@squid.swim, bend: bend, company: @other.presence(), is_calm: is_calm)
+  @camera.follow(
+    @squid.swim,
+    rubber: @squid.cloak.rubber,
+    bend: bend,
+    company: @other.presence(),
+    is_calm: is_calm,
+  )
   sight = @squid.swim.to_body(pointer else @other.position) - geometry.point(0, -0.7)
   @gaze = @gaze.mix(sight / (sight.length() + 0.6), 0.12)
   flashes

@@ -2,6 +2,7 @@
 import ./arrow
 import ./camera { Lens }
 import ./geometry { point, ramp }
+import ./rubber { Rubber }
 import ./shape { Shape }
 import ./toy { Pop }
 
@@ -36,24 +37,22 @@ fn run(edit world: World, pushes: Pushes, ticks: Int, is_calm: Bool) {
   for _ in 0..ticks { _ = world.tick(pushes, none, is_calm) }
 }
 
-// Turns the squid by about 30 degrees for each of `turns`, and ends as all eight arms snap.
-fn big_pop(turns: Int, is_calm: Bool, held: Int = 300) -> World {
-  var world = World { water: Sea(1), camera: Camera(is_calm: is_calm) }
+// Turns the squid for each of `turns`, by about 30 degrees in Classic, 15 in Quick and 60 in Tough.
+// It ends as all eight arms snap.
+fn big_pop(turns: Int, is_calm: Bool, rubber: Rubber = :classic, held: Int = 300) -> World {
+  var world = World { squid: Toy(rubber: rubber), water: Sea(1), camera: Camera(is_calm: is_calm) }
   for _ in 0..turns {
     run(edit world, [0, 480, 480, 0, 0, 0, 0, 0], 1, is_calm)
-    run(edit world, cloak.no_pushes, 125, is_calm)
+    run(edit world, cloak.no_pushes, if rubber == :tough { 185 } else { 125 }, is_calm)
   }
 
   run(edit world, [480; 8], 1 + held, is_calm)
-  run(edit world, cloak.no_pushes, 142 + held, is_calm)
+  run(edit world, cloak.no_pushes, rubber.first_memory - 38 + held, is_calm)
   expect world.squid.pop is Pop { count: 1, snaps: 8, .. }
   world
 }
 
-test "the whole squid stays in any window through a big pop, whichever way it's heading" {
-  set_time_limit(240s)
-  is_calm = each(false, true)
-  var world = big_pop(each(0..12), is_calm, held: each(0, 100, 300))
+fn expect_glide_in_view(take world: World, is_calm: Bool) {
   while world.squid.swim.energy > 0 {
     points = squid_points(world.squid)
     for size in windows {
@@ -63,6 +62,20 @@ test "the whole squid stays in any window through a big pop, whichever way it's 
 
     run(edit world, cloak.no_pushes, 1, is_calm)
   }
+}
+
+test "the whole squid stays in any window through a big pop, whichever way it's heading" {
+  set_time_limit(240s)
+  is_calm = each(false, true)
+  expect_glide_in_view(big_pop(each(0..12), is_calm, held: each(0, 100, 300)), is_calm)
+}
+
+test "the whole squid stays in any window through Quick's pops and Tough's" {
+  set_time_limit(240s)
+  is_calm = each(false, true)
+  (rubber, held) =
+    each((Rubber.quick, 0), (Rubber.quick, 100), (Rubber.tough, 0), (Rubber.tough, 400))
+  expect_glide_in_view(big_pop(each(0..18), is_calm, rubber: rubber, held: held), is_calm)
 }
 
 // The arrow's ink reaches 12 pixels from its middle.
@@ -75,7 +88,8 @@ fn expect_clear_arrow(lens: Lens, squid: Toy, points: [Point], toward: Point) {
 test "the arrow stays in any window and off the squid through a big pop" {
   set_time_limit(240s)
   is_calm = each(false, true)
-  var world = big_pop(each(0, 2, 3, 6, 9), is_calm)
+  (rubber, held) = each((Rubber.classic, 300), (Rubber.tough, 400))
+  var world = big_pop(each(0, 2, 3, 6, 9), is_calm, rubber: rubber, held: held)
   while world.squid.swim.energy > 0 {
     points = squid_points(world.squid)
     for size in windows {
@@ -93,16 +107,17 @@ type Pixels = Int where 280 <= it <= 4000
 type Degrees = Int where 0 <= it < 360
 
 test "whatever is done to the squid, the arrow stays in the window and off it" (
+  rubber: Rubber,
   moves: [(Pushes, u8, u8, Degrees); 4],
   width: Pixels,
   height: Pixels,
 ) {
   set_time_limit(240s)
-  var squid = Toy(), view = Camera()
+  var squid = Toy(rubber: rubber), view = Camera()
   for (pushes, held, rested, degrees) in moves {
     for tick in 0..Int(held) + rested {
       _ = squid.tick(if tick < held { pushes } else { cloak.no_pushes })
-      view.follow(squid.swim, bend: squid.pose.mean_bend())
+      view.follow(squid.swim, rubber: rubber, bend: squid.pose.mean_bend())
     }
 
     toward = geometry.turned(point(0, -1), F64(degrees).to_radians())
@@ -118,7 +133,8 @@ test "whatever is done to the squid, the arrow stays in the window and off it" (
 test "specks reach all four edges of any window through a big pop" {
   set_time_limit(240s)
   is_calm = each(false, true)
-  var world = big_pop(each(0, 3, 6), is_calm)
+  (rubber, held) = each((Rubber.classic, 300), (Rubber.tough, 400))
+  var world = big_pop(each(0, 3, 6), is_calm, rubber: rubber, held: held)
   while world.squid.swim.energy > 0 {
     for size in windows {
       lens = world.camera.lens(size)
