@@ -102,8 +102,25 @@ hgroup p { margin: 0; font: italic 1rem var(--serif); color: var(--quiet) }
 .seat.flipped .gauge { background: #b02c80 }
 
 .tools { position: absolute; top: var(--edge); right: var(--edge); display: flex; gap: 0.25rem }
-.tools button { border-radius: 50%; color: var(--quiet) }
+.tools .icon { border-radius: 50%; color: var(--quiet) }
 .tools svg { width: 1.35rem; height: 1.35rem }
+
+/* Its size is fixed, so that a longer label moves nothing. */
+.rubber button {
+  width: 9.5rem;
+  height: 100%;
+  padding: 0 0.25rem;
+  border: 1px solid #6fc8f555;
+  border-radius: 1.25rem;
+  background: #0a1c36d0;
+  color: inherit;
+  font-size: 0.8125rem;
+  line-height: 1.1;
+  white-space: normal;
+  touch-action: none;
+}
+
+.rubber button:hover { border-color: #9fe2ff }
 
 .help { border: 1px solid #6fc8f533; background: #08172e; color: inherit }
 .help h2 { font: 400 1.5rem var(--serif); outline: none }
@@ -119,6 +136,14 @@ hgroup p { margin: 0; font: italic 1rem var(--serif); color: var(--quiet) }
   .tools { top: 0.65rem; right: 0.4rem }
   .dial { width: 8.5rem }
   .figures { width: min(9.75rem, 44vw); gap: 0.2rem; font-size: 0.8125rem }
+}
+
+/* The title makes room for the tools. */
+@media (max-width: 560px) {
+  hgroup { top: 0.65rem; right: 13.5rem; display: grid; align-items: center; height: 2.5rem }
+  h1 { font-size: min(1.25rem, 4.4vw); line-height: 1.05 }
+  .tools { gap: 0 }
+  .rubber button { width: 5.25rem; font-size: 0.75rem }
 }
 
 /* There's no room for the hint between the dial and the figures. */

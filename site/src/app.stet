@@ -2,7 +2,7 @@
 import icons { Icon }
 import widgets/tooltips
 import ./help { Help }
-import ./panels { Dial, Figures }
+import ./panels { Dial, Figures, RubberButton }
 import ./play
 import ./readings
 import ./sound
@@ -52,7 +52,9 @@ view Page() {
       <Dial/>
       <Tools/>
     </div>
-    if @shows_help { <Help on.close={@shows_help = false}/> }
+    if @shows_help {
+      <Help rubber={play.rubber_in_use} on.close={@shows_help = false}/>
+    }
     <tooltips.Tooltips/>
   </main>
 }
@@ -72,5 +74,6 @@ view Tools() {
     <button class="ghost icon" aria-label="Help" data-tip="Help" on.click={open_help()}>
       <Icon name={icons.circle_question_mark}/>
     </button>
+    <RubberButton/>
   </div>
 }

@@ -226,8 +226,8 @@ test "Shift doesn't change the mouse's push" {
   expect flipped(tab) == 1
 }
 
-test "the help mentions Shift" {
+test "the help mentions Shift and R" {
   tab = open_sea()
   tab.click("Help")
-  expect tab.texts(css(".help kbd")) == ["1", "8", "Space", "Shift"]
+  expect tab.texts(css(".help kbd")) == ["1", "8", "Space", "Shift", "R"]
 }

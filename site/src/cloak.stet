@@ -39,6 +39,12 @@ pub fn Cloak.most_stored(self) -> Int { arm_count * @rubber.most_energy }
 
 pub fn Cloak.flipped_count(self) -> Int { @arms.count(it => it.is_flipped()) }
 
+pub fn Cloak.change_rubber(edit self, rubber: Rubber) {
+  proved require every limb in @arms { limb is :normal(_) }
+
+  @rubber = rubber
+}
+
 fn Cloak.memory(self) -> Memory {
   var most: Memory = 0
   for limb in @arms { most = max(most, limb.memory()) }

@@ -44,6 +44,8 @@ pub fn Hand.new() -> Hand { Hand {} }
 
 pub fn Hand.is_down(self, source: Source) -> Bool { @grips.any(grip => grip.is_down(source)) }
 
+pub fn Hand.has_grip(self) -> Bool { not @grips.is_empty() }
+
 pub fn Hand.has_pointer(self) -> Bool { @grips.any(grip => grip.source is :pointer(_)) }
 
 // A key that repeats, or a pointer whose release was lost, still has only one grip.

@@ -1,6 +1,13 @@
 import widgets/dialog
+import ./rubber { Rubber }
 
-pub view Help(on.close) {
+table longest_hold(rubber: Rubber) -> Str {
+  :classic => "three seconds"
+  :quick => "one second"
+  :tough => "four seconds"
+}
+
+pub view Help(rubber: Rubber, on.close) {
   <dialog.Dialog class="help" aria-label="How to play" on.close={on.close()}>
     <h2 tabindex="-1" autofocus>"How to play"</h2>
     <p>
@@ -11,15 +18,20 @@ pub view Help(on.close) {
       <dt>"Flip"</dt>
       <dd>"Press an arm until it gives. Drag it, and its neighbors follow."</dd>
       <dt>"Hold"</dt>
-      <dd>"The longer you hold, up to three seconds, the later and bigger the pop."</dd>
+      <dd>"The longer you hold, up to {longest_hold(rubber)}, the later and bigger the pop."</dd>
       <dt>"Pop"</dt>
       <dd>"Let go, and wait. Pressing the head loads all eight arms at once."</dd>
       <dt>"Steer"</dt>
       <dd>"A pop on one side turns the squid the other way. Follow the gold arrow."</dd>
+      <dt>"Rubbers"</dt>
+      <dd>
+        "Quick pops sooner than Classic, and Tough goes farther. The button that names your rubber "
+        "chooses the next, which waits until the squid is at rest."
+      </dd>
       <dt>"Keys"</dt>
       <dd>
         <kbd>"1"</kbd>" to "<kbd>"8"</kbd>" press the arms, and "<kbd>"Space"</kbd>" the head. "
-        "Hold "<kbd>"Shift"</kbd>" to drag."
+        "Hold "<kbd>"Shift"</kbd>" to drag. "<kbd>"R"</kbd>" chooses the next rubber."
       </dd>
     </dl>
     <button type="button" class="primary" on.click={on.close()}>"Back to the squid"</button>

@@ -18,3 +18,25 @@ pub fn flipped(tab: BrowserTab) -> Int {
   label = tab.attribute(canvas, "aria-label") else panic("the canvas has no label")
   label.words().list()[4].to_int() else panic("the label has another form")
 }
+
+pub fn figure(tab: BrowserTab, name: Str) -> List<Text> { tab.texts(css(".{name} dd")) }
+
+pub fn hint(tab: BrowserTab) -> Text { tab.texts(css(".hint"))[0] }
+
+pub const rubber_button = css(".rubber button")
+
+pub fn rubber_label(tab: BrowserTab) -> Text { tab.texts(rubber_button)[0] }
+
+pub fn hold_space(tab: BrowserTab, time: Duration) {
+  tab.key_down("space")
+  wait(time)
+  tab.key_up("space")
+}
+
+pub fn expect_first_snap(tab: BrowserTab, delay: Duration) {
+  arms = flipped(tab)
+  wait(delay)
+  expect flipped(tab) == arms
+  wait(100ms)
+  expect flipped(tab) == 0
+}

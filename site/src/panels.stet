@@ -1,4 +1,4 @@
-// The dial and the figures that float over the sea.
+// The dial, the choice of rubber and the figures, which float over the sea.
 import ./cloak { ArmIndex, arm_count }
 import ./hand { Target }
 import ./play
@@ -59,6 +59,31 @@ view PushButton(target: Target, children: view(), ...button) {
   >
     children()
   </button>
+}
+
+// A finger makes no click while another is holding the squid, so its lifting has to choose.
+pub view RubberButton() {
+  var was_touched = false
+
+  <div class="rubber" role="group" aria-label="Rubber" aria-live="polite" aria-atomic="true">
+    <button
+      type="button"
+      aria-keyshortcuts="R"
+      data-tip="Next rubber"
+      data-tip-keys="R"
+      on.pointerup={
+        @was_touched = event.touch
+        is_on_button = 0 <= event.x <= event.width and 0 <= event.y <= event.height
+        if event.touch and is_on_button { play.choose_rubber() }
+      }
+      on.click={
+        if event.click_count == 0 or not @was_touched { play.choose_rubber() }
+        @was_touched = false
+      }
+    >
+      {readings.choice(play.rubber_in_use, play.chosen_rubber)}
+    </button>
+  </div>
 }
 
 pub view Figures() {

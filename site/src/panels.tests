@@ -1,11 +1,7 @@
 import test_tabs { BrowserTab, css, role, wait }
-import ./helpers { canvas, flipped, open_sea }
+import ./helpers { canvas, expect_first_snap, figure, flipped, hint, open_sea }
 
 with test_tabs
-
-fn figure(tab: BrowserTab, name: Str) -> List<Text> { tab.texts(css(".{name} dd")) }
-
-fn hint(tab: BrowserTab) -> Text { tab.texts(css(".hint"))[0] }
 
 fn gauge(tab: BrowserTab, number: Int) -> Text? {
   tab.attribute(css(".seat:nth-child({number}) .gauge"), "style")
@@ -123,14 +119,6 @@ test "an animal is named even if the squid is being pushed again as they meet" {
   tab.key_down("space")
   wait(2s)
   expect figure(tab, "met") == ["1 of 5"] and hint(tab).starts_with("An alarm jelly!")
-}
-
-fn expect_first_snap(tab: BrowserTab, delay: Duration) {
-  arms = flipped(tab)
-  wait(delay)
-  expect flipped(tab) == arms
-  wait(100ms)
-  expect flipped(tab) == 0
 }
 
 test "a drag at the end of a long hold keeps the hold's wait, but not its energy" {

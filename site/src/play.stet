@@ -1,10 +1,12 @@
 // The page's state, and the ways in which time, fingers and keys change it.
+import widgets/shortcuts
 import ./arm { hardest_push }
 import ./camera { Camera, Lens }
 import ./cloak { ArmIndex }
 import ./geometry { Point, point }
 import ./hand { Hand, Target }
 import ./pace { Pace }
+import ./rubber { Rubber }
 import ./sea { Sea }
 import ./shape { Shape }
 import ./sound
@@ -21,6 +23,11 @@ pub var scene = World { water: Sea(Random.below(1_000_000)), camera: Camera(is_c
 var fingers = Hand()
 var press_places = Map<Int, Point>()
 var frames = Pace()
+
+pub live rubber_in_use = @scene.squid.cloak.rubber
+
+// This tab's latest choice. If it isn't in use, it's waiting for the squid to come to rest.
+pub var chosen_rubber = Rubber.classic
 
 // Whether a pointer had a part in the latest tick's pushes.
 pub var can_drag = false
@@ -40,8 +47,20 @@ fn tick() {
   (place, meetings) = (@scene.squid.swim.position, @scene.meetings)
   flashes = @scene.tick(@fingers.tick(), @pointer_offset.map(offset => place + offset), is_calm())
   @can_drag = @fingers.has_pointer()
-  for flash in flashes { sound.flash(flash, @scene.squid.cloak.rubber) }
+  for flash in flashes { sound.flash(flash, @rubber_in_use) }
   if @scene.meetings > meetings { sound.chime() }
+  take_up_choice()
+}
+
+pub fn choose_rubber() {
+  @chosen_rubber = @chosen_rubber.next(false)
+  take_up_choice()
+}
+
+fn take_up_choice() {
+  // A grip that began since the last tick counts as a push, though the squid hasn't felt it yet.
+  if @chosen_rubber == @rubber_in_use or @fingers.has_grip() { return }
+  @scene.squid.change_rubber(@chosen_rubber)
 }
 
 fn place_of(event: PointerEvent) -> Point {
@@ -112,6 +131,7 @@ pub fn key_down(event: KeyEvent) {
   // A Mac reports no key's release while Command is down.
   if event.meta { @fingers.release_keys() }
   if target_of_key(event.code) is some(target) { hold_with_key(event, target) }
+  if shortcuts.keys_of(event) is some("r" | "shift+r") and not event.repeat { choose_rubber() }
 }
 
 pub fn key_up(event: KeyEvent) {

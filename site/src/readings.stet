@@ -1,10 +1,15 @@
 // What the page says about the squid, in words and figures.
 import ./cloak { ArmIndex, arm_count }
+import ./rubber { Rubber }
 import ./stranger { Stranger }
 import ./swim { meters_per_unit }
 import ./toy { Toy }
 
 pub fn joules(millijoules: Int) -> Text { "{(F64(millijoules) / 1000).to_fixed(2)} J" }
+
+pub fn choice(in_use: Rubber, chosen: Rubber) -> Text {
+  if chosen == in_use { in_use.title } else { "{in_use.title}, then {chosen.title}" }
+}
 
 // For a normal arm, this is how near it is to giving way. For a flipped one, it's the memory left.
 pub fn gauge_percent(squid: Toy, index: ArmIndex) -> Int {

@@ -8,3 +8,10 @@ pub table Rubber | title: Str | first_memory: Int | most_memory: Int | first_ene
   quick   | "Quick"   | 100 | 200 | 100 | 200 | 0
   tough   | "Tough"   | 240 | 640 | 400 | 800 | 35
 }
+
+// The one that's chosen after this one.
+pub table Rubber.next(self, has_tough: Bool) -> Rubber {
+  :classic | _    => :quick
+  :quick   | true => :tough
+  _        | _    => :classic
+}

@@ -42,10 +42,30 @@ pub type Toy {
   claim @pop.released <= @pop.stored
   // The glide that the pop figure measures is all paid for by the snaps that it counts.
   claim @swim.energy <= @pop.released
+  // A pop is made in one rubber, from its first push to the end of its glide.
+  claim every method { @cloak.rubber == old @cloak.rubber or is_at_rest(old self) }
+
+spec fn is_at_rest(squid: Toy) -> Bool {
+  squid.pushes == [0; arm_count]
+    and (every limb in squid.cloak.arms { limb is :normal(_) })
+    and squid.swim.energy == 0
+}
 
 pub fn Toy.new(rubber: Rubber = :classic) -> Toy { Toy { cloak: Cloak(rubber: rubber) } }
 
 pub fn Toy.is_held(self) -> Bool { cloak.is_held(@pushes) }
+
+// Does nothing unless the squid is at rest.
+pub fn Toy.change_rubber(edit self, rubber: Rubber) {
+  claim @cloak.rubber == if is_at_rest(old self) { rubber } else { old @cloak.rubber }
+
+  // It flips no arm, makes no flash and changes no energy.
+  claim identical(self, Toy { ..old self, cloak: @cloak }) and @cloak.arms == old @cloak.arms
+  claim @cloak.work_done == old @cloak.work_done and @cloak.released == old @cloak.released
+
+  if @is_held() or @cloak.flipped_count() > 0 or @swim.energy > 0 { return }
+  @cloak.change_rubber(rubber)
+}
 
 pub fn Toy.tick(edit self, pushes: Pushes) -> List<Flash> {
   claim @cloak.rubber == old @cloak.rubber

@@ -86,3 +86,18 @@ test "ten minutes of fiddling in Classic go just as they always have" {
   expect toy.swim.position.x.is_near(-654.063, 0.001)
   expect toy.swim.position.y.is_near(-596.017, 0.001)
 }
+
+test "the rubber can't change from a pop's first push to the end of its glide" {
+  var toy = Toy()
+  _ = toy.tick([1; 8])
+  toy.change_rubber(:tough)
+  _ = toy.tick([480; 8])
+  while toy.cloak.flipped_count() > 0 or toy.swim.energy > 0 {
+    toy.change_rubber(:tough)
+    expect toy.cloak.rubber == :classic
+    _ = toy.tick(cloak.no_pushes)
+  }
+
+  toy.change_rubber(:tough)
+  expect toy.cloak.rubber == :tough and toy.pop.released == 1440 and toy.flash_count == 16
+}
