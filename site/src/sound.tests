@@ -84,3 +84,14 @@ test "every way of flipping an arm wakes the speaker" {
   wait(400ms)
   expect flipped(tab) == 1 and not Speaker.wake.calls.is_empty()
 }
+
+test "Quick plays each of Classic's tones a fifth higher" {
+  tab = open_sea()
+  flip_and_snap(tab)
+  wait(1s)
+  tab.press("r")
+  tab.press("2")
+  wait(1s)
+  expect Speaker.play.calls.map(call => call.args.note.from)
+    == [132.0, 330.0, 240.0, 198.0, 495.0, 360.0]
+}

@@ -186,3 +186,16 @@ test "in a full pop, there are specks in the outermost tenth of each side" {
     wait(300ms)
   }
 }
+
+// The head, a fin and the dome.
+fn skin_colors(tab: BrowserTab) -> List<TestColor> {
+  wait(200ms)
+  [(190.0, 225.0), (130.0, 148.0), (190.0, 310.0)].map(((x, y)) => tab.color_at(canvas, x, y))
+}
+
+test "Classic's skin is red, and Quick's is amber" {
+  tab = open_sea()
+  expect skin_colors(tab).all(color => color.r > 2 * color.g and color.b > color.g)
+  tab.press("r")
+  expect skin_colors(tab).all(color => color.r > color.g > color.b + 30)
+}

@@ -1,7 +1,8 @@
 // Colors, and the few strokes that the picture is made of.
 import browser
 import math { tau }
-import ../geometry { Point, Point3, point3 }
+import ../geometry { Point, Point3, mix, point3 }
+import ../rubber { Rubber }
 
 pub type Pen = CanvasRenderingContext2D
 
@@ -11,6 +12,15 @@ pub type Color = Point3
 pub fn rgb(red: F64, green: F64, blue: F64) -> Color { point3(red, green, blue) }
 
 pub const sea_glow = rgb(90, 220, 255)
+
+// The skin's shades are all given as Classic's reds. Quick turns them amber, and Tough jade.
+pub fn dyed(red: Color, rubber: Rubber) -> Color {
+  match rubber {
+    :classic => red
+    :quick => rgb(red.x * 1.1, mix(red.y, red.x, 0.55), red.z * 0.6)
+    :tough => rgb(red.y * 0.7, red.x * 0.8, mix(red.z, red.x, 0.42))
+  }
+}
 
 pub fn css(color: Color, opacity: F64 = 1) -> Text {
   "rgba({channel(color.x)},{channel(color.y)},{channel(color.z)},{opacity.clamp(0, 1).to_fixed(3)})"

@@ -44,7 +44,7 @@ fn swimmer(pen: Pen, lens: Lens, animal: Toy, gaze: Point) {
   halo(pen, F64(animal.cloak.stored()) / F64(animal.cloak.most_stored()))
   streamlining = animal.swim.streamlining()
   pen.scale(streamlining.x, streamlining.y)
-  squid.paint(pen, animal.pose, surface, face(animal, gaze))
+  squid.paint(pen, animal.pose, surface, face(animal, gaze), animal.cloak.rubber)
   for each_flare in animal.flares { flare(pen, each_flare, surface, animal.ticks) }
   if animal.flash_count == 0 and not animal.is_held() { invitation(pen, animal.pose.seconds) }
   pen.restore()

@@ -1,8 +1,9 @@
 // Lights the web, and paints it one small patch at a time.
 import browser
 import ../geometry { Point, Point3, point3, ramp }
+import ../rubber { Rubber }
 import ../shape { Shape, strip_count, web_rows }
-import ./brush { Color, Pen, css, rgb }
+import ./brush { Color, Pen, css, dyed, rgb }
 
 const lamp = point3(-0.45, -0.6, 0.66).normalize_or_zero()
 const shine_direction = (lamp + point3(0, 0, 1)).normalize_or_zero()
@@ -11,31 +12,31 @@ const overlap = 0.013
 
 pub data Vertex { at: Point, depth: F64, outside: Color, inside: Color }
 
-pub fn light_web(surface: Shape) -> List<List<Vertex>> {
+pub fn light_web(surface: Shape, rubber: Rubber) -> List<List<Vertex>> {
   List.filled_by(
     strip_count,
-    strip => List.filled_by(web_rows + 1, row => light(surface, strip, row)),
+    strip => List.filled_by(web_rows + 1, row => light(surface, strip, row, rubber)),
   )
 }
 
-fn light(surface: Shape, strip: Int, row: Int) -> Vertex {
+fn light(surface: Shape, strip: Int, row: Int, rubber: Rubber) -> Vertex {
   normal = shape.tilted(surface.normal(strip, row))
   along = F64(row) / F64(web_rows)
 
   // Rubber turns pale where it's stretched.
-  pallor = rgb(150, 85, 70) * (surface.strain[strip] * along)
+  pallor = dyed(rgb(150, 85, 70), rubber) * (surface.strain[strip] * along)
   Vertex {
     at: shape.flat(surface.web[strip][row]),
     depth: surface.web[strip][row].z,
-    outside: outside_color(normal, along) + pallor,
+    outside: outside_color(normal, along, rubber) + pallor,
     inside: inside_color(normal * -1.0, along) + pallor,
   }
 }
 
-pub fn outside_color(normal: Point3, along: F64) -> Color {
+pub fn outside_color(normal: Point3, along: F64, rubber: Rubber) -> Color {
   lit = ramp(-0.5, 1.05, normal.dot(lamp))
   shine = max(normal.dot(shine_direction), 0.0).powi(18)
-  rgb(48, 6, 32).mix(rgb(214, 50, 66), lit * (1 - 0.2 * along))
+  dyed(rgb(48, 6, 32).mix(rgb(214, 50, 66), lit * (1 - 0.2 * along)), rubber)
     + rgb(45, 62, 58) * shine
     + rim(normal)
 }

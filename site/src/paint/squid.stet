@@ -2,8 +2,9 @@
 import browser
 import ../geometry { Point3, mix, point3, ramp }
 import ../pose { Pose }
+import ../rubber { Rubber }
 import ../shape { Shape, flat, strip_count, strips_per_arm, web_rows }
-import ./brush { Color, Pen, css, rgb }
+import ./brush { Color, Pen, css, dyed, rgb }
 import ./head { Face }
 import ./skin
 
@@ -14,29 +15,29 @@ type Piece =
   | tip(arm: Int)
   | head
 
-pub fn paint(pen: Pen, posed: Pose, surface: Shape, face: Face) {
-  web = skin.light_web(surface)
+pub fn paint(pen: Pen, posed: Pose, surface: Shape, face: Face, rubber: Rubber) {
+  web = skin.light_web(surface, rubber)
   for (_, piece) in pieces(surface) {
     match piece {
       :patch(strip, row) => {
         next = (strip + 1) % strip_count
         skin.patch(pen, web[strip][row], web[strip][row + 1], web[next][row + 1], web[next][row])
-        if row + 1 == web_rows { hem(pen, web[strip][web_rows], web[next][web_rows]) }
+        if row + 1 == web_rows { hem(pen, web[strip][web_rows], web[next][web_rows], rubber) }
       }
-      :limb(arm, row) => limb(pen, surface, arm, row)
+      :limb(arm, row) => limb(pen, surface, arm, row, rubber)
       :spines(arm, row) => spines(pen, surface, arm, row, posed)
-      :tip(arm) => tip(pen, surface.arms[arm])
+      :tip(arm) => tip(pen, surface.arms[arm], rubber)
       :head => {
         pen.save()
         pen.scale(0.95 / shape.head_stretch(posed), shape.head_stretch(posed))
-        head.paint(pen, face)
+        head.paint(pen, face, rubber)
         pen.restore()
       }
     }
   }
 
   near_lift = [2, 3, 4, 5].sum(arm => max(posed.bend(arm).root, 0.0))
-  head.collar(pen, 1 - ramp(0, 0.3, near_lift))
+  head.collar(pen, 1 - ramp(0, 0.3, near_lift), rubber)
 }
 
 // Whatever lies on the web counts as a little nearer than it is, so that no patch covers it.
@@ -61,8 +62,8 @@ fn pieces(surface: Shape) -> List<(F64, Piece)> {
   found.sorted_by(((depth, _)) => depth)
 }
 
-fn hem(pen: Pen, from: skin.Vertex, to: skin.Vertex) {
-  pen.stroke_style = css(flesh(1, from.depth))
+fn hem(pen: Pen, from: skin.Vertex, to: skin.Vertex, rubber: Rubber) {
+  pen.stroke_style = css(flesh(1, from.depth, rubber))
   brush.segment(pen, from.at, to.at, 0.03)
 }
 
@@ -71,24 +72,24 @@ fn arm_normal(surface: Shape, arm: Int, row: Int) -> Point3 {
 }
 
 // One step of an arm. It shows only on the spiny side of the web.
-fn limb(pen: Pen, surface: Shape, arm: Int, row: Int) {
+fn limb(pen: Pen, surface: Shape, arm: Int, row: Int, rubber: Rubber) {
   line = surface.arms[arm]
   facing = shape.tilted(arm_normal(surface, arm, row)).z
   if facing < -0.3 and row > 1 {
-    pen.stroke_style = css(flesh(F64(row) / F64(web_rows), line[row].z))
+    pen.stroke_style = css(flesh(F64(row) / F64(web_rows), line[row].z, rubber))
     brush.segment(pen, flat(line[row - 1]), flat(line[row]), 0.085)
   }
 }
 
-fn flesh(along: F64, depth: F64) -> Color {
-  rgb(84, 28, 98).mix(rgb(240, 104, 122), along * mix(0.4, 1, ramp(-1.2, 1, depth)))
+fn flesh(along: F64, depth: F64, rubber: Rubber) -> Color {
+  rgb(84, 28, 98).mix(dyed(rgb(240, 104, 122), rubber), along * mix(0.4, 1, ramp(-1.2, 1, depth)))
 }
 
 // The end of an arm tapers beyond the web, and carries a lamp.
-fn tip(pen: Pen, line: [Point3]) {
+fn tip(pen: Pen, line: [Point3], rubber: Rubber) {
   (root, knee, end) = (flat(line[web_rows]), flat(line[line.size - 2]), flat(line[line.size - 1]))
   side = (knee - root).normalize_or_zero().perpendicular() * 0.042
-  pen.fill_style = css(flesh(1, line[web_rows].z))
+  pen.fill_style = css(flesh(1, line[web_rows].z, rubber))
   brush.disc(pen, root, 0.042)
   brush.taper(pen, root, knee, end, side)
   brush.glow(pen, end, 0.28, brush.sea_glow, 0.85)
