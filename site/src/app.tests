@@ -115,7 +115,7 @@ test "the help lets go of a held key, and the keys work again once it's closed" 
   expect flipped(tab) == 8 and not tab.is_visible(role(:dialog, "How to play"))
 }
 
-test "muting lasts through a reload, and nothing else does" {
+test "muting lasts through a reload, and a flipped cloak doesn't" {
   tab = open_sea()
   tab.press("space")
   wait(300ms)

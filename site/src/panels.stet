@@ -3,6 +3,7 @@ import ./cloak { ArmIndex, arm_count }
 import ./hand { Target }
 import ./play
 import ./readings { joules }
+import ./saving
 import ./shape
 import ./stranger { Species }
 
@@ -115,7 +116,7 @@ pub view Figures() {
     </div>
     <div class="met">
       <dt>"Animals met"</dt>
-      <dd>"{min(play.scene.meetings, Species.all.size)} of {Species.all.size}"</dd>
+      <dd>"{saving.book.met_count()} of {Species.all.size}"</dd>
     </div>
   </dl>
 }

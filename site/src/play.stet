@@ -6,11 +6,13 @@ import ./cloak { ArmIndex }
 import ./geometry { Point, point }
 import ./hand { Hand, Target }
 import ./pace { Pace }
-import ./rubber { Rubber }
+import ./saving
 import ./sea { Sea }
 import ./shape { Shape }
 import ./sound
 import ./speaker { Speaker }
+import ./stranger { Stranger }
+import ./toy { Toy }
 import ./world { World }
 
 // A drag of about 150 pixels turns a gentle press into the hardest push.
@@ -19,7 +21,13 @@ const force_per_pixel = 3.8
 // A finger that means to stay still wanders by about this many pixels.
 const drag_slack = 10.0
 
-pub var scene = World { water: Sea(Random.below(1_000_000)), camera: Camera(is_calm: is_calm()) }
+pub var scene = World {
+  squid: Toy(rubber: saving.book.choice),
+  water: Sea(Random.below(1_000_000)),
+  other: Stranger(species: saving.book.first_to_find()),
+  camera: Camera(is_calm: is_calm()),
+}
+
 var fingers = Hand()
 var press_places = Map<Int, Point>()
 var frames = Pace()
@@ -27,7 +35,7 @@ var frames = Pace()
 pub live rubber_in_use = @scene.squid.cloak.rubber
 
 // This tab's latest choice. If it isn't in use, it's waiting for the squid to come to rest.
-pub var chosen_rubber = Rubber.classic
+pub var chosen_rubber = saving.book.choice
 
 // Whether a pointer had a part in the latest tick's pushes.
 pub var can_drag = false
@@ -48,12 +56,17 @@ fn tick() {
   flashes = @scene.tick(@fingers.tick(), @pointer_offset.map(offset => place + offset), is_calm())
   @can_drag = @fingers.has_pointer()
   for flash in flashes { sound.flash(flash, @rubber_in_use) }
-  if @scene.meetings > meetings { sound.chime() }
+  if @scene.meetings > meetings { meet() }
   take_up_choice()
 }
 
+fn meet() {
+  sound.chime()
+  saving.meet(@scene.other.species)
+}
+
 pub fn choose_rubber() {
-  @chosen_rubber = @chosen_rubber.next(false)
+  @chosen_rubber = saving.choose_after(@chosen_rubber)
   take_up_choice()
 }
 

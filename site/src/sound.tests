@@ -85,13 +85,17 @@ test "every way of flipping an arm wakes the speaker" {
   expect flipped(tab) == 1 and not Speaker.wake.calls.is_empty()
 }
 
-test "Quick plays each of Classic's tones a fifth higher" {
-  tab = open_sea()
+test "Quick plays each of Classic's tones a fifth higher, and Tough a fourth lower" {
+  set_time_limit(120s)
+  tab = open_sea(frames_a_second: 5, logbook: helpers.all_met)
   flip_and_snap(tab)
   wait(1s)
-  tab.press("r")
-  tab.press("2")
-  wait(1s)
+  for _ in 0..2 {
+    tab.press("r")
+    tab.press("2")
+    wait(2s)
+  }
+
   expect Speaker.play.calls.map(call => call.args.note.from)
-    == [132.0, 330.0, 240.0, 198.0, 495.0, 360.0]
+    == [132.0, 330.0, 240.0, 198.0, 495.0, 360.0, 99.0, 247.5, 180.0]
 }

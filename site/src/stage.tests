@@ -199,3 +199,9 @@ test "Classic's skin is red, and Quick's is amber" {
   tab.press("r")
   expect skin_colors(tab).all(color => color.r > color.g > color.b + 30)
 }
+
+test "Tough's skin is green" {
+  tab = open_sea(logbook: helpers.all_met)
+  for _ in 0..2 { tab.press("r") }
+  expect skin_colors(tab).all(color => color.g > 2 * color.r and color.g > color.b)
+}

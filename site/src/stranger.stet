@@ -1,4 +1,5 @@
 // One other animal is always hiding in the dark, to give the squid somewhere to go.
+import json { Json }
 import ./geometry { Point, point, ramp }
 import ./swim { Swim }
 
@@ -9,6 +10,8 @@ pub table Species | title: Str           | fact: Str {
   gulper          | "A gulper eel"       | "It's mostly mouth, with a light on its tail."
   whale           | "A sperm whale calf" | "Luckily, it still prefers milk to squid."
 }
+
+pub Species is Json
 
 const meeting_distance = 4.5
 const first_distance = 32.0
@@ -32,8 +35,8 @@ pub type Stranger {
 }
 
 // The first is dead ahead, so it can be found before anyone has learned to steer.
-pub fn Stranger.new() -> Stranger {
-  Stranger { species: :jelly, position: point(0, -first_distance) }
+pub fn Stranger.new(species: Species = :jelly) -> Stranger {
+  Stranger { species, position: point(0, -first_distance) }
 }
 
 fn hidden(species: Species, body: Swim) -> Stranger {

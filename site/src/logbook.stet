@@ -1,0 +1,70 @@
+// What a player has done, over all their visits.
+import json { Json }
+import ./rubber { Rubber }
+import ./stranger { Species }
+
+pub type Logbook {
+  met: Set<Species> = Set(),
+  // The latest choice in any tab, which the next visit starts with.
+  pub readonly choice: Rubber = :classic,
+}
+  // Tough has to be earned. A saved logbook that breaks this can't be read.
+  where choice != :tough or Species.all.all(species => met.has(species))
+  // Nothing forgets an animal.
+  claim every method { @covers(old self) }
+
+pub Logbook is Json { is_saved = true }
+
+pub fn Logbook.new() -> Logbook { Logbook {} }
+
+pub fn Logbook.has_met(self, species: Species) -> Bool { @met.has(species) }
+
+pub fn Logbook.met_count(self) -> Int { Species.all.count(species => @has_met(species)) }
+
+pub fn Logbook.has_met_all(self) -> Bool {
+  claim result == every species: Species { @met.has(species) }
+
+  @met_count() == Species.all.size
+}
+
+// The animal that a visit starts with.
+pub fn Logbook.first_to_find(self) -> Species {
+  Species.all.first_where(species => not @has_met(species)) else :jelly
+}
+
+// Whether this has every record that the other has.
+pub fn Logbook.covers(self, other: Logbook) -> Bool {
+  claim result == every species: Species { @met.has(species) or not other.met.has(species) }
+
+  Species.all.all(species => @has_met(species) or not other.has_met(species))
+}
+
+pub fn Logbook.meet(edit self, species: Species) {
+  claim every one: Species { @has_met(one) == (one == species or old @has_met(one)) }
+  claim @choice == old @choice
+
+  _ = @met.add(species)
+}
+
+// Returns the rubber that comes after `last`.
+pub fn Logbook.choose_after(edit self, last: Rubber) -> Rubber {
+  claim @choice == result and @met == old @met
+  claim result == match last {
+    :classic => Rubber.quick
+    :quick => if @has_met_all() { Rubber.tough } else { Rubber.classic }
+    :tough => Rubber.classic
+  }
+
+  @choice = last.next(@has_met_all())
+  @choice
+}
+
+// Takes in the other's records, but not its choice.
+pub fn Logbook.merge(edit self, other: Logbook) {
+  claim every one: Species { @has_met(one) == (other.has_met(one) or old @has_met(one)) }
+  claim @choice == old @choice
+
+  for species in Species.all {
+    if other.has_met(species) { _ = @met.add(species) }
+  }
+}

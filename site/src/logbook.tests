@@ -1,0 +1,16 @@
+test "an animal counts once, and a visit starts with the first that hasn't been met" {
+  var book = Logbook()
+  for count, species in Species.all {
+    expect book.met_count() == count and book.first_to_find() == species
+    expect book.choose_after(:quick) == :classic
+    book.meet(species)
+    book.meet(:jelly)
+  }
+
+  expect book.met_count() == 5 and book.first_to_find() == :jelly
+  expect book.choose_after(:quick) == :tough and book.choose_after(:tough) == :classic
+}
+
+test "a logbook reads back as it was saved" (book: Logbook) {
+  expect json.try_decode<Logbook>(json.encode(book)) == book
+}

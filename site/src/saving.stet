@@ -1,0 +1,42 @@
+// Keeps the logbook in the browser, where all the open tabs share it. It isn't in a slot, which
+// would stop saving for good if another tab wrote after one of its saves had failed.
+import json
+import storage
+import ./logbook { Logbook }
+import ./rubber { Rubber }
+import ./stranger { Species }
+
+const key = "logbook"
+
+// All that this tab has seen. It only grows, whatever becomes of the saved logbook.
+pub var book = load() else Logbook()
+
+live other_tabs = storage.watch(key, on.outside_change: catch_up())
+
+fn load() -> Logbook? { json.try_decode<Logbook>(try Storage.get(:local, key)) }
+
+fn save(newest: Logbook) { _ = Storage.set(:local, key, json.encode(newest)) }
+
+pub fn meet(species: Species) { write(it => it.meet(species)) }
+
+pub fn choose_after(last: Rubber) -> Rubber { write(it => it.choose_after(last)) }
+
+// The entry goes in the newest saved logbook, which may have news from another tab.
+fn write<R: Owned>(entry: pure fn(edit Logbook) -> R) -> R {
+  var newest = load() else @book
+  newest.merge(@book)
+  answer = entry(edit newest)
+  save(newest)
+  @book = newest
+  answer
+}
+
+// If two tabs save at the same moment, one save is lost, and its tab then puts it back.
+fn catch_up() {
+  newest = load() else return
+  if newest.covers(@book) {
+    @book = newest
+  } else {
+    write(_ => {})
+  }
+}

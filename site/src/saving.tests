@@ -1,0 +1,135 @@
+// What lasts through a reload, and what open tabs share.
+import test_tabs { BrowserTab, css, role, wait }
+import ./helpers {
+  all_met, expect_first_snap, figure, flipped, hint, hold_space, open_sea, rubber_label,
+}
+
+with test_tabs
+
+// This meets the animal that's dead ahead.
+fn tap_space_twice(tab: BrowserTab) {
+  for _ in 0..2 {
+    tab.press("space")
+    wait(4s)
+  }
+
+  wait(200ms)
+}
+
+test "the jelly and the choice of Quick last through a reload, and the anglerfish comes next" {
+  set_time_limit(240s)
+  tab = open_sea(frames_a_second: 5)
+  tap_space_twice(tab)
+  tab.press("r")
+  tab.reload()
+  expect rubber_label(tab) == "Quick" and figure(tab, "met") == ["1 of 5"]
+  expect figure(tab, "pop") == ["none yet"] and figure(tab, "flashes") == ["0"]
+  for _ in 0..4 {
+    tab.press("space")
+    wait(1200ms)
+  }
+
+  wait(1s)
+  expect hint(tab).starts_with("An anglerfish!") and figure(tab, "met") == ["2 of 5"]
+}
+
+test "a choice that's still waiting lasts through a reload" {
+  tab = open_sea(frames_a_second: 5)
+  tab.key_down("space")
+  tab.press("r")
+  expect rubber_label(tab) == "Classic, then Quick"
+  tab.reload()
+  expect rubber_label(tab) == "Quick"
+}
+
+test "with all five met, Tough is full after 4.3 s, and pops 6 s later" {
+  set_time_limit(240s)
+  tab = open_sea(logbook: all_met)
+  for _ in 0..2 { tab.press("r") }
+  expect rubber_label(tab) == "Tough"
+  hold_space(tab, 4300ms)
+  expect figure(tab, "stored") == ["6.40 J"] and hint(tab).ends_with("Let go!")
+  expect tab.attribute(css(".bar span"), "style") == "width: 100%;"
+  expect_first_snap(tab, 6s)
+  wait(3500ms)
+  expect figure(tab, "pop") == ["5.3 m", "5.76 J of 6.40 J released"]
+  expect hint(tab).starts_with("An alarm jelly!") and figure(tab, "met") == ["5 of 5"]
+}
+
+test "in Tough, a tap flips just the stiffest arm, and Shift flips all eight" {
+  set_time_limit(120s)
+  tab = open_sea(frames_a_second: 5, logbook: all_met)
+  for _ in 0..2 { tab.press("r") }
+  tab.reload()
+  expect rubber_label(tab) == "Tough"
+  tab.press("5")
+  wait(600ms)
+  expect tab.texts(css(".seat.flipped")) == ["5"]
+  wait(3s)
+  expect figure(tab, "pop")[1] == "0.36 J of 0.40 J released"
+  tab.key_down("shift")
+  tab.key_down("3")
+  wait(1s)
+  expect flipped(tab) == 8
+}
+
+test "two tabs that meet the jelly at once count it once, and neither undoes the other's choice" {
+  set_time_limit(240s)
+  (first, second) = (open_sea(frames_a_second: 5), open_sea(frames_a_second: 5))
+  for _ in 0..2 {
+    for tab in [first, second] { tab.press("space") }
+    wait(4s)
+  }
+
+  first.press("r")
+  wait(400ms)
+  expect rubber_label(first) == "Quick" and rubber_label(second) == "Classic"
+  for tab in [first, second] { expect figure(tab, "met") == ["1 of 5"] }
+  second.reload()
+  expect rubber_label(second) == "Quick" and figure(second, "met") == ["1 of 5"]
+}
+
+test "animals from another tab earn Tough here, even if this tab never heard of them" {
+  is_heard = each(true, false)
+  tab = open_sea(frames_a_second: 5)
+  tab.store(:local, "logbook", all_met, is_heard: is_heard)
+  if is_heard { expect figure(tab, "met") == ["5 of 5"] }
+  for _ in 0..2 { tab.press("r") }
+  expect rubber_label(tab) == "Tough" and figure(tab, "met") == ["5 of 5"]
+}
+
+test "an animal that's lost to another tab's save at the same moment is put back" {
+  tab = open_sea(frames_a_second: 5, logbook: `{"met":["jelly"]}`)
+  tab.store(:local, "logbook", `{"met":["whale"],"choice":"quick"}`)
+  expect figure(tab, "met") == ["2 of 5"] and rubber_label(tab) == "Classic"
+  tab.reload()
+  expect figure(tab, "met") == ["2 of 5"] and rubber_label(tab) == "Quick"
+}
+
+test "a logbook that can't be read counts as a first visit, and leaves the mute alone" {
+  set_time_limit(120s)
+  tab = open_sea(frames_a_second: 5, logbook: all_met)
+  tab.click(role(:button, "Mute"))
+  for nonsense in ["nonsense", "", "[1]", `{"met":["kraken"]}`, `{"choice":"tough"}`] {
+    tab.store(:local, "logbook", nonsense)
+    tab.reload()
+    expect tab.is_visible(role(:button, "Unmute"))
+    expect rubber_label(tab) == "Classic" and figure(tab, "met") == ["0 of 5"]
+  }
+}
+
+test "if the browser won't save, the visit still works, and a later save catches up" {
+  set_time_limit(240s)
+  tab = open_sea(frames_a_second: 5)
+  tab.set_storage_full(true)
+  tap_space_twice(tab)
+  tab.press("r")
+  expect rubber_label(tab) == "Quick" and figure(tab, "met") == ["1 of 5"]
+  expect tab.stored(:local, "logbook") is none
+  tab.set_storage_full(false)
+  has_other_tab = each(false, true)
+  if has_other_tab { tab.store(:local, "logbook", `{"met":["whale"]}`) }
+  tab.press("r")
+  tab.reload()
+  expect figure(tab, "met") == [if has_other_tab { "2 of 5" } else { "1 of 5" }]
+}
