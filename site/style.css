@@ -11,6 +11,7 @@ html, body {
 main {
   --edge: 1.75rem;
   --pink: #ff7ac8;
+  --gold: #ffe2a6;
   --quiet: #92abc6;
   --serif: "Iowan Old Style", "Palatino Linotype", Palatino, Georgia, "Liberation Serif", serif;
   position: fixed;
@@ -67,6 +68,7 @@ hgroup p { margin: 0; font: italic 1rem var(--serif); color: var(--quiet) }
 .figures dt { color: var(--quiet); font: inherit }
 .figures dd { margin: 0 }
 .figures .detail { width: 100%; color: var(--quiet); font-size: 0.75rem; text-align: right }
+.figures .new :is(dt, dd) { color: var(--gold) }
 .figures .stored { padding-bottom: 0.8rem }
 
 .bar { position: absolute; inset: auto 0 0.3rem; height: 4px; border-radius: 2px; background: #ffffff22 }
@@ -135,7 +137,7 @@ hgroup p { margin: 0; font: italic 1rem var(--serif); color: var(--quiet) }
   .hint { font-size: 1.05rem; inset-inline: 11.5rem }
   .tools { top: 0.65rem; right: 0.4rem }
   .dial { width: 8.5rem }
-  .figures { width: min(9.75rem, 44vw); gap: 0.2rem; font-size: 0.8125rem }
+  .figures { width: min(9.75rem, 44vw); gap: 0.15rem; font-size: 0.8125rem; line-height: 1.35 }
 }
 
 /* The title makes room for the tools. */

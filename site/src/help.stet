@@ -28,6 +28,8 @@ pub view Help(rubber: Rubber, on.close) {
         "Quick pops sooner than Classic, and Tough goes farther. The button that names your rubber "
         "chooses the next, which waits until the squid is at rest."
       </dd>
+      <dt>"Bests"</dt>
+      <dd>"Each rubber has its own longest glide. To beat it, pop again before the squid stops."</dd>
       <dt>"Keys"</dt>
       <dd>
         <kbd>"1"</kbd>" to "<kbd>"8"</kbd>" press the arms, and "<kbd>"Space"</kbd>" the head. "

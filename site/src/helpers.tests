@@ -26,6 +26,15 @@ pub fn figure(tab: BrowserTab, name: Str) -> List<Text> { tab.texts(css(".{name}
 
 pub fn hint(tab: BrowserTab) -> Text { tab.texts(css(".hint"))[0] }
 
+// The figure's label and its distance, as in "New best 4.0 m".
+pub fn best(tab: BrowserTab) -> Text { tab.texts(css(".best dt, .best dd")).join(" ") }
+
+// A full pop in Classic, until the squid has stopped.
+pub fn full_pop(tab: BrowserTab) {
+  hold_space(tab, 3300ms)
+  wait(7400ms)
+}
+
 pub const rubber_button = css(".rubber button")
 
 pub fn rubber_label(tab: BrowserTab) -> Text { tab.texts(rubber_button)[0] }

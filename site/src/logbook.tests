@@ -14,3 +14,10 @@ test "an animal counts once, and a visit starts with the first that hasn't been 
 test "a logbook reads back as it was saved" (book: Logbook) {
   expect json.try_decode<Logbook>(json.encode(book)) == book
 }
+
+test "a best has to be beaten, and belongs to one rubber" {
+  var book = Logbook()
+  expect book.record(:quick, 21) and not book.record(:quick, 21) and not book.record(:quick, 20)
+  expect book.record(:classic, 3) and book.record(:quick, 22)
+  expect Rubber.all.map(rubber => book.best(rubber)) == [3, 22, 0]
+}

@@ -107,9 +107,15 @@ pub view Figures() {
       if @pop.snaps == 0 {
         <dd>"none yet"</dd>
       } else {
-        <dd>"{@pop.meters.to_fixed(1)} m"</dd>
+        <dd>{readings.meters(@pop.tenths())}</dd>
         <dd class="detail">"{joules(@pop.released)} of {joules(@pop.stored)} released"</dd>
       }
+    </div>
+    <div class="best" class.new={play.is_new_best} aria-live="polite" aria-atomic="true">
+      <dt>
+        if play.is_new_best { "New best" } else { "Best" }
+      </dt>
+      <dd>{readings.best(saving.book.best(play.rubber_in_use))}</dd>
     </div>
     <div class="flashes">
       <dt>"Flashes"</dt><dd>{play.scene.squid.flash_count.with_commas()}</dd>

@@ -37,6 +37,8 @@ pub live rubber_in_use = @scene.squid.cloak.rubber
 // This tab's latest choice. If it isn't in use, it's waiting for the squid to come to rest.
 pub var chosen_rubber = saving.book.choice
 
+pub var is_new_best = false
+
 // Whether a pointer had a part in the latest tick's pushes.
 pub var can_drag = false
 
@@ -53,10 +55,13 @@ pub fn advance_to(milliseconds: F64) {
 
 fn tick() {
   (place, meetings) = (@scene.squid.swim.position, @scene.meetings)
+  was_gliding = @scene.squid.swim.energy > 0
   flashes = @scene.tick(@fingers.tick(), @pointer_offset.map(offset => place + offset), is_calm())
   @can_drag = @fingers.has_pointer()
   for flash in flashes { sound.flash(flash, @rubber_in_use) }
   if @scene.meetings > meetings { meet() }
+  if flashes.any(flash => flash.is_snap) { @is_new_best = false }
+  if was_gliding and @scene.squid.swim.energy == 0 { @is_new_best = saving.record(@scene.squid.pop) }
   take_up_choice()
 }
 
@@ -74,6 +79,7 @@ fn take_up_choice() {
   // A grip that began since the last tick counts as a push, though the squid hasn't felt it yet.
   if @chosen_rubber == @rubber_in_use or @fingers.has_grip() { return }
   @scene.squid.change_rubber(@chosen_rubber)
+  if @rubber_in_use == @chosen_rubber { @is_new_best = false }
 }
 
 fn place_of(event: PointerEvent) -> Point {

@@ -1,7 +1,7 @@
 // Choosing a rubber on the page, and popping in it.
 import test_tabs { css, wait }
 import ./helpers {
-  canvas, expect_first_snap, figure, flipped, hint, hold_space, open_sea, rubber_button,
+  best, canvas, expect_first_snap, figure, flipped, hint, hold_space, open_sea, rubber_button,
   rubber_label,
 }
 
@@ -38,6 +38,7 @@ test "a choice in the middle of a hold waits for the squid to stop, and a second
   wait(1s)
   expect rubber_label(tab) == final and figure(tab, "flashes") == ["16"]
   expect figure(tab, "pop") == ["4.0 m", "3.60 J of 4.00 J released"]
+  expect best(tab) == if presses == 1 { "Best none yet" } else { "New best 4.0 m" }
 }
 
 test "a choice and a push within one frame count in the order that they came" {

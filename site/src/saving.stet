@@ -5,6 +5,7 @@ import storage
 import ./logbook { Logbook }
 import ./rubber { Rubber }
 import ./stranger { Species }
+import ./toy { Pop }
 
 const key = "logbook"
 
@@ -16,6 +17,9 @@ live other_tabs = storage.watch(key, on.outside_change: catch_up())
 fn load() -> Logbook? { json.try_decode<Logbook>(try Storage.get(:local, key)) }
 
 fn save(newest: Logbook) { _ = Storage.set(:local, key, json.encode(newest)) }
+
+// Returns whether the pop is a new best.
+pub fn record(pop: Pop) -> Bool { write(it => it.record(pop.rubber, pop.tenths())) }
 
 pub fn meet(species: Species) { write(it => it.meet(species)) }
 

@@ -1,7 +1,8 @@
 // What lasts through a reload, and what open tabs share.
 import test_tabs { BrowserTab, css, role, wait }
 import ./helpers {
-  all_met, expect_first_snap, figure, flipped, hint, hold_space, open_sea, rubber_label,
+  all_met, best, full_pop, expect_first_snap, figure, flipped, hint, hold_space, open_sea,
+  rubber_label,
 }
 
 with test_tabs
@@ -52,6 +53,7 @@ test "with all five met, Tough is full after 4.3 s, and pops 6 s later" {
   expect tab.attribute(css(".bar span"), "style") == "width: 100%;"
   expect_first_snap(tab, 6s)
   wait(3500ms)
+  expect best(tab) == "New best 5.3 m"
   expect figure(tab, "pop") == ["5.3 m", "5.76 J of 6.40 J released"]
   expect hint(tab).starts_with("An alarm jelly!") and figure(tab, "met") == ["5 of 5"]
 }
@@ -85,6 +87,7 @@ test "two tabs that meet the jelly at once count it once, and neither undoes the
   wait(400ms)
   expect rubber_label(first) == "Quick" and rubber_label(second) == "Classic"
   for tab in [first, second] { expect figure(tab, "met") == ["1 of 5"] }
+  expect best(first) == "Best none yet" and best(second) == "Best 2.1 m"
   second.reload()
   expect rubber_label(second) == "Quick" and figure(second, "met") == ["1 of 5"]
 }
@@ -110,12 +113,25 @@ test "a logbook that can't be read counts as a first visit, and leaves the mute 
   set_time_limit(120s)
   tab = open_sea(frames_a_second: 5, logbook: all_met)
   tab.click(role(:button, "Mute"))
-  for nonsense in ["nonsense", "", "[1]", `{"met":["kraken"]}`, `{"choice":"tough"}`] {
+  for nonsense in [
+    "nonsense",
+    "",
+    "[1]",
+    `{"met":["kraken"]}`,
+    `{"choice":"tough"}`,
+    `{"bests":[["classic",-4]]}`,
+  ] {
     tab.store(:local, "logbook", nonsense)
     tab.reload()
     expect tab.is_visible(role(:button, "Unmute"))
     expect rubber_label(tab) == "Classic" and figure(tab, "met") == ["0 of 5"]
+    expect best(tab) == "Best none yet"
   }
+
+  full_pop(tab)
+  expect best(tab) == "New best 4.0 m"
+  tab.reload()
+  expect best(tab) == "Best 4.0 m"
 }
 
 test "if the browser won't save, the visit still works, and a later save catches up" {
@@ -123,6 +139,7 @@ test "if the browser won't save, the visit still works, and a later save catches
   tab = open_sea(frames_a_second: 5)
   tab.set_storage_full(true)
   tap_space_twice(tab)
+  expect figure(tab, "best") == ["2.1 m"]
   tab.press("r")
   expect rubber_label(tab) == "Quick" and figure(tab, "met") == ["1 of 5"]
   expect tab.stored(:local, "logbook") is none
@@ -132,4 +149,35 @@ test "if the browser won't save, the visit still works, and a later save catches
   tab.press("r")
   tab.reload()
   expect figure(tab, "met") == [if has_other_tab { "2 of 5" } else { "1 of 5" }]
+  expect best(tab) == "Best 2.1 m"
+}
+
+test "a shorter glide in a second tab doesn't lower the first tab's best" {
+  set_time_limit(240s)
+  (first, second) = (open_sea(frames_a_second: 5), open_sea(frames_a_second: 5))
+  full_pop(first)
+  second.press("space")
+  wait(4s)
+  expect figure(second, "pop")[0] == "2.1 m" and best(second) == "Best 4.0 m"
+  for tab in [first, second] {
+    tab.reload()
+    expect best(tab) == "Best 4.0 m"
+  }
+}
+
+test "a glide is compared with the saved best, even if this tab never heard of it" {
+  tab = open_sea(frames_a_second: 5)
+  tab.store(:local, "logbook", `{"bests":[["classic",40]]}`, is_heard: false)
+  tab.press("1")
+  wait(2400ms)
+  expect figure(tab, "pop")[0] == "0.3 m" and best(tab) == "Best 4.0 m"
+}
+
+test "a best that's lost to another tab's save at the same moment is put back" {
+  tab = open_sea(frames_a_second: 5, logbook: `{"bests":[["classic",40]]}`)
+  tab.store(:local, "logbook", `{"bests":[["classic",21],["quick",13]]}`)
+  tab.reload()
+  expect best(tab) == "Best 4.0 m"
+  tab.press("r")
+  expect best(tab) == "Best 1.3 m"
 }

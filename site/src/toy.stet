@@ -16,6 +16,7 @@ const pop_ticks = 30
 
 // A pop from rest, added up with any that began before the squid had stopped.
 pub data Pop {
+  rubber: Rubber = :classic,
   count: Int = 0,
   snaps: Int = 0,
   stored: Int = 0,
@@ -24,6 +25,9 @@ pub data Pop {
   // When the latest snap came.
   tick: Int = 0,
 }
+
+// The distance as it's shown, and as it's compared with a best.
+pub fn Pop.tenths(self) -> Int { (@meters * 10).round().to_int_clamped() }
 
 pub type Toy {
   pub readonly cloak: Cloak,
@@ -44,6 +48,7 @@ pub type Toy {
   claim @swim.energy <= @pop.released
   // A pop is made in one rubber, from its first push to the end of its glide.
   claim every method { @cloak.rubber == old @cloak.rubber or is_at_rest(old self) }
+  claim @swim.energy == 0 or @pop.rubber == @cloak.rubber
 
 spec fn is_at_rest(squid: Toy) -> Bool {
   squid.pushes == [0; arm_count]
@@ -104,6 +109,9 @@ pub fn Toy.tick(edit self, pushes: Pushes) -> List<Flash> {
   claim @pop.released == earlier.released + result.sum(flash => flash.released)
   claim @pop.stored == earlier.stored + result.sum(flash => flash.stored)
 
+  // A glide that has just ended is still put down to the rubber that made it.
+  claim if old @swim.energy > 0 { @pop.rubber == @cloak.rubber }
+
   flashes = @cloak.tick(pushes)
   now = @ticks + 1
   @ticks = now
@@ -112,7 +120,7 @@ pub fn Toy.tick(edit self, pushes: Pushes) -> List<Flash> {
   @flares.retain(flare => now - flare.tick < flare_ticks)
   @flares.append(flashes.map(flash => Flare { flash, tick: now }))
   @flash_count += flashes.size
-  if @swim.energy == 0 and flashes.any(flash => flash.is_snap) { @pop = Pop {} }
+  if @swim.energy == 0 and flashes.any(flash => flash.is_snap) { @pop = Pop { rubber: @cloak.rubber } }
   launch(edit @swim, edit @pop, flashes, now)
   @pop.meters += @swim.meters_per_second() * tick_seconds
   @swim.tick()
