@@ -67,7 +67,7 @@ hgroup p { margin: 0; font: italic 1rem var(--serif); color: var(--quiet) }
 .figures > div { position: relative; display: flex; flex-wrap: wrap; justify-content: space-between }
 .figures dt { color: var(--quiet); font: inherit }
 .figures dd { margin: 0 }
-.figures .detail { width: 100%; color: var(--quiet); font-size: 0.75rem; text-align: right }
+.figures .detail { display: flex; justify-content: end; width: 100%; color: var(--quiet); font-size: 0.75rem; white-space: nowrap }
 .figures .new :is(dt, dd) { color: var(--gold) }
 .figures .stored { padding-bottom: 0.8rem }
 
@@ -124,11 +124,24 @@ hgroup p { margin: 0; font: italic 1rem var(--serif); color: var(--quiet) }
 
 .rubber button:hover { border-color: #9fe2ff }
 
-.help { border: 1px solid #6fc8f533; background: #08172e; color: inherit }
-.help h2 { font: 400 1.5rem var(--serif); outline: none }
+.help, .logbook { border: 1px solid #6fc8f533; background: #08172e; color: inherit }
+.help h2, .logbook h2 { font: 400 1.5rem var(--serif); outline: none }
 .help dl { display: grid; grid-template-columns: auto 1fr; gap: 0.6rem 1rem; margin-block: 1rem 1.25rem }
-.help dt { color: var(--pink); font: inherit }
-.help dd { margin: 0 }
+.help dt, .logbook dt { color: var(--pink); font: inherit }
+.help dd, .logbook dd { margin: 0 }
+
+.logbook h3 { margin: 0.75rem 0 0.25rem; color: var(--quiet); font: italic 1rem var(--serif) }
+.logbook p { margin: 0; font-size: 0.8125rem; line-height: 1.3; color: var(--quiet) }
+.logbook dl { display: grid; grid-template-columns: repeat(3, 1fr); margin: 0 0 0.4rem }
+.logbook .prize { color: var(--gold) }
+.logbook ul { display: grid; gap: 0.4rem; margin: 0 0 1rem; padding: 0 }
+.logbook li { display: grid; grid-template-columns: min(5.5rem, 19vw) 1fr; gap: 0.75rem; align-items: center; margin: 0 }
+.logbook strong { display: block; color: #dcebf7 }
+.logbook svg { width: 100%; border-radius: 0.5rem; background: #030814 }
+.logbook path { fill: none; stroke: currentColor; stroke-width: 2; stroke-linecap: round; stroke-linejoin: round }
+.logbook circle { fill: #ffffff }
+.logbook .unmet svg { background: #1b3a5e }
+.logbook .unmet path { fill: #030814; stroke: #030814; stroke-width: 5 }
 
 @media (max-width: 760px), (max-height: 480px) {
   main { --edge: 0.9rem }
@@ -140,12 +153,14 @@ hgroup p { margin: 0; font: italic 1rem var(--serif); color: var(--quiet) }
   .figures { width: min(9.75rem, 44vw); gap: 0.15rem; font-size: 0.8125rem; line-height: 1.35 }
 }
 
-/* The title makes room for the tools. */
+/* On a phone, the title makes room for the tools. */
 @media (max-width: 560px) {
-  hgroup { top: 0.65rem; right: 13.5rem; display: grid; align-items: center; height: 2.5rem }
+  hgroup { top: 0.65rem; right: 14rem; display: grid; align-items: center; height: 2.5rem }
   h1 { font-size: min(1.25rem, 4.4vw); line-height: 1.05 }
   .tools { gap: 0 }
   .rubber button { width: 5.25rem; font-size: 0.75rem }
+  .help, .logbook { padding: 0.9rem 1rem }
+  .help { font-size: 0.875rem }
 }
 
 /* There's no room for the hint between the dial and the figures. */

@@ -2,9 +2,11 @@
 import icons { Icon }
 import widgets/tooltips
 import ./help { Help }
+import ./logbook_dialog { LogbookDialog }
 import ./panels { Dial, Figures, RubberButton }
 import ./play
 import ./readings
+import ./saving
 import ./sound
 import ./speaker { BrowserSpeaker, Speaker }
 import ./stage { Stage }
@@ -14,11 +16,13 @@ with Speaker = BrowserSpeaker {}
 // No tone gets around the one function that checks for the mute.
 claim never uses Speaker.play except [sound.tone]
 
-var shows_help = false
+type Sheet = help | logbook
 
-fn open_help() {
+var open_sheet: Sheet? = none
+
+fn open(sheet: Sheet) {
   play.let_go()
-  @shows_help = true
+  @open_sheet = sheet
 }
 
 view Page() {
@@ -52,8 +56,15 @@ view Page() {
       <Dial/>
       <Tools/>
     </div>
-    if @shows_help {
-      <Help rubber={play.rubber_in_use} on.close={@shows_help = false}/>
+    if @open_sheet is some(:help) {
+      <Help rubber={play.rubber_in_use} on.close={@open_sheet = none}/>
+    }
+    if @open_sheet is some(:logbook) {
+      <LogbookDialog
+        book={saving.book}
+        is_saved={not saving.has_failed}
+        on.close={@open_sheet = none}
+      />
     }
     <tooltips.Tooltips/>
   </main>
@@ -71,8 +82,11 @@ view Tools() {
     >
       <Icon name={if sound.is_on { icons.volume_2 } else { icons.volume_x }}/>
     </button>
-    <button class="ghost icon" aria-label="Help" data-tip="Help" on.click={open_help()}>
+    <button class="ghost icon" aria-label="Help" data-tip="Help" on.click={open(:help)}>
       <Icon name={icons.circle_question_mark}/>
+    </button>
+    <button class="ghost icon" aria-label="Logbook" data-tip="Logbook" on.click={open(:logbook)}>
+      <Icon name={icons.book_open}/>
     </button>
     <RubberButton/>
   </div>

@@ -1,5 +1,5 @@
-import test_tabs { BrowserTab, css, role, wait }
-import ./helpers { canvas, flipped, open_sea }
+import test_tabs { BoundingBox, BrowserTab, css, role, wait }
+import ./helpers { canvas, figure, flipped, open_sea, rubber_button, rubber_label }
 
 with test_tabs
 
@@ -155,6 +155,28 @@ test "nothing overlaps or leaves a window of any shape, at first or with the lon
   }
 
   expect_fit(tab, 320, 256)
+}
+
+test "on a small phone, the longest figures and choice fit, and nothing covers the resting squid" {
+  set_time_limit(240s)
+  tab = open_sea(frames_a_second: 5)
+  tab.press("r")
+  for _ in 0..14 {
+    tab.press("space")
+    wait(1s)
+  }
+
+  tab.press("r")
+  wait(400ms)
+  expect rubber_label(tab) == "Quick, then Classic"
+  expect figure(tab, "pop")[1] == "10.29 J of 11.52 J released"
+  expect_fit(tab, 320, 568)
+  expect not tab.overflows_horizontally(rubber_button) and not tab.overflows_horizontally(css("h1"))
+
+  // At rest it reaches from the top of its head to the tips of its arms, as read from a screenshot.
+  squid = BoundingBox { x: 45, y: 124, width: 230, height: 282 }
+  parts = tab.bounding_boxes(css("hgroup, .hint, .figures, .dial, .tools"))
+  expect not parts.any(box => box.overlaps(squid))
 }
 
 test "Command lets go of a held key, since a Mac would never report its release" {

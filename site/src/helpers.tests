@@ -1,5 +1,5 @@
 // What the page tests share.
-import test_tabs { BrowserTab, css, open_blank_tab, wait }
+import test_tabs { BrowserTab, css, open_blank_tab, role, wait }
 
 pub const canvas = css("canvas")
 
@@ -51,4 +51,12 @@ pub fn expect_first_snap(tab: BrowserTab, delay: Duration) {
   expect flipped(tab) == arms
   wait(100ms)
   expect flipped(tab) == 0
+}
+
+// Opens the logbook, reads the texts that match a selector in it, and closes it.
+pub fn read_logbook(tab: BrowserTab, selector: Str) -> List<Text> {
+  tab.click(role(:button, "Logbook"))
+  texts = tab.texts(css(".logbook {selector}"))
+  tab.click("Back to the squid")
+  texts
 }

@@ -1,8 +1,8 @@
 // Choosing a rubber on the page, and popping in it.
 import test_tabs { css, wait }
 import ./helpers {
-  best, canvas, expect_first_snap, figure, flipped, hint, hold_space, open_sea, rubber_button,
-  rubber_label,
+  best, canvas, expect_first_snap, figure, flipped, hint, hold_space, open_sea, read_logbook,
+  rubber_button, rubber_label,
 }
 
 with test_tabs
@@ -39,6 +39,7 @@ test "a choice in the middle of a hold waits for the squid to stop, and a second
   expect rubber_label(tab) == final and figure(tab, "flashes") == ["16"]
   expect figure(tab, "pop") == ["4.0 m", "3.60 J of 4.00 J released"]
   expect best(tab) == if presses == 1 { "Best none yet" } else { "New best 4.0 m" }
+  expect read_logbook(tab, "dd") == ["4.0 m", "none yet", "none yet"]
 }
 
 test "a choice and a push within one frame count in the order that they came" {

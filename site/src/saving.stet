@@ -12,11 +12,15 @@ const key = "logbook"
 // All that this tab has seen. It only grows, whatever becomes of the saved logbook.
 pub var book = load() else Logbook()
 
+pub var has_failed = false
+
 live other_tabs = storage.watch(key, on.outside_change: catch_up())
 
 fn load() -> Logbook? { json.try_decode<Logbook>(try Storage.get(:local, key)) }
 
-fn save(newest: Logbook) { _ = Storage.set(:local, key, json.encode(newest)) }
+fn save(newest: Logbook) {
+  @has_failed = not Storage.set(:local, key, json.encode(newest))
+}
 
 // Returns whether the pop is a new best.
 pub fn record(pop: Pop) -> Bool { write(it => it.record(pop.rubber, pop.tenths())) }

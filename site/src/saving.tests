@@ -2,7 +2,7 @@
 import test_tabs { BrowserTab, css, role, wait }
 import ./helpers {
   all_met, best, full_pop, expect_first_snap, figure, flipped, hint, hold_space, open_sea,
-  rubber_label,
+  read_logbook, rubber_label,
 }
 
 with test_tabs
@@ -25,6 +25,8 @@ test "the jelly and the choice of Quick last through a reload, and the anglerfis
   tab.reload()
   expect rubber_label(tab) == "Quick" and figure(tab, "met") == ["1 of 5"]
   expect figure(tab, "pop") == ["none yet"] and figure(tab, "flashes") == ["0"]
+  expect read_logbook(tab, "dd") == ["2.1 m", "none yet", "none yet"]
+  expect read_logbook(tab, "strong") == ["An alarm jelly"] and read_logbook(tab, ".unmet").size == 4
   for _ in 0..4 {
     tab.press("space")
     wait(1200ms)
@@ -143,6 +145,7 @@ test "if the browser won't save, the visit still works, and a later save catches
   tab.press("r")
   expect rubber_label(tab) == "Quick" and figure(tab, "met") == ["1 of 5"]
   expect tab.stored(:local, "logbook") is none
+  expect read_logbook(tab, "p")[0].starts_with("This browser won't save")
   tab.set_storage_full(false)
   has_other_tab = each(false, true)
   if has_other_tab { tab.store(:local, "logbook", `{"met":["whale"]}`) }

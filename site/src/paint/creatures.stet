@@ -8,7 +8,7 @@ import ../toy { Toy }
 import ./brush { Color, Pen, css, rgb }
 
 // These are SVG paths, in a box that's 130 wide and 80 high.
-table outline(species: Species) -> Str {
+pub table outline(species: Species) -> Str {
   :jelly  => """
     M38 34 C38 -4 92 -4 92 34 Q85 41 78 36 Q72 43 65 37 Q58 43 52 36 Q45 41 38 34
     M52 25 C52 10 78 10 78 25 Q65 30 52 25 M41 38 C30 50 42 58 26 70 M52 39 C44 52 56 62 45 77
@@ -36,7 +36,7 @@ table outline(species: Species) -> Str {
     """
 }
 
-table lights(species: Species) -> List<Point> {
+pub table lights(species: Species) -> List<Point> {
   :jelly  => [point(45, 30), point(55, 32), point(65, 19), point(75, 32), point(85, 30)]
   :angler => [point(10, 21), point(52, 28)]
   :dumbo  => [point(54, 37), point(76, 37)]
@@ -44,7 +44,7 @@ table lights(species: Species) -> List<Point> {
   :whale  => [point(48, 42)]
 }
 
-table tint(species: Species) -> Color {
+pub table tint(species: Species) -> Color {
   :jelly  => rgb(150, 170, 255)
   :angler => rgb(255, 214, 130)
   :dumbo  => rgb(255, 160, 210)
