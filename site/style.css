@@ -124,6 +124,9 @@ hgroup p { margin: 0; font: italic 1rem var(--serif); color: var(--quiet) }
 
 .rubber button:hover { border-color: #9fe2ff }
 
+.toasts { --toasts-inset: calc(var(--edge) + 3.25rem) var(--edge) auto auto }
+.toast { border: 1px solid #6fc8f555; background: #08172e; color: var(--gold) }
+
 .help, .logbook { border: 1px solid #6fc8f533; background: #08172e; color: inherit }
 .help h2, .logbook h2 { font: 400 1.5rem var(--serif); outline: none }
 .help dl { display: grid; grid-template-columns: auto 1fr; gap: 0.6rem 1rem; margin-block: 1rem 1.25rem }
@@ -160,6 +163,7 @@ hgroup p { margin: 0; font: italic 1rem var(--serif); color: var(--quiet) }
   .tools { gap: 0 }
   .rubber button { width: 5.25rem; font-size: 0.75rem }
   .help, .logbook { padding: 0.9rem 1rem }
+  .toasts { --toasts-inset: auto 0.4rem 0.4rem auto; width: calc(100vw - 10rem) }
   .help { font-size: 0.875rem }
 }
 

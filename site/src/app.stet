@@ -1,5 +1,6 @@
 // A vampire squid that works like a rubber popping toy.
 import icons { Icon }
+import widgets/toasts
 import widgets/tooltips
 import ./help { Help }
 import ./logbook_dialog { LogbookDialog }
@@ -55,6 +56,7 @@ view Page() {
     >
       <Dial/>
       <Tools/>
+      <toasts.ToastList/>
     </div>
     if @open_sheet is some(:help) {
       <Help rubber={play.rubber_in_use} on.close={@open_sheet = none}/>

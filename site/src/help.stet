@@ -25,8 +25,8 @@ pub view Help(rubber: Rubber, on.close) {
       <dd>"A pop on one side turns the squid the other way. Follow the gold arrow."</dd>
       <dt>"Rubbers"</dt>
       <dd>
-        "Quick pops sooner than Classic, and Tough goes farther. The button that names your rubber "
-        "chooses the next, which waits until the squid is at rest."
+        "Quick pops sooner than Classic. Tough goes farther, and you earn it by meeting all five "
+        "animals. The rubber's button chooses the next, which waits until the squid is at rest."
       </dd>
       <dt>"Bests"</dt>
       <dd>"Each rubber has its own longest glide. To beat it, pop again before the squid stops."</dd>

@@ -63,11 +63,14 @@ pub fn Logbook.record(edit self, rubber: Rubber, tenths: Int) -> Bool {
   true
 }
 
-pub fn Logbook.meet(edit self, species: Species) {
+// Returns whether this is the meeting that earns Tough.
+pub fn Logbook.meet(edit self, species: Species) -> Bool {
+  claim result == (@has_met_all() and not old @has_met_all())
   claim every one: Species { @has_met(one) == (one == species or old @has_met(one)) }
   claim @bests == old @bests and @choice == old @choice
 
-  _ = @met.add(species)
+  is_new = @met.add(species)
+  is_new and @has_met_all()
 }
 
 // Returns the rubber that comes after `last`.

@@ -3,8 +3,8 @@ test "an animal counts once, and a visit starts with the first that hasn't been 
   for count, species in Species.all {
     expect book.met_count() == count and book.first_to_find() == species
     expect book.choose_after(:quick) == :classic
-    book.meet(species)
-    book.meet(:jelly)
+    expect book.meet(species) == (count == 4)
+    expect not book.meet(:jelly)
   }
 
   expect book.met_count() == 5 and book.first_to_find() == :jelly

@@ -1,5 +1,6 @@
 // The page's state, and the ways in which time, fingers and keys change it.
 import widgets/shortcuts
+import widgets/toasts
 import ./arm { hardest_push }
 import ./camera { Camera, Lens }
 import ./cloak { ArmIndex }
@@ -67,7 +68,9 @@ fn tick() {
 
 fn meet() {
   sound.chime()
-  saving.meet(@scene.other.species)
+  if saving.meet(@scene.other.species) {
+    toasts.show("All five met! You've earned Tough rubber.", duration: 8s)
+  }
 }
 
 pub fn choose_rubber() {

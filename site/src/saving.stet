@@ -25,7 +25,8 @@ fn save(newest: Logbook) {
 // Returns whether the pop is a new best.
 pub fn record(pop: Pop) -> Bool { write(it => it.record(pop.rubber, pop.tenths())) }
 
-pub fn meet(species: Species) { write(it => it.meet(species)) }
+// Returns whether this is the meeting that earns Tough.
+pub fn meet(species: Species) -> Bool { write(it => it.meet(species)) }
 
 pub fn choose_after(last: Rubber) -> Rubber { write(it => it.choose_after(last)) }
 

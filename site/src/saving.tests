@@ -58,6 +58,26 @@ test "with all five met, Tough is full after 4.3 s, and pops 6 s later" {
   expect best(tab) == "New best 5.3 m"
   expect figure(tab, "pop") == ["5.3 m", "5.76 J of 6.40 J released"]
   expect hint(tab).starts_with("An alarm jelly!") and figure(tab, "met") == ["5 of 5"]
+  expect tab.count(css(".toast")) == 0
+}
+
+test "the fifth animal earns Tough, which is announced once, clear of the squid and the controls" {
+  set_time_limit(240s)
+  four_met = `{"met":["jelly","angler","dumbo","gulper"]}`
+  (tab, other) = (open_sea(frames_a_second: 5, logbook: four_met), open_sea(frames_a_second: 5))
+  tab.resize(320, 568)
+  for _ in 0..2 { tab.press("r") }
+  expect rubber_label(tab) == "Classic"
+  tap_space_twice(tab)
+  expect hint(tab).starts_with("A sperm whale calf!")
+  expect tab.texts(css(".toast")) == ["All five met! You've earned Tough rubber. ×"]
+  toast = tab.bounding_box(css(".toast"))
+  expect toast.y > 406 and not toast.overlaps(tab.bounding_box(css(".dial")))
+  expect figure(other, "met") == ["5 of 5"] and other.count(css(".toast")) == 0
+  for _ in 0..2 { tab.press("r") }
+  tab.reload()
+  wait(400ms)
+  expect rubber_label(tab) == "Tough" and tab.count(css(".toast")) == 0
 }
 
 test "in Tough, a tap flips just the stiffest arm, and Shift flips all eight" {

@@ -200,6 +200,26 @@ test "Classic's skin is red, and Quick's is amber" {
   expect skin_colors(tab).all(color => color.r > color.g > color.b + 30)
 }
 
+test "in Tough's full pop, the head stays in the window" {
+  set_time_limit(240s)
+  (width, height) = each((1280, 720), (390, 844))
+  tab = open_sea(frames_a_second: 5, logbook: helpers.all_met)
+  for _ in 0..2 { tab.press("r") }
+  helpers.hold_space(tab, 4400ms)
+  wait(6s)
+  tab.resize(width, height)
+  tab.set_frame_rate(10)
+  for _ in 0..3 {
+    wait(100ms)
+    skin = List.filled_by(height / 4, step => 4 * step).filter(y => {
+      color = tab.color_at(canvas, F64(width / 2), F64(y))
+      color.g > color.r + 50 and color.g > color.b + 15
+    })
+
+    expect flipped(tab) == 0 and skin.size > 15 and skin[0] > 20
+  }
+}
+
 test "Tough's skin is green" {
   tab = open_sea(logbook: helpers.all_met)
   for _ in 0..2 { tab.press("r") }
