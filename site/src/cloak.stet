@@ -150,6 +150,8 @@ pub fn Cloak.tick(edit self, pushes: Pushes) -> List<Flash> {
 
 // Puts an arm's new state in place, and enters the difference in the books.
 fn Cloak.replace_arm(edit self, index: ArmIndex, next: Arm) -> Flash? {
+  proved require next.memory() <= @rubber.most_memory and next.energy() <= @rubber.most_energy
+
   previous = replace(edit @arms[index], next)
   stored = previous.energy()
   if previous.is_flipped() and not next.is_flipped() {
