@@ -3,8 +3,8 @@ import ./rubber { Rubber }
 
 table longest_hold(rubber: Rubber) -> Str {
   :classic => "three seconds"
-  :quick => "one second"
-  :tough => "four seconds"
+  :quick   => "one second"
+  :tough   => "four seconds"
 }
 
 pub view Help(rubber: Rubber, on.close) {
@@ -29,7 +29,9 @@ pub view Help(rubber: Rubber, on.close) {
         "animals. The rubber's button chooses the next, which waits until the squid is at rest."
       </dd>
       <dt>"Bests"</dt>
-      <dd>"Each rubber has its own longest glide. To beat it, pop again before the squid stops."</dd>
+      <dd>
+        "Each rubber has its own longest glide. To beat it, pop again before the squid stops."
+      </dd>
       <dt>"Keys"</dt>
       <dd>
         <kbd>"1"</kbd>" to "<kbd>"8"</kbd>" press the arms, and "<kbd>"Space"</kbd>" the head. "

@@ -62,7 +62,10 @@ fn tick() {
   for flash in flashes { sound.flash(flash, @rubber_in_use) }
   if @scene.meetings > meetings { meet() }
   if flashes.any(flash => flash.is_snap) { @is_new_best = false }
-  if was_gliding and @scene.squid.swim.energy == 0 { @is_new_best = saving.record(@scene.squid.pop) }
+  if was_gliding and @scene.squid.swim.energy == 0 {
+    @is_new_best = saving.record(@scene.squid.pop)
+  }
+
   take_up_choice()
 }
 

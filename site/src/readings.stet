@@ -9,7 +9,9 @@ pub fn joules(millijoules: Int) -> Text { "{(F64(millijoules) / 1000).to_fixed(2
 
 pub fn meters(tenths: Int) -> Text { "{tenths / 10}.{tenths % 10} m" }
 
-pub fn best(tenths: Int) -> Text { if tenths == 0 { "none yet" } else { meters(tenths) } }
+pub fn best(tenths: Int) -> Text {
+  if tenths == 0 { "none yet" } else { meters(tenths) }
+}
 
 pub fn choice(in_use: Rubber, chosen: Rubber) -> Text {
   if chosen == in_use { in_use.title } else { "{in_use.title}, then {chosen.title}" }

@@ -31,7 +31,12 @@ pub fn meet(species: Species) -> Bool { write(it => it.meet(species)) }
 pub fn choose_after(last: Rubber) -> Rubber { write(it => it.choose_after(last)) }
 
 // The entry goes in the newest saved logbook, which may have news from another tab.
-fn write<R: Owned>(entry: pure fn(edit Logbook) -> R) -> R {
+fn write<R: Owned + Copy>(entry: pure fn(edit Logbook) -> R) -> R {
+  // No save lowers a best or forgets an animal that was saved before it, or that this tab has seen.
+  claim before save(next) {
+    last load returned found and next.covers(found else old @book) and next.covers(old @book)
+  }
+
   var newest = load() else @book
   newest.merge(@book)
   answer = entry(edit newest)

@@ -120,7 +120,10 @@ pub fn Toy.tick(edit self, pushes: Pushes) -> List<Flash> {
   @flares.retain(flare => now - flare.tick < flare_ticks)
   @flares.append(flashes.map(flash => Flare { flash, tick: now }))
   @flash_count += flashes.size
-  if @swim.energy == 0 and flashes.any(flash => flash.is_snap) { @pop = Pop { rubber: @cloak.rubber } }
+  if @swim.energy == 0 and flashes.any(flash => flash.is_snap) {
+    @pop = Pop { rubber: @cloak.rubber }
+  }
+
   launch(edit @swim, edit @pop, flashes, now)
   @pop.meters += @swim.meters_per_second() * tick_seconds
   @swim.tick()
