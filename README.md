@@ -17,19 +17,21 @@ It's written in Stet, whose pages are experimental, and it has been tried only i
 
 ## The rules
 
-These are proved for any pushes in any order. The sizes of pushes and pulls are in the next section.
+These are proved in each rubber, for any pushes in any order. The rubbers' numbers, and the sizes of pushes and pulls, are in the next two sections.
 
 - **Each arm is either normal or flipped.** Its type has no third case.
 - **Each change makes exactly one flash,** and nothing else makes one. It's counted once, and it's in the list of flashes to paint, once, for half a second.
 - **An arm flips only when the push on it and its neighbors' pull overcome its resistance.** That goes for coming home too, when the resistance is the rubber's fading memory. An arm that's overcome always changes, unless it's inside out and the cloak is held. A plain press is enough for any arm. An arm that isn't pushed never turns out for just one neighbor, unless that one is tugged harder than a plain press.
 - **A snap never releases more energy than its arm had stored.** It releases nine tenths, rounded down. All the work that was ever put in is still stored, was released or was lost as heat. The squid's glide gains just what its snaps release, and the water only takes energy away.
 - **The pop figure's energies are those of every snap since the squid last set off from rest,** and no other snap has a share in the glide that it measures. Its distance and its count of pops are only tested.
-- **The rubber remembers.** An arm turns out with the most memory that any arm had as that tick began, or with 180 if that's more. Energy isn't shared, so it always starts with 200 mJ. Each tick that the cloak is held adds one to both in every flipped arm, up to 500 mJ and 480, and nothing else counts as work. Once it's let go, the energy stays and the memory fades by one a tick.
+- **The rubber remembers.** An arm turns out with the most memory that any arm had as that tick began, or with its rubber's first memory if that's more. Energy isn't shared, so it always starts with the rubber's first. Each tick that the cloak is held adds one to both in every flipped arm, up to the rubber's most, and nothing else counts as work. Once it's let go, the energy stays and the memory fades by one a tick.
 - **A longer hold never makes the first snap come sooner, or any snap smaller,** so long as no arm changes during the extra time.
 - **A late flip brings the first snap at most 0.2 s sooner.** It can do that much because an arm is pulled home harder by normal neighbors. This leaves out the 50 ms after a snap, when a neighbor's recoil can set the new arm off at once.
-- **There's no perpetual motion.** With no push, no work is put in, no arm turns out, and every arm is home within five seconds. While the cloak is held, nothing is released, and a hold makes at most eight flashes.
+- **There's no perpetual motion.** With no push, no work is put in, no arm turns out, and every arm is home within five seconds, or seven in Tough. While the cloak is held, nothing is released, and a hold makes at most eight flashes.
+- **A pop is made in one rubber.** Asking for another changes it just when nothing was pushed in the last tick, every arm is normal and the squid has stopped. That flips no arm, makes no flash and changes no energy. A glide is put down to the rubber that made it.
+- **A logbook only grows.** A glide becomes the best just when it's longer than the last, and only in the rubber that it's entered under. Nothing lowers a best or forgets an animal. Tough comes after Quick just when all five are met, and only the meeting that completes the five earns it.
 
-Around those rules, each proof stops short of the browser. The first and last rows rely on Stet's experimental model of a page.
+Around those rules, each proof stops short of the browser. The first row and the last two rely on Stet's experimental model of a page.
 
 | Proved | Only tested |
 |-|-|
@@ -37,6 +39,7 @@ Around those rules, each proof stops short of the browser. The first and last ro
 | Frames of up to a quarter of a second add up to one tick for each 10 ms. A longer one counts as a quarter, so no flash can come and go between two frames. | That the page runs those ticks, at 1, 5, 10 and 120 frames a second, and none for the time that it was hidden. |
 | An arm is pushed just when the hand has a grip on it or on the head. With Shift, a key that's down gives the hardest push. Without a drag, no other push is harder than a plain press. | That a grip builds up to a plain press, which arm a finger is on, and that the page notices Shift. How fingers and keys make and end grips, including several at once, a touch that's interrupted, and a flick's follow-through. |
 | A tick that's told to reduce motion leaves the camera at one fixed zoom. | That the page notices what the device asks for, from its first frame. |
+| A save has every best and animal that this tab had seen, and all those in the saved logbook, if that could be read. | That each glide is entered as it ends, with the pop figure's distance, and each animal as it's met. Reloads, a logbook that can't be read, a browser that won't save, and putting back what's lost when two tabs save at once. |
 | While the sound is off, no tone goes to the speaker. | That the button turns it off, that a sounding tone is told to stop, that any press wakes the speaker, and that flashes and meetings make tones. |
 
 These are only tested too:
@@ -44,7 +47,9 @@ These are only tested too:
 - how far a rush spreads, and just how long a pop waits
 - the glide's speed and distance, steering and finding the animals
 - the camera, the arrow and the specks, including big pops at many headings and in nine shapes of window
-- the words, the figures and the layout, and a few pixels of the dome, the spines and the arrow
+- that the page makes a waiting change of rubber, and announces Tough
+- that ten minutes of fiddling in Classic go just as they did before there were other rubbers
+- the words, the figures and the layout, each rubber's pitch, and a few pixels of each skin, the spines and the arrow
 
 The page tests of sound listen to a fake speaker. `site/test/sound.py` measures Chromium's real output, which has to sound in a pop and be silent while muted, but it doesn't check the tune. The springy wobble, the fins, turning and the drift of the specks are animation, and aren't counted as energy. No claim says that the page never panics: an index, a sum or a range that the compiler can't prove safe is checked at run time.
 
@@ -64,9 +69,19 @@ The page tests of sound listen to a fake speaker. `site/test/sound.py` measures 
 - Open tabs share one logbook, and each keeps its own rubber. No play, reload or second tab lowers a best or forgets an animal.
 - A saved logbook that can't be read counts as a first visit. If the browser won't save, everything still works for that visit.
 
+The ticket left these open:
+
+- A reloaded tab starts with the latest choice that was made in any tab, even one that was still waiting.
+- The pop figure stays through a change of rubber. A glide that a reload cuts short sets no best.
+- "Best" follows the other tabs at once, and only the tab that set it says "New best". Only the tab that meets the fifth animal announces Tough.
+- Within a visit, the animals still come round in order, whether or not they've been met.
+- A tab that's open when the saved logbook is spoiled or erased keeps what it has seen, and writes that back with its next save. The logbook says so if the browser won't save.
+- R goes by its letter, with or without Shift, and does nothing while the help or the logbook is open.
+- The camera stays a little farther back in Quick and Tough, to keep their pops in view.
+
 ## What the brief left open
 
-- A tick is 10 ms. The hardest push is 1000, a plain press is 480, and the arms' stiffness runs from 380 to 440.
+- A tick is 10 ms. The hardest push is 1000, and a plain press is 480.
 - A flipped neighbor pulls a normal arm by 170, and while the cloak is held, by two fifths of its tug too. A tug grows by 120 a tick, up to the push on its arm or nine tenths of a neighbor's tug.
 - A flipped arm is pulled home by 20 for each flipped neighbor, and by 40 for each normal one. A neighbor that has just snapped adds a recoil of 150, which fades by 30 a tick.
 - A finger anywhere on the cloak counts as holding all of its flipped arms, even in the middle of a pop.
@@ -88,14 +103,15 @@ It's all in site/src.
 
 | Files | What they hold |
 |-|-|
-| `arm`, `cloak`, `swim`, `toy` | The rules and their claims. Forces and energy are whole numbers, and time moves in ticks of 10 ms |
+| `rubber`, `arm`, `cloak`, `swim`, `toy` | The rules and their claims. Forces and energy are whole numbers, and time moves in ticks of 10 ms |
 | `rules`, `holding` | For the proofs alone: a tick's rules written out again, and what follows over many ticks |
+| `logbook`, `saving` | The records and their claims, and keeping them in the browser |
 | `pace` | A screen's frames, as ticks |
 | `hand` | Presses and drags, as a push on each arm |
 | `pose`, `shape` | The springs that chase the rules, and the 3D surface that they bend |
 | `sea`, `stranger`, `camera`, `arrow`, `world` | Everything around the squid |
 | `paint/` | The canvas drawing |
 | `play`, `sound`, `speaker` | The page's state, input and noises |
-| `app`, `stage`, `panels`, `help`, `readings` | The views, and their words |
+| `app`, `stage`, `panels`, `help`, `logbook_dialog`, `readings` | The views, and their words |
 
-The page uses Stet's look, icons, dialog and tooltips. It leaves out widgets/shortcuts, which doesn't report a key's release, and holding a key is the point here. It leaves out widgets/toasts too, because an animal's name belongs in the hint line for as long as the animal stays.
+The page uses Stet's look, icons, dialog, tooltips and toasts. Only R goes through widgets/shortcuts, which doesn't report a key's release, and holding a key is the point of the others. An animal's name isn't a toast, because it belongs in the hint line for as long as the animal stays. The logbook leaves out extra/data_table, since its three bests are a list of names and values, with nothing to sort or filter.
