@@ -140,7 +140,12 @@ pub fn Cloak.tick(edit self, pushes: Pushes) -> List<Flash> {
   var flashes = List<Flash>()
   for index in 0..arm_count {
     next = before.arms[index].next(before.setting(index, pushes))
+    spec work_before = @work_done
     if @replace_arm(index, next) is some(flash) { flashes.push(flash) }
+
+    // The sum of the work is slow to prove unless each arm's share is known.
+    prove @work_done - work_before
+      == if next.is_flipped() { gain(@rubber, before.arms[index], is_held(pushes)) } else { 0 }
   }
 
   // This makes the proof of `follows_rules` quicker.
