@@ -73,9 +73,9 @@ pub view RubberButton() {
       data-tip="Next rubber"
       data-tip-keys="R"
       on.pointerup={
-        @was_touched = event.touch
         is_on_button = 0 <= event.x <= event.width and 0 <= event.y <= event.height
-        if event.touch and is_on_button { play.choose_rubber() }
+        @was_touched = event.touch and is_on_button
+        if @was_touched { play.choose_rubber() }
       }
       on.click={
         if event.click_count == 0 or not @was_touched { play.choose_rubber() }
