@@ -4,6 +4,7 @@ A vampire squid that works like a rubber popping toy, drawn on a 2D canvas. Push
 
 - **Press an arm** until it flips. **Drag** it, and its neighbors follow: a few for a short drag, and all of them in a rush for a long one. Pressing the head flips all eight.
 - **Hold on** for a later and bigger pop: up to three seconds in Classic rubber, one in Quick and four in Tough.
+- **Pop now,** or P, skips the wait. It's the same pop, only sooner.
 - **A lopsided pop steers.** Five other animals hide in the dark, and a gold arrow points to the next.
 - The dial shows all eight arms, and its buttons push them. So do the keys 1 to 8, and Space pushes the head, or holds a dial button that has the focus. **Shift** is the keyboard's drag.
 - **Choose a rubber** with its button or R, and beat your best glide in each. The logbook keeps your bests and the animals that you've met, and meeting all five earns Tough.
@@ -78,6 +79,19 @@ The ticket left these open:
 - A tab that's open when the saved logbook is spoiled or erased keeps what it has seen, and writes that back with its next save. The logbook says so if the browser won't save.
 - R goes by its letter, with or without Shift, and does nothing while the help or the logbook is open.
 - The camera stays a little farther back in Quick and Tough, to keep their pops in view.
+
+## Pop now
+
+- The button or P sets off the next snap within 0.2 s. The rubber creeps through the rest of its wait at once, so the pop has the same energies, the same turn and, from rest, the same distance. It sounds, and counts in the figures and for a best, like any other.
+- With every arm normal it does nothing, and the press isn't kept.
+- P goes by its letter, as R does. Holding it counts as one press, and it does nothing while the help or the logbook is open.
+- The button never moves, and it's lit while there's a pop to hurry.
+
+In three cases, an arm can't come home within 0.2 s without breaking another rule, and that rule wins:
+
+- **While the cloak is held,** nothing is released, and cutting the hold short would make the pop smaller. So the press waits, and the pop comes as soon as you let go. That includes the end of a tap or a flick.
+- **Arms that would have snapped at different times still do,** as far apart as ever, since bringing them together would change the distance. A press skips only the wait for the first, and another press hurries the next pop.
+- **For 0.3 s after a snap,** a pop is still under way, and hurrying more arms into it would change it. A press waits for that time to end, and any snap that comes first uses it up.
 
 ## What the brief left open
 
