@@ -153,6 +153,16 @@ pub fn Cloak.tick(edit self, pushes: Pushes) -> List<Flash> {
   flashes
 }
 
+// Leaves the cloak alone until its next snap is one tick away. It creeps through the same ticks as
+// it would have in a wait, so the pop can't come out differently.
+pub fn Cloak.skip_wait(edit self) {
+  while @flipped_count() > 0 {
+    var later = copy self
+    if not later.tick(no_pushes).is_empty() { return }
+    self = later
+  }
+}
+
 // Puts an arm's new state in place, and enters the difference in the books.
 fn Cloak.replace_arm(edit self, index: ArmIndex, next: Arm) -> Flash? {
   proved require next.memory() <= @rubber.most_memory and next.energy() <= @rubber.most_energy

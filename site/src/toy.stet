@@ -39,6 +39,8 @@ pub type Toy {
   pub readonly ticks: Int = 0,
   pub readonly flares: List<Flare> = [],
   pub readonly flash_count: Int = 0,
+  // Whether "Pop now" has been pressed, and its snap is still to come.
+  pub readonly is_hurried: Bool = false,
 }
   claim every flare in @flares { 0 <= @ticks - flare.tick < flare_ticks }
   // The squid never moves with more energy than its snaps gave it, or than a hand put in.
@@ -70,6 +72,16 @@ pub fn Toy.change_rubber(edit self, rubber: Rubber) {
 
   if @is_held() or @cloak.flipped_count() > 0 or @swim.energy > 0 { return }
   @cloak.change_rubber(rubber)
+}
+
+// Does nothing if every arm is normal.
+pub fn Toy.hurry(edit self) { @is_hurried = @cloak.flipped_count() > 0 }
+
+// A hold isn't cut short, and a pop that's under way is left to finish, since either would change
+// the size of a pop.
+fn Toy.skips_wait(self, pushes: Pushes) -> Bool {
+  is_popping = @pop.snaps > 0 and @ticks - @pop.tick < pop_ticks
+  @is_hurried and not cloak.is_held(pushes) and not is_popping
 }
 
 pub fn Toy.tick(edit self, pushes: Pushes) -> List<Flash> {
@@ -112,6 +124,7 @@ pub fn Toy.tick(edit self, pushes: Pushes) -> List<Flash> {
   // A glide that has just ended is still put down to the rubber that made it.
   claim if old @swim.energy > 0 { @pop.rubber == @cloak.rubber }
 
+  if @skips_wait(pushes) { @cloak.skip_wait() }
   flashes = @cloak.tick(pushes)
   now = @ticks + 1
   @ticks = now
@@ -120,8 +133,9 @@ pub fn Toy.tick(edit self, pushes: Pushes) -> List<Flash> {
   @flares.retain(flare => now - flare.tick < flare_ticks)
   @flares.append(flashes.map(flash => Flare { flash, tick: now }))
   @flash_count += flashes.size
-  if @swim.energy == 0 and flashes.any(flash => flash.is_snap) {
-    @pop = Pop { rubber: @cloak.rubber }
+  if flashes.any(flash => flash.is_snap) {
+    @is_hurried = false
+    if @swim.energy == 0 { @pop = Pop { rubber: @cloak.rubber } }
   }
 
   launch(edit @swim, edit @pop, flashes, now)

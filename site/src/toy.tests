@@ -101,3 +101,111 @@ test "the rubber can't change from a pop's first push to the end of its glide" {
   toy.change_rubber(:tough)
   expect toy.cloak.rubber == :tough and toy.pop.released == 1440 and toy.flash_count == 16
 }
+
+fn run(edit toy: Toy, pushes: Pushes, ticks: Int) {
+  for _ in 0..ticks { _ = toy.tick(pushes) }
+}
+
+// Each arm that snaps before all are home, with the ticks since the call.
+fn snap_times(edit toy: Toy) -> List<(Int, Int)> {
+  var times = List<(Int, Int)>(), ticks = 0
+  while toy.cloak.flipped_count() > 0 {
+    ticks += 1
+    for flash in toy.tick(cloak.no_pushes) { times.push((flash.arm, ticks)) }
+  }
+
+  times
+}
+
+test "a hurried pop comes in the next tick, in any rubber, with one arm out or all eight" {
+  var toy = Toy(rubber: Rubber.all[each(0..3)])
+  run(edit toy, each([0, 0, 480, 0, 0, 0, 0, 0], [480; 8]), each(1, 500))
+  toy.hurry()
+  _ = toy.tick(cloak.no_pushes)
+  expect toy.cloak.flipped_count() == 0 and not toy.is_hurried
+}
+
+// Some arms are left out of each push, or nearly every cloak would be wholly inside out.
+test "from rest, a hurried toy does just what a patient one does, tick for tick from the snap" (
+  rubber: Rubber,
+  moves: [(Pushes, u8, u8, u8); 3],
+) {
+  var patient = Toy(rubber: rubber)
+  for (forces, chosen, held, rested) in moves {
+    var pushes = forces
+    for index in 0..arm_count {
+      if (chosen >> index) & 1 == 0 { pushes[index] = 0 }
+    }
+
+    run(edit patient, pushes, held)
+    run(edit patient, cloak.no_pushes, rested / 3)
+  }
+
+  while patient.swim.energy > 0 { _ = patient.tick(cloak.no_pushes) }
+  if patient.cloak.flipped_count() == 0 { return }
+  var hasty = copy patient
+  hasty.hurry()
+  _ = hasty.tick(cloak.no_pushes)
+  _ = wait_for_snap(edit patient)
+  for _ in 0..700 {
+    expect hasty.cloak == patient.cloak and hasty.flash_count == patient.flash_count
+    expect Pop { ..hasty.pop, tick: 0 } == Pop { ..patient.pop, tick: 0 }
+    expect hasty.tick(cloak.no_pushes) == patient.tick(cloak.no_pushes)
+  }
+
+  expect hasty.swim.heading.is_near(patient.swim.heading, 0.000001)
+}
+
+test "a press with every arm normal isn't kept, even if a push has begun" {
+  var toy = Toy()
+  _ = toy.tick(each(cloak.no_pushes, [100; 8]))
+  toy.hurry()
+  _ = toy.tick([480, 0, 0, 0, 0, 0, 0, 0])
+  expect snap_times(edit toy) == [(0, 102)]
+}
+
+test "a press during a hold takes nothing from it, and the pop comes as it's let go" {
+  var toy = Toy()
+  run(edit toy, [480; 8], 50)
+  toy.hurry()
+  run(edit toy, [480; 8], 251)
+  expect toy.flash_count == 8 and toy.cloak.stored() == 4000
+  _ = toy.tick(cloak.no_pushes)
+  expect toy.pop is Pop { snaps: 8, released: 3600, .. }
+}
+
+// Left alone, arm 5 snaps this many ticks after arm 1.
+fn two_arms_apart(gap: Int) -> Toy {
+  var toy = Toy()
+  _ = toy.tick([480, 0, 0, 0, 0, 0, 0, 0])
+  run(edit toy, cloak.no_pushes, gap + 1)
+  _ = toy.tick([0, 0, 0, 0, 480, 0, 0, 0])
+  toy
+}
+
+test "arms that would have snapped apart stay as far apart" {
+  gap = each(5, 30, 31, 90)
+  var toy = two_arms_apart(gap)
+  toy.hurry()
+  expect snap_times(edit toy) == [(0, 1), (4, 1 + gap)]
+}
+
+test "pressing in every tick neither squeezes one pop nor joins two" {
+  (gap, hurried_gap, count) = each((5, 5, 1), (30, 30, 1), (31, 31, 2), (90, 31, 2))
+  var toy = two_arms_apart(gap)
+  start = toy.ticks
+  while toy.cloak.flipped_count() > 0 {
+    toy.hurry()
+    _ = toy.tick(cloak.no_pushes)
+  }
+
+  expect toy.ticks == start + 1 + hurried_gap and toy.pop.count == count
+  expect toy.pop.released == 360 and not toy.is_hurried
+}
+
+test "a press just after a snap is kept until that pop is over" {
+  var toy = two_arms_apart(90)
+  _ = wait_for_snap(edit toy)
+  toy.hurry()
+  expect snap_times(edit toy) == [(4, 31)]
+}
