@@ -82,7 +82,7 @@ The ticket left these open:
 
 ## Pop now
 
-- The button or P sets off the next snap within 0.2 s. The rubber creeps through the rest of its wait at once, so the pop has the same energies, the same turn and, from rest, the same distance. It sounds, and counts in the figures and for a best, like any other.
+- The button or P sets off the next snap within 0.2 s. Once the arms have swung out, which takes 0.12 s, the rubber creeps through the rest of its wait at once. So the pop has the same energies, the same turn and, from rest, the same distance. It sounds, and counts in the figures and for a best, like any other.
 - With every arm normal it does nothing, and the press isn't kept.
 - P goes by its letter, as R does. Holding it counts as one press, and it does nothing while the help or the logbook is open.
 - The button never moves, and it's lit while there's a pop to hurry.

@@ -46,6 +46,14 @@ pub fn Pose.tick(edit self, rubber: Cloak, pushes: Pushes) {
   }
 }
 
+// Puts each arm where a wait would have left it, when that wait is skipped.
+pub fn Pose.settle(edit self, rubber: Cloak) {
+  for index in 0..arm_count {
+    @roots[index] = Spring { position: resting_bend(rubber, index, cloak.no_pushes) }
+    @tips[index] = @roots[index]
+  }
+}
+
 // A normal arm lifts with its load. A flipped one sags as its memory fades, faster near the end.
 fn resting_bend(rubber: Cloak, index: ArmIndex, pushes: Pushes) -> F64 {
   setting = rubber.setting(index, pushes)

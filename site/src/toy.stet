@@ -14,6 +14,9 @@ pub data Flare { flash: Flash, tick: Int }
 // Snaps that follow each other within this many ticks count as one pop.
 const pop_ticks = 30
 
+// An arm takes this long to swing out. A pop that came sooner would leap ahead of the camera.
+const turning_ticks = 12
+
 // A pop from rest, added up with any that began before the squid had stopped.
 pub data Pop {
   rubber: Rubber = :classic,
@@ -81,7 +84,8 @@ pub fn Toy.hurry(edit self) { @is_hurried = @cloak.flipped_count() > 0 }
 // the size of a pop.
 fn Toy.skips_wait(self, pushes: Pushes) -> Bool {
   is_popping = @pop.snaps > 0 and @ticks - @pop.tick < pop_ticks
-  @is_hurried and not cloak.is_held(pushes) and not is_popping
+  is_turning = @flares.any(flare => @ticks - flare.tick < turning_ticks)
+  @is_hurried and not cloak.is_held(pushes) and not is_popping and not is_turning
 }
 
 pub fn Toy.tick(edit self, pushes: Pushes) -> List<Flash> {
@@ -124,7 +128,11 @@ pub fn Toy.tick(edit self, pushes: Pushes) -> List<Flash> {
   // A glide that has just ended is still put down to the rubber that made it.
   claim if old @swim.energy > 0 { @pop.rubber == @cloak.rubber }
 
-  if @skips_wait(pushes) { @cloak.skip_wait() }
+  if @skips_wait(pushes) {
+    @cloak.skip_wait()
+    @pose.settle(@cloak)
+  }
+
   flashes = @cloak.tick(pushes)
   now = @ticks + 1
   @ticks = now

@@ -117,12 +117,12 @@ fn snap_times(edit toy: Toy) -> List<(Int, Int)> {
   times
 }
 
-test "a hurried pop comes in the next tick, in any rubber, with one arm out or all eight" {
+test "a hurried pop comes as soon as the arms have swung out, in any rubber, for one or all eight" {
   var toy = Toy(rubber: Rubber.all[each(0..3)])
-  run(edit toy, each([0, 0, 480, 0, 0, 0, 0, 0], [480; 8]), each(1, 500))
+  (held, delay) = each((1, 13), (13, 1), (500, 1))
+  run(edit toy, each([0, 0, 480, 0, 0, 0, 0, 0], [480; 8]), held)
   toy.hurry()
-  _ = toy.tick(cloak.no_pushes)
-  expect toy.cloak.flipped_count() == 0 and not toy.is_hurried
+  expect snap_times(edit toy).all(snap => snap.1 == delay) and not toy.is_hurried
 }
 
 // Some arms are left out of each push, or nearly every cloak would be wholly inside out.
@@ -145,7 +145,7 @@ test "from rest, a hurried toy does just what a patient one does, tick for tick 
   if patient.cloak.flipped_count() == 0 { return }
   var hasty = copy patient
   hasty.hurry()
-  _ = hasty.tick(cloak.no_pushes)
+  expect wait_for_snap(edit hasty) <= patient.ticks + 13
   _ = wait_for_snap(edit patient)
   for _ in 0..700 {
     expect hasty.cloak == patient.cloak and hasty.flash_count == patient.flash_count
@@ -154,6 +154,14 @@ test "from rest, a hurried toy does just what a patient one does, tick for tick 
   }
 
   expect hasty.swim.heading.is_near(patient.swim.heading, 0.000001)
+}
+
+test "a hurried rush is all home within 0.2 s, even if it's let go as its last arm turns out" {
+  var toy = Toy(rubber: Rubber.all[each(0..3)]), pushes = cloak.no_pushes
+  pushes[each(0..arm_count)] = 1000
+  while toy.cloak.flipped_count() < 8 { _ = toy.tick(pushes) }
+  toy.hurry()
+  expect snap_times(edit toy).all(snap => snap.1 <= 17)
 }
 
 test "a press with every arm normal isn't kept, even if a push has begun" {
@@ -174,12 +182,12 @@ test "a press during a hold takes nothing from it, and the pop comes as it's let
   expect toy.pop is Pop { snaps: 8, released: 3600, .. }
 }
 
-// Left alone, arm 5 snaps this many ticks after arm 1.
+// Left alone, arm 5 snaps this many ticks after arm 1. They hold 219 and 220 mJ.
 fn two_arms_apart(gap: Int) -> Toy {
   var toy = Toy()
   _ = toy.tick([480, 0, 0, 0, 0, 0, 0, 0])
   run(edit toy, cloak.no_pushes, gap + 1)
-  _ = toy.tick([0, 0, 0, 0, 480, 0, 0, 0])
+  run(edit toy, [0, 0, 0, 0, 480, 0, 0, 0], 20)
   toy
 }
 
@@ -200,7 +208,7 @@ test "pressing in every tick neither squeezes one pop nor joins two" {
   }
 
   expect toy.ticks == start + 1 + hurried_gap and toy.pop.count == count
-  expect toy.pop.released == 360 and not toy.is_hurried
+  expect toy.pop.released == 198 + 197 and not toy.is_hurried
 }
 
 test "a press just after a snap is kept until that pop is over" {

@@ -38,28 +38,36 @@ fn run(edit world: World, pushes: Pushes, ticks: Int, is_calm: Bool) {
 }
 
 // Turns the squid for each of `turns`, by about 30 degrees in Classic, 15 in Quick and 60 in Tough.
-// It ends as all eight arms snap.
-fn big_pop(turns: Int, is_calm: Bool, rubber: Rubber = :classic, held: Int = 300) -> World {
+fn turned_world(turns: Int, is_calm: Bool, rubber: Rubber) -> World {
   var world = World { squid: Toy(rubber: rubber), water: Sea(1), camera: Camera(is_calm: is_calm) }
   for _ in 0..turns {
     run(edit world, [0, 480, 480, 0, 0, 0, 0, 0], 1, is_calm)
     run(edit world, cloak.no_pushes, if rubber == :tough { 185 } else { 125 }, is_calm)
   }
 
+  world
+}
+
+// It ends as all eight arms snap.
+fn big_pop(turns: Int, is_calm: Bool, rubber: Rubber = :classic, held: Int = 300) -> World {
+  var world = turned_world(turns, is_calm, rubber)
   run(edit world, [480; 8], 1 + held, is_calm)
   run(edit world, cloak.no_pushes, rubber.first_memory - 38 + held, is_calm)
   expect world.squid.pop is Pop { count: 1, snaps: 8, .. }
   world
 }
 
+fn expect_in_view(world: World) {
+  points = squid_points(world.squid)
+  for size in windows {
+    lens = world.camera.lens(size)
+    expect points.all(at => lens.shows(lens.to_screen(at), -4))
+  }
+}
+
 fn expect_glide_in_view(take world: World, is_calm: Bool) {
   while world.squid.swim.energy > 0 {
-    points = squid_points(world.squid)
-    for size in windows {
-      lens = world.camera.lens(size)
-      expect points.all(at => lens.shows(lens.to_screen(at), -4))
-    }
-
+    expect_in_view(world)
     run(edit world, cloak.no_pushes, 1, is_calm)
   }
 }
@@ -76,6 +84,35 @@ test "the whole squid stays in any window through Quick's pops and Tough's" {
   (rubber, held) =
     each((Rubber.quick, 0), (Rubber.quick, 100), (Rubber.tough, 0), (Rubber.tough, 400))
   expect_glide_in_view(big_pop(each(0..18), is_calm, rubber: rubber, held: held), is_calm)
+}
+
+// A hurried cloak has had no time to sag, and after the shortest holds it's still turning out.
+test "the whole squid stays in any window through a hurried pop" {
+  set_time_limit(240s)
+  (is_calm, rubber) = (each(false, true), Rubber.all[each(0..3)])
+  var world = turned_world(each(0..12), is_calm, rubber)
+  run(edit world, cloak.no_pushes, 300, is_calm)
+  run(edit world, [480; 8], each(1, 13, 401), is_calm)
+  world.squid.hurry()
+  while world.squid.is_hurried { run(edit world, cloak.no_pushes, 1, is_calm) }
+  expect world.squid.pop is Pop { count: 1, snaps: 8, .. }
+  expect_glide_in_view(world, is_calm)
+}
+
+test "the whole squid stays in any window through the fastest run of hurried pops" {
+  set_time_limit(240s)
+  (is_calm, rubber) = (each(false, true), Rubber.all[each(0..3)])
+  var world = turned_world(each(0, 2, 3, 6, 10), is_calm, rubber)
+  run(edit world, [480; 8], 400, is_calm)
+  for _ in 0..10 {
+    world.squid.hurry()
+    for tick in 0..31 {
+      run(edit world, if tick == 15 { [480; 8] } else { cloak.no_pushes }, 1, is_calm)
+      expect_in_view(world)
+    }
+  }
+
+  expect world.squid.pop is Pop { count: 10, snaps: 80, .. }
 }
 
 // The arrow's ink reaches 12 pixels from its middle.
