@@ -248,8 +248,8 @@ test "Shift doesn't change the mouse's push" {
   expect flipped(tab) == 1
 }
 
-test "the help mentions Shift and R" {
+test "the help mentions Shift, R and P" {
   tab = open_sea()
   tab.click("Help")
-  expect tab.texts(css(".help kbd")) == ["1", "8", "Space", "Shift", "R"]
+  expect tab.texts(css(".help kbd")) == ["1", "8", "Space", "Shift", "R", "P"]
 }

@@ -35,7 +35,8 @@ pub view Help(rubber: Rubber, on.close) {
       <dt>"Keys"</dt>
       <dd>
         <kbd>"1"</kbd>" to "<kbd>"8"</kbd>" press the arms, and "<kbd>"Space"</kbd>" the head. "
-        "Hold "<kbd>"Shift"</kbd>" to drag. "<kbd>"R"</kbd>" chooses the next rubber."
+        "Hold "<kbd>"Shift"</kbd>" to drag. "<kbd>"R"</kbd>" chooses the next rubber, and "
+        <kbd>"P"</kbd>" pops now."
       </dd>
     </dl>
     <button type="button" class="primary" on.click={on.close()}>"Back to the squid"</button>

@@ -81,6 +81,8 @@ pub fn choose_rubber() {
   take_up_choice()
 }
 
+pub fn pop_now() { @scene.squid.hurry() }
+
 fn take_up_choice() {
   // A grip that began since the last tick counts as a push, though the squid hasn't felt it yet.
   if @chosen_rubber == @rubber_in_use or @fingers.has_grip() { return }
@@ -156,7 +158,9 @@ pub fn key_down(event: KeyEvent) {
   // A Mac reports no key's release while Command is down.
   if event.meta { @fingers.release_keys() }
   if target_of_key(event.code) is some(target) { hold_with_key(event, target) }
-  if shortcuts.keys_of(event) is some("r" | "shift+r") and not event.repeat { choose_rubber() }
+  if event.repeat { return }
+  if shortcuts.keys_of(event) is some("r" | "shift+r") { choose_rubber() }
+  if shortcuts.keys_of(event) is some("p" | "shift+p") { pop_now() }
 }
 
 pub fn key_up(event: KeyEvent) {

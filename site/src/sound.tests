@@ -27,6 +27,17 @@ test "a flip plays one tone and a snap plays two, on the arm's own side" {
   expect Speaker.play.calls.all(call => call.args.note.volume > 0 and call.args.note.pan > 0)
 }
 
+test "a hurried snap plays the same tones as one that's waited for" {
+  tab = open_sea()
+  flip_and_snap(tab)
+  tab.press("2")
+  wait(400ms)
+  tab.press("p")
+  wait(200ms)
+  notes = Speaker.play.calls.map(call => call.args.note)
+  expect notes.size == 6 and notes[..3] == notes[3..]
+}
+
 test "a muted page is silent, even after a reload, until it's unmuted" {
   set_time_limit(120s)
   tab = open_sea(frames_a_second: 5)
