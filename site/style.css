@@ -10,6 +10,7 @@ html, body {
 
 main {
   --edge: 1.75rem;
+  --dial: 9.5rem;
   --pink: #ff7ac8;
   --gold: #ffe2a6;
   --quiet: #92abc6;
@@ -74,7 +75,7 @@ hgroup p { margin: 0; font: italic 1rem var(--serif); color: var(--quiet) }
 .bar { position: absolute; inset: auto 0 0.3rem; height: 4px; border-radius: 2px; background: #ffffff22 }
 .bar span { display: block; height: 100%; border-radius: inherit; background: var(--pink) }
 
-.dial { position: absolute; bottom: var(--edge); left: var(--edge); width: 9.5rem; aspect-ratio: 1 }
+.dial { position: absolute; bottom: var(--edge); left: var(--edge); width: var(--dial); aspect-ratio: 1 }
 .seat { position: absolute; width: 26%; aspect-ratio: 1; translate: -50% -50% }
 .seat.hub { top: 50%; left: 50%; width: 36% }
 
@@ -124,6 +125,40 @@ hgroup p { margin: 0; font: italic 1rem var(--serif); color: var(--quiet) }
 
 .rubber button:hover { border-color: #9fe2ff }
 
+.pop-now {
+  position: absolute;
+  bottom: calc(var(--edge) + var(--dial) + 0.75rem);
+  left: var(--edge);
+  display: grid;
+  place-content: center;
+  width: var(--dial);
+  height: 2.5rem;
+  min-height: 0;
+  padding: 0;
+  border: 1px solid var(--pink);
+  border-radius: 1.25rem;
+  background: var(--pink);
+  box-shadow: 0 0 14px #ff7ac888;
+  color: #030814;
+  font-size: 0.8125rem;
+  font-weight: 600;
+  line-height: 1.05;
+  text-align: center;
+  white-space: normal;
+  cursor: pointer;
+  touch-action: none;
+}
+
+.pop-now[aria-disabled="true"] {
+  border-color: #6fc8f533;
+  background: #0a1c36d0;
+  box-shadow: none;
+  color: var(--quiet);
+  font-weight: 400;
+  opacity: 1;
+  cursor: default;
+}
+
 .toasts { --toasts-inset: calc(var(--edge) + 3.25rem) var(--edge) auto auto }
 .toast { border: 1px solid #6fc8f555; background: #08172e; color: var(--gold) }
 
@@ -147,13 +182,15 @@ hgroup p { margin: 0; font: italic 1rem var(--serif); color: var(--quiet) }
 .logbook .unmet path { fill: #030814; stroke: #030814; stroke-width: 5 }
 
 @media (max-width: 760px), (max-height: 480px) {
-  main { --edge: 0.9rem }
+  main { --edge: 0.9rem; --dial: 8.5rem }
   h1 { font-size: min(1.25rem, 5.4vw); line-height: 2.25rem }
   hgroup p { display: none }
   .hint { font-size: 1.05rem; inset-inline: 11.5rem }
   .tools { top: 0.65rem; right: 0.4rem }
-  .dial { width: 8.5rem }
   .figures { width: min(9.75rem, 44vw); gap: 0.15rem; font-size: 0.8125rem; line-height: 1.35 }
+
+  /* On the smallest phone, this is all the room that there is beside the squid's arms. */
+  .pop-now { bottom: calc(var(--edge) + var(--dial) + 0.1rem); left: 0.25rem; width: 2.5rem; font-size: 0.75rem }
 }
 
 /* On a phone, the title makes room for the tools. */
@@ -170,4 +207,9 @@ hgroup p { margin: 0; font: italic 1rem var(--serif); color: var(--quiet) }
 /* There's no room for the hint between the dial and the figures. */
 @media (max-width: 560px), (max-width: 760px) and (orientation: portrait) {
   .hint { inset: 3.6rem var(--edge) auto }
+}
+
+/* "Pop now" is level with the hint, which makes room for it. */
+@media (max-width: 560px) and (max-height: 319px) {
+  .hint { left: 3.25rem; font-size: 0.875rem }
 }

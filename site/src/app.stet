@@ -4,7 +4,7 @@ import widgets/toasts
 import widgets/tooltips
 import ./help { Help }
 import ./logbook_dialog { LogbookDialog }
-import ./panels { Dial, Figures, RubberButton }
+import ./panels { Dial, Figures, PopNowButton, RubberButton }
 import ./play
 import ./readings
 import ./saving
@@ -56,6 +56,7 @@ view Page() {
     >
       <Dial/>
       <Tools/>
+      <PopNowButton/>
       <toasts.ToastList/>
     </div>
     if @open_sheet is some(:help) {

@@ -125,10 +125,12 @@ test "muting lasts through a reload, and a flipped cloak doesn't" {
   expect flipped(tab) == 0 and tab.stored_keys(:local) == ["sound"]
 }
 
+const overlays = css("hgroup, .hint, .figures, .dial, .tools, .pop-now")
+
 fn expect_fit(tab: BrowserTab, width: Int, height: Int) {
   tab.resize(width, height)
-  boxes = tab.bounding_boxes(css("hgroup, .hint, .figures, .dial, .tools"))
-  expect boxes.size == 5
+  boxes = tab.bounding_boxes(overlays)
+  expect boxes.size == 6
   for index, box in boxes {
     expect 0 <= box.x <= F64(width) - box.width and 0 <= box.y <= F64(height) - box.height
     expect not boxes[..index].any(other => other.overlaps(box))
@@ -151,7 +153,7 @@ test "nothing overlaps or leaves a window of any shape, at first or with the lon
   }
 
   for width in [320, 400, 480, 560, 568, 667, 770, 1280] {
-    for height in [280, 340, 490, 568, 720] { expect_fit(tab, width, height) }
+    for height in [280, 320, 340, 490, 568, 720] { expect_fit(tab, width, height) }
   }
 
   expect_fit(tab, 320, 256)
@@ -175,7 +177,7 @@ test "on a small phone, the longest figures and choice fit, and nothing covers t
 
   // At rest it reaches from the top of its head to the tips of its arms, as read from a screenshot.
   squid = BoundingBox { x: 45, y: 124, width: 230, height: 282 }
-  parts = tab.bounding_boxes(css("hgroup, .hint, .figures, .dial, .tools"))
+  parts = tab.bounding_boxes(overlays)
   expect not parts.any(box => box.overlaps(squid))
 }
 

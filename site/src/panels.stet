@@ -1,4 +1,4 @@
-// The dial, the choice of rubber and the figures, which float over the sea.
+// The dial, the buttons for the rubber and the pop, and the figures, which float over the sea.
 import ./cloak { ArmIndex, arm_count }
 import ./hand { Target }
 import ./play
@@ -62,29 +62,55 @@ view PushButton(target: Target, children: view(), ...button) {
   </button>
 }
 
-// A finger makes no click while another is holding the squid, so its lifting has to choose.
-pub view RubberButton() {
+// A finger makes no click while another is holding the squid, so its lifting has to count as one.
+view TapButton(on.press, children: view(), ...button) {
   var was_touched = false
 
+  <button
+    type="button"
+    on.pointerup={
+      is_on_button = 0 <= event.x <= event.width and 0 <= event.y <= event.height
+      @was_touched = event.touch and is_on_button
+      if @was_touched { on.press() }
+    }
+    on.click={
+      if event.click_count == 0 or not @was_touched { on.press() }
+      @was_touched = false
+    }
+    ...
+  >
+    children()
+  </button>
+}
+
+pub view RubberButton() {
   <div class="rubber" role="group" aria-label="Rubber" aria-live="polite" aria-atomic="true">
-    <button
-      type="button"
+    <TapButton
       aria-keyshortcuts="R"
       data-tip="Next rubber"
       data-tip-keys="R"
-      on.pointerup={
-        is_on_button = 0 <= event.x <= event.width and 0 <= event.y <= event.height
-        @was_touched = event.touch and is_on_button
-        if @was_touched { play.choose_rubber() }
-      }
-      on.click={
-        if event.click_count == 0 or not @was_touched { play.choose_rubber() }
-        @was_touched = false
-      }
+      on.press={play.choose_rubber()}
     >
       {readings.choice(play.rubber_in_use, play.chosen_rubber)}
-    </button>
+    </TapButton>
   </div>
+}
+
+// It's never `disabled`, which would take the keyboard's focus from it at each pop.
+pub view PopNowButton() {
+  live can_hurry = play.scene.squid.cloak.flipped_count() > 0 and not play.scene.squid.is_hurried
+
+  <TapButton
+    class="plain pop-now"
+    aria-disabled={not @can_hurry}
+    aria-keyshortcuts="P"
+    data-tip="Skip the wait"
+    data-tip-keys="P"
+    on.press={play.pop_now()}
+    on.keydown.enter={if event.repeat { event.prevent_default() }}
+  >
+    "Pop now"
+  </TapButton>
 }
 
 pub view Figures() {
