@@ -1,6 +1,7 @@
 // The ring of eight arms, and the books that account for its energy. The brief's rules are the
 // claims in this file.
 import ./arm { Arm, Force, Memory, Setting }
+import ./holding
 import ./rubber { Rubber }
 import ./rules { fits, follows_rules, gain, left_of, right_of }
 
@@ -156,10 +157,31 @@ pub fn Cloak.tick(edit self, pushes: Pushes) -> List<Flash> {
 // Leaves the cloak alone until its next snap is one tick away. It creeps through the same ticks as
 // it would have in a wait, so the pop can't come out differently.
 pub fn Cloak.skip_wait(edit self) {
+  claim holding.creeps_to(@rubber, old @arms, @arms)
+  claim @flipped_count() == 0 or any i in 0..arm_count {
+    @arms[i].is_flipped() and rules.is_overcome(@rubber, @arms, no_pushes, i)
+  }
+
+  // It flips no arm and changes no energy.
+  claim identical(self, Cloak { ..old self, arms: @arms }) and is_as_loaded(@arms, old @arms)
+  claim terminates
+
+  proof holding.begins_to_creep(@rubber, @arms)
   while @flipped_count() > 0 {
+    invariant holding.creeps_to(@rubber, old @arms, @arms)
+    invariant identical(self, Cloak { ..old self, arms: @arms }) and is_as_loaded(@arms, old @arms)
+    decreases @arms.sum(it => it.memory())
+
     var later = copy self
     if not later.tick(no_pushes).is_empty() { return }
+    proof holding.creeps_on(@rubber, old @arms, @arms, later.arms)
     self = later
+  }
+}
+
+spec fn is_as_loaded(one: Arms, other: Arms) -> Bool {
+  every i in 0..arm_count {
+    one[i].is_flipped() == other[i].is_flipped() and one[i].energy() == other[i].energy()
   }
 }
 

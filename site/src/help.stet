@@ -22,7 +22,9 @@ pub view Help(rubber: Rubber, on.close) {
       <dt>"Pop"</dt>
       <dd>"Let go, and wait. Pressing the head loads all eight arms at once."</dd>
       <dt>"Pop now"</dt>
-      <dd>"Can't wait? Let go, and press the lit button above the dial. It's the same pop, sooner."</dd>
+      <dd>
+        "Can't wait? Let go, and press the lit button above the dial. It's the same pop, sooner."
+      </dd>
       <dt>"Steer"</dt>
       <dd>"A pop on one side turns the squid the other way. Follow the gold arrow."</dd>
       <dt>"Rubbers"</dt>

@@ -223,3 +223,124 @@ proof fn late_flips_cost_20_ticks(start: Arms, now: Arms, ticks: Int) {
   require any i in 0..arm_count { start[i].is_flipped() }
   claim if outlasts(start, ticks + 20) { outlasts(now, ticks) }
 }
+
+spec fn is_quiet_wait(rubber: Rubber, wait: [Arms], start: Arms, end: Arms) -> Bool {
+  is_left_alone(rubber, wait)
+    and wait.size > 0
+    and wait[0] == start
+    and wait[wait.size - 1] == end
+    and has_same_shape(end, start)
+}
+
+// Left alone, the arms go from `start` to `now` without a snap.
+pub spec fn creeps_to(rubber: Rubber, start: Arms, now: Arms) -> Bool {
+  opaque
+  any wait: [Arms] { is_quiet_wait(rubber, wait, start, now) }
+}
+
+// Left alone, the arms go from `start` to `now`, and their first snap is in the last tick of that.
+pub spec fn first_snaps_to(rubber: Rubber, start: Arms, now: Arms) -> Bool {
+  not has_same_shape(now, start) and any brink: Arms {
+    creeps_to(rubber, start, brink) and follows_rules(rubber, brink, no_pushes, now)
+  }
+}
+
+proof fn shows_creep(rubber: Rubber, wait: [Arms], start: Arms, now: Arms) {
+  require is_quiet_wait(rubber, wait, start, now)
+  claim creeps_to(rubber, start, now)
+}
+
+pub proof fn begins_to_creep(rubber: Rubber, start: Arms) {
+  claim creeps_to(rubber, start, start)
+
+  shows_creep(rubber, [start], start, start)
+}
+
+pub proof fn creeps_on(rubber: Rubber, start: Arms, now: Arms, next: Arms) {
+  require creeps_to(rubber, start, now) and any i in 0..arm_count { now[i].is_flipped() }
+  require follows_rules(rubber, now, no_pushes, next) and has_same_shape(next, now)
+  claim creeps_to(rubber, start, next)
+
+  prove every wait: [Arms] {
+    if is_quiet_wait(rubber, wait, start, now) { creeps_to(rubber, start, next) }
+  } by {
+    // A flipped arm's memory limits the wait, so a longer one still fits in a list.
+    creeps(rubber, wait, wait.size - 1)
+    shows_creep(rubber, wait + [next], start, next)
+  }
+}
+
+// One player waits, and the first snap comes at `snap`. The other hurries, which `Toy.tick` claims
+// to end as `first_snaps_to` says. From their first snaps on, the two have the same arms.
+pub proof fn hurried_pop_is_the_same(rubber: Rubber, patient: [Arms], snap: Int, hasty: [Arms]) {
+  require is_left_alone(rubber, patient) and 0 < snap and patient.size == snap + hasty.size
+  require has_same_shape(patient[snap - 1], patient[0])
+  require not has_same_shape(patient[snap], patient[0])
+  require is_left_alone(rubber, hasty) and hasty.size > 0
+  require first_snaps_to(rubber, patient[0], hasty[0])
+  claim every tick in 0..hasty.size { hasty[tick] == patient[snap + tick] } by {
+    stays_in_step(rubber, hasty, patient, snap, tick)
+  }
+
+  prove every brink: Arms {
+    if creeps_to(rubber, patient[0], brink) and follows_rules(rubber, brink, no_pushes, hasty[0]) {
+      hasty[0] == patient[snap]
+    }
+  } by {
+    prove every wait: [Arms] {
+      if is_quiet_wait(rubber, wait, patient[0], brink) { hasty[0] == patient[snap] }
+    } by {
+      has_one_first_snap(rubber, patient, snap, wait, hasty[0])
+    }
+  }
+}
+
+proof fn has_one_first_snap(rubber: Rubber, patient: [Arms], snap: Int, wait: [Arms], next: Arms) {
+  require is_left_alone(rubber, patient) and 0 < snap < patient.size
+  require has_same_shape(patient[snap - 1], patient[0])
+  require not has_same_shape(patient[snap], patient[0])
+  require wait.size > 0 and is_quiet_wait(rubber, wait, patient[0], wait[wait.size - 1])
+  require follows_rules(rubber, wait[wait.size - 1], no_pushes, next)
+  require not has_same_shape(next, patient[0])
+  claim next == patient[snap]
+
+  // If either snapped sooner, so would the other, and a snap isn't undone.
+  if wait.size > snap {
+    stays_in_step(rubber, wait, patient, 0, snap)
+    keeps_shape_until(rubber, wait, snap, wait.size - 1)
+  } else {
+    stays_in_step(rubber, wait, patient, 0, wait.size - 1)
+    has_one_next(rubber, wait[wait.size - 1], next, patient[wait.size])
+    if wait.size < snap { keeps_shape_until(rubber, patient, wait.size, snap - 1) }
+  }
+}
+
+proof fn keeps_shape_until(rubber: Rubber, wait: [Arms], tick: Int, end: Int) {
+  require is_left_alone(rubber, wait) and 0 <= tick <= end < wait.size
+  require has_same_shape(wait[end], wait[0])
+  claim has_same_shape(wait[tick], wait[0])
+
+  if tick < end {
+    creeps(rubber, wait, end - 1)
+    prove follows_rules(rubber, wait[end - 1], no_pushes, wait[end])
+    keeps_shape_until(rubber, wait, tick, end - 1)
+  }
+}
+
+proof fn stays_in_step(rubber: Rubber, one: [Arms], other: [Arms], lag: Int, tick: Int) {
+  require is_left_alone(rubber, one) and 0 <= tick < one.size
+  require is_left_alone(rubber, other) and 0 <= lag and lag + tick < other.size
+  require one[0] == other[lag]
+  claim one[tick] == other[lag + tick]
+
+  if tick > 0 {
+    stays_in_step(rubber, one, other, lag, tick - 1)
+    has_one_next(rubber, one[tick - 1], one[tick], other[lag + tick])
+  }
+}
+
+proof fn has_one_next(rubber: Rubber, arms: Arms, one: Arms, other: Arms) {
+  require follows_rules(rubber, arms, no_pushes, one)
+  require follows_rules(rubber, arms, no_pushes, other)
+  claim one == other
+}

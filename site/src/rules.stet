@@ -49,7 +49,7 @@ pub spec fn pull_on(limb: Arm, neighbor: Arm, is_touched: Bool) -> Int {
 }
 
 // The brief's rule for a flip. A push helps an arm to turn out, and works against its coming home.
-spec fn is_overcome(rubber: Rubber, arms: Arms, pushes: Pushes, index: ArmIndex) -> Bool {
+pub spec fn is_overcome(rubber: Rubber, arms: Arms, pushes: Pushes, index: ArmIndex) -> Bool {
   is_touched = is_held(pushes)
   pulls = pull_on(arms[index], left_of(arms, index), is_touched)
     + pull_on(arms[index], right_of(arms, index), is_touched)

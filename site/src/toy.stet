@@ -1,6 +1,7 @@
 // The squid as a whole, which moves on in fixed ticks whatever the screen's frame rate.
 import ./arm { tick_seconds }
-import ./cloak { Cloak, Flash, Pushes, arm_count }
+import ./cloak { Arms, Cloak, Flash, Pushes, arm_count }
+import ./holding { first_snaps_to }
 import ./pose { Pose }
 import ./rubber { Rubber }
 import ./rules { follows_rules }
@@ -54,6 +55,8 @@ pub type Toy {
   // A pop is made in one rubber, from its first push to the end of its glide.
   claim every method { @cloak.rubber == old @cloak.rubber or is_at_rest(old self) }
   claim @swim.energy == 0 or @pop.rubber == @cloak.rubber
+  // A press of "Pop now" is never kept for a later pop.
+  claim not @is_hurried or @cloak.flipped_count() > 0
 
 spec fn is_at_rest(squid: Toy) -> Bool {
   squid.pushes == [0; arm_count]
@@ -78,20 +81,44 @@ pub fn Toy.change_rubber(edit self, rubber: Rubber) {
 }
 
 // Does nothing if every arm is normal.
-pub fn Toy.hurry(edit self) { @is_hurried = @cloak.flipped_count() > 0 }
+pub fn Toy.hurry(edit self) {
+  claim @is_hurried == any limb in @cloak.arms { limb is :flipped(_) }
+  claim identical(self, Toy { ..old self, is_hurried: @is_hurried })
+
+  @is_hurried = @cloak.flipped_count() > 0
+}
 
 // A hold isn't cut short, and a pop that's under way is left to finish, since either would change
 // the size of a pop.
-fn Toy.skips_wait(self, pushes: Pushes) -> Bool {
+pub fn Toy.skips_wait(self, pushes: Pushes) -> Bool {
+  claim result
+    == (@is_hurried
+      and pushes == [0; arm_count]
+      and (@pop.snaps <= 0 or @ticks >= @pop.tick + 30)
+      and every flare in @flares { @ticks >= flare.tick + 12 })
+  claim terminates
+
   is_popping = @pop.snaps > 0 and @ticks - @pop.tick < pop_ticks
   is_turning = @flares.any(flare => @ticks - flare.tick < turning_ticks)
   @is_hurried and not cloak.is_held(pushes) and not is_popping and not is_turning
 }
 
+// A tick follows the rules, or else it stands for all the ticks of a wait, up to its first snap.
+pub spec fn moves_arms(before: Toy, pushes: Pushes, after: Arms) -> Bool {
+  if before.skips_wait(pushes) {
+    first_snaps_to(before.cloak.rubber, before.cloak.arms, after)
+  } else {
+    follows_rules(before.cloak.rubber, before.cloak.arms, pushes, after)
+  }
+}
+
 pub fn Toy.tick(edit self, pushes: Pushes) -> List<Flash> {
   claim @cloak.rubber == old @cloak.rubber
-  claim follows_rules(@cloak.rubber, old @cloak.arms, pushes, @cloak.arms) and @pushes == pushes
+  claim moves_arms(old self, pushes, @cloak.arms) and @pushes == pushes
   claim @ticks == old @ticks + 1
+
+  // A press lasts until the next snap, and no tick makes one up.
+  claim @is_hurried == (old @is_hurried and not result.any(flash => flash.is_snap))
 
   // Each change puts exactly one new flash on the screen, and adds one to the count.
   claim every i in 0..arm_count {
@@ -134,6 +161,14 @@ pub fn Toy.tick(edit self, pushes: Pushes) -> List<Flash> {
   }
 
   flashes = @cloak.tick(pushes)
+  prove every i in 0..arm_count {
+    if cloak.has_changed(old @cloak, @cloak, i) { flashes.any(flash => flash.arm == i) }
+  }
+
+  prove flashes.any(flash => flash.is_snap) or every i in 0..arm_count {
+    if (old @cloak.arms)[i].is_flipped() { @cloak.arms[i].is_flipped() }
+  }
+
   now = @ticks + 1
   @ticks = now
   @pushes = pushes

@@ -2,7 +2,6 @@
 import ./camera { Camera }
 import ./cloak { Flash, Pushes }
 import ./geometry { Point }
-import ./rules { follows_rules }
 import ./sea { Sea }
 import ./stranger { Stranger }
 import ./toy { Toy }
@@ -22,7 +21,7 @@ pub fn World.tick(edit self, pushes: Pushes, pointer: Point?, is_calm: Bool) -> 
   // The squid moves on by just one tick, with these pushes, and each change is passed on once.
   claim @squid.ticks == old @squid.ticks + 1
   claim @squid.cloak.rubber == old @squid.cloak.rubber
-  claim follows_rules(@squid.cloak.rubber, old @squid.cloak.arms, pushes, @squid.cloak.arms)
+  claim toy.moves_arms(old @squid, pushes, @squid.cloak.arms)
   claim every i in 0..cloak.arm_count {
     result.count(flash => flash.arm == i)
       == if cloak.has_changed(old @squid.cloak, @squid.cloak, i) { 1 } else { 0 }
