@@ -25,10 +25,12 @@ These are proved in each rubber, for any pushes in any order. The rubbers' numbe
 - **An arm flips only when the push on it and its neighbors' pull overcome its resistance.** That goes for coming home too, when the resistance is the rubber's fading memory. An arm that's overcome always changes, unless it's inside out and the cloak is held. A plain press is enough for any arm. An arm that isn't pushed never turns out for just one neighbor, unless that one is tugged harder than a plain press.
 - **A snap never releases more energy than its arm had stored.** It releases nine tenths, rounded down. All the work that was ever put in is still stored, was released or was lost as heat. The squid's glide gains just what its snaps release, and the water only takes energy away.
 - **The pop figure's energies are those of every snap since the squid last set off from rest,** and no other snap has a share in the glide that it measures. Its distance and its count of pops are only tested.
-- **The rubber remembers.** An arm turns out with the most memory that any arm had as that tick began, or with its rubber's first memory if that's more. Energy isn't shared, so it always starts with the rubber's first. Each tick that the cloak is held adds one to both in every flipped arm, up to the rubber's most, and nothing else counts as work. Once it's let go, the energy stays and the memory fades by one a tick.
-- **A longer hold never makes the first snap come sooner, or any snap smaller,** so long as no arm changes during the extra time.
+- **The rubber remembers.** An arm turns out with the most memory that any arm had as that tick began, or with its rubber's first memory if that's more. Energy isn't shared, so it always starts with the rubber's first. Each tick that the cloak is held adds one to both in every flipped arm, up to the rubber's most, and nothing else counts as work. Once it's let go, the energy stays and the memory fades by one a tick. "Pop now" runs the ticks up to the next snap at once.
+- **A longer hold never makes the first snap come sooner, or any snap smaller,** so long as no arm changes during the extra time. This rule and the next are about pops that aren't hurried.
 - **A late flip brings the first snap at most 0.2 s sooner.** It can do that much because an arm is pulled home harder by normal neighbors. This leaves out the 50 ms after a snap, when a neighbor's recoil can set the new arm off at once.
 - **There's no perpetual motion.** With no push, no work is put in, no arm turns out, and every arm is home within five seconds, or seven in Tough. While the cloak is held, nothing is released, and a hold makes at most eight flashes.
+- **A hurried pop is the one that you'd have waited for.** Skipping the wait changes no energy, and leaves the arms just as a wait would have at its first snap. Left alone from there, they match tick for tick. That the turn and the distance match too is only tested.
+- **A press of "Pop now" makes a snap** in the first tick when nothing is pushed, no arm has changed for 0.12 s and none has snapped for 0.3 s, unless one comes sooner by itself. That snap uses the press up, and a press with every arm normal isn't kept. Without a press, no wait is skipped.
 - **A pop is made in one rubber.** Asking for another changes it just when nothing was pushed in the last tick, every arm is normal and the squid has stopped. That flips no arm, makes no flash and changes no energy. A glide is put down to the rubber that made it.
 - **A logbook only grows.** A glide becomes the best just when it's longer than the last, and only in the rubber that it's entered under. Nothing lowers a best or forgets an animal. Tough comes after Quick just when all five are met, and only the meeting that completes the five earns it.
 
@@ -47,7 +49,8 @@ These are only tested too:
 
 - how far a rush spreads, and just how long a pop waits
 - the glide's speed and distance, steering and finding the animals
-- the camera, the arrow and the specks, including big pops at many headings and in nine shapes of window
+- the camera, the arrow and the specks, including big pops and hurried ones at many headings and in nine shapes of window
+- that P and the button press "Pop now", and nothing else does, and that a hurried rush is all home within 0.2 s
 - that the page makes a waiting change of rubber, and announces Tough
 - that ten minutes of fiddling in Classic go just as they did before there were other rubbers
 - the words, the figures and the layout, each rubber's pitch, and a few pixels of each skin, the spines and the arrow
@@ -85,7 +88,8 @@ The ticket left these open:
 - The button or P sets off the next snap within 0.2 s. Once the arms have swung out, which takes 0.12 s, the rubber creeps through the rest of its wait at once. So the pop has the same energies, the same turn and, from rest, the same distance. It sounds, and counts in the figures and for a best, like any other.
 - With every arm normal it does nothing, and the press isn't kept.
 - P goes by its letter, as R does. Holding it counts as one press, and it does nothing while the help or the logbook is open.
-- The button never moves, and it's lit while there's a pop to hurry.
+- The button stays above the dial. It's lit while an arm is inside out, and goes dark once it has been pressed. It comes last in the Tab order, and holding Enter on it counts as one press too.
+- A pop that's hurried during a glide is added to that glide, like any other that begins there.
 
 In three cases, an arm can't come home within 0.2 s without breaking another rule, and that rule wins:
 
@@ -128,4 +132,4 @@ It's all in site/src.
 | `play`, `sound`, `speaker` | The page's state, input and noises |
 | `app`, `stage`, `panels`, `help`, `logbook_dialog`, `readings` | The views, and their words |
 
-The page uses Stet's look, icons, dialog, tooltips and toasts. Only R goes through widgets/shortcuts, which doesn't report a key's release, and holding a key is the point of the others. An animal's name isn't a toast, because it belongs in the hint line for as long as the animal stays. The logbook leaves out extra/data_table, since its three bests are a list of names and values, with nothing to sort or filter.
+The page uses Stet's look, icons, dialog, tooltips and toasts. Only R and P go through widgets/shortcuts, which doesn't report a key's release, and holding a key is the point of the others. An animal's name isn't a toast, because it belongs in the hint line for as long as the animal stays. The logbook leaves out extra/data_table, since its three bests are a list of names and values, with nothing to sort or filter.
