@@ -30,7 +30,7 @@ These are proved in each rubber, for any pushes in any order. The rubbers' numbe
 - **A late flip brings the first snap at most 0.2 s sooner.** It can do that much because an arm is pulled home harder by normal neighbors. This leaves out the 50 ms after a snap, when a neighbor's recoil can set the new arm off at once.
 - **There's no perpetual motion.** With no push, no work is put in, no arm turns out, and every arm is home within five seconds, or seven in Tough. While the cloak is held, nothing is released, and a hold makes at most eight flashes.
 - **A hurried pop is the one that you'd have waited for.** Skipping the wait changes no energy, and leaves the arms just as a wait would have at its first snap. Left alone from there, they match tick for tick. That the turn and the distance match too is only tested.
-- **A press of "Pop now" makes a snap** in the first tick when nothing is pushed, no arm has changed for 0.12 s and none has snapped for 0.3 s, unless one comes sooner by itself. That snap uses the press up, and a press with every arm normal isn't kept. Without a press, no wait is skipped.
+- **A press of "Pop now" makes a snap** in the first tick when nothing is pushed, no arm has changed for 0.12 s and none has snapped for 0.3 s, unless one comes sooner by itself. That snap uses the press up, and a press with every arm normal isn't kept. Without a press, no wait is skipped. That the 0.3 s are counted from the latest snap is only tested.
 - **A pop is made in one rubber.** Asking for another changes it just when nothing was pushed in the last tick, every arm is normal and the squid has stopped. That flips no arm, makes no flash and changes no energy. A glide is put down to the rubber that made it.
 - **A logbook only grows.** A glide becomes the best just when it's longer than the last, and only in the rubber that it's entered under. Nothing lowers a best or forgets an animal. Tough comes after Quick just when all five are met, and only the meeting that completes the five earns it.
 
