@@ -18,21 +18,20 @@ It's written in Stet, whose pages are experimental, and it has been tried only i
 
 ## The rules
 
-These are proved in each rubber, for any pushes in any order. The rubbers' numbers, and the sizes of pushes and pulls, are in the next two sections.
+These are proved in each rubber, for any pushes in any order. Time moves in *ticks* of 10 ms. An arm *turns out* when it flips, and *snaps* when it comes home. Its *memory* is how hard it resists coming home, and the cloak is *held* while any arm is pushed. The numbers are under "Rubbers, bests and the logbook" and "What the brief left open".
 
 - **Each arm is either normal or flipped.** Its type has no third case.
 - **Each change makes exactly one flash,** and nothing else makes one. It's counted once, and it's in the list of flashes to paint, once, for half a second.
-- **An arm flips only when the push on it and its neighbors' pull overcome its resistance.** That goes for coming home too, when the resistance is the rubber's fading memory. An arm that's overcome always changes, unless it's inside out and the cloak is held. A plain press is enough for any arm. An arm that isn't pushed never turns out for just one neighbor, unless that one is tugged harder than a plain press.
+- **An arm flips only when the push on it and its neighbors' pull overcome its resistance.** That goes for coming home too. An arm that's overcome always changes, unless it's inside out and the cloak is held. A plain press, with no drag, is enough for any arm. One neighbor can't turn an arm out by itself, unless it's being tugged harder than that.
 - **A snap never releases more energy than its arm had stored.** It releases nine tenths, rounded down. All the work that was ever put in is still stored, was released or was lost as heat. The squid's glide gains just what its snaps release, and the water only takes energy away.
 - **The pop figure's energies are those of every snap since the squid last set off from rest,** and no other snap has a share in the glide that it measures. Its distance and its count of pops are only tested.
-- **The rubber remembers.** An arm turns out with the most memory that any arm had as that tick began, or with its rubber's first memory if that's more. Energy isn't shared, so it always starts with the rubber's first. Each tick that the cloak is held adds one to both in every flipped arm, up to the rubber's most, and nothing else counts as work. Once it's let go, the energy stays and the memory fades by one a tick. "Pop now" runs the ticks up to the next snap at once.
-- **A longer hold never makes the first snap come sooner, or any snap smaller,** so long as no arm changes during the extra time. This rule and the next are about pops that aren't hurried.
-- **A late flip brings the first snap at most 0.2 s sooner.** It can do that much because an arm is pulled home harder by normal neighbors. This leaves out the 50 ms after a snap, when a neighbor's recoil can set the new arm off at once.
+- **The rubber remembers.** An arm turns out with its rubber's starting energy and memory, or with another arm's memory if that's more. Each tick of a hold adds one to both in every flipped arm, up to the rubber's limit, and no energy comes in any other way. Once you let go, the energy stays and the memory fades by one a tick, unless "Pop now" skips the wait.
+- **A longer hold never makes the wait for the first snap shorter, or any snap smaller,** so long as no arm turns out in the extra time. If some do, the wait is at most 0.2 s shorter. That limit leaves out the 50 ms after a snap, when the recoil can set a new arm off at once. All of this is about pops that aren't hurried.
 - **There's no perpetual motion.** With no push, no work is put in, no arm turns out, and every arm is home within five seconds, or seven in Tough. While the cloak is held, nothing is released, and a hold makes at most eight flashes.
-- **A hurried pop is the one that you'd have waited for.** Skipping the wait changes no energy, and leaves the arms just as a wait would have at its first snap. Left alone from there, they match tick for tick. That the turn and the distance match too is only tested.
-- **A press of "Pop now" makes a snap** in the first tick when nothing is pushed, no arm has changed for 0.12 s and none has snapped for 0.3 s, unless one comes sooner by itself. That snap uses the press up, and a press with every arm normal isn't kept. Without a press, no wait is skipped. That the 0.3 s are counted from the latest snap is only tested.
-- **A pop is made in one rubber.** Asking for another changes it just when nothing was pushed in the last tick, every arm is normal and the squid has stopped. That flips no arm, makes no flash and changes no energy. A glide is put down to the rubber that made it.
-- **A logbook only grows.** A glide becomes the best just when it's longer than the last, and only in the rubber that it's entered under. Nothing lowers a best or forgets an animal. Tough comes after Quick just when all five are met, and only the meeting that completes the five earns it.
+- **A hurried pop has the same snaps as the one that you'd have waited for.** Skipping the wait changes no energy. From the first snap on, arms that are left alone do just what they would have done. That the squid turns and goes as far is only tested, for one press from rest. Hurrying a pop during a glide, as a second press can, may change the distance and so a best.
+- **"Pop now" brings on the next snap,** as soon as the cloak isn't held, no arm has changed for 0.12 s and none has snapped for 0.3 s. Other arms may still snap later. Any snap uses the press up, and a press with every arm normal isn't kept. No wait is skipped without one. That the 0.3 s are counted from the latest snap is only tested.
+- **A pop is made in one rubber,** and its glide is put down to that one. Asking for another works just when the cloak isn't held, every arm is normal and the squid has stopped. The change flips no arm, makes no flash and changes no energy.
+- **A logbook only grows.** A glide that's entered becomes its rubber's best just when it's longer than the best so far. No entry lowers a best or forgets an animal, but a saved logbook that can't be read is lost at the next save. Tough comes after Quick just when all five animals are met, and only the meeting that completes the five earns it.
 
 Around those rules, each proof stops short of the browser. The first row and the last two rely on Stet's experimental model of a page.
 
@@ -42,7 +41,7 @@ Around those rules, each proof stops short of the browser. The first row and the
 | Frames of up to a quarter of a second add up to one tick for each 10 ms. A longer one counts as a quarter, so no flash can come and go between two frames. | That the page runs those ticks, at 1, 5, 10 and 120 frames a second, and none for the time that it was hidden. |
 | An arm is pushed just when the hand has a grip on it or on the head. With Shift, a key that's down gives the hardest push. Without a drag, no other push is harder than a plain press. | That a grip builds up to a plain press, which arm a finger is on, and that the page notices Shift. How fingers and keys make and end grips, including several at once, a touch that's interrupted, and a flick's follow-through. |
 | A tick that's told to reduce motion leaves the camera at one fixed zoom. | That the page notices what the device asks for, from its first frame. |
-| A save has every best and animal that this tab had seen, and all those in the saved logbook, if that could be read. | That each glide is entered as it ends, with the pop figure's distance, and each animal as it's met. Reloads, a logbook that can't be read, a browser that won't save, and putting back what's lost when two tabs save at once. |
+| A save has every best and animal that this tab had seen, and all those in the saved logbook, if that could be read. | That each glide is entered as it ends, under its own rubber and with the pop figure's distance, and each animal as it's met. Reloads, a logbook that can't be read, a browser that won't save, and putting back what's lost when two tabs save at once. |
 | While the sound is off, no tone goes to the speaker. | That the button turns it off, that a sounding tone is told to stop, that any press wakes the speaker, and that flashes and meetings make tones. |
 
 These are only tested too:
