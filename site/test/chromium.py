@@ -1,0 +1,103 @@
+"""Drives the built page in a real Chromium, over its DevTools pipe. The scripts here share it."""
+import contextlib
+import functools
+import http.server
+import json
+import os
+import shutil
+import signal
+import subprocess
+import tempfile
+import threading
+import time
+
+FLASHES = "document.querySelector('.flashes dd')?.textContent"
+
+
+class QuietHandler(http.server.SimpleHTTPRequestHandler):
+    def log_message(self, *_):
+        pass
+
+
+class Browser:
+    def __init__(self, process, address):
+        self.process, self.address, self.last_id = process, address, 0
+
+    def call(self, method, session={}, **params):
+        self.last_id += 1
+        request = {"id": self.last_id, "method": method, "params": params, **session}
+        self.process.stdin.write(json.dumps(request).encode() + b"\0")
+        self.process.stdin.flush()
+        while True:
+            reply = json.loads(b"".join(iter(self.read_byte, b"\0")))
+            if reply.get("id") == self.last_id:
+                assert "error" not in reply, reply
+                return reply["result"]
+
+    def read_byte(self):
+        byte = self.process.stdout.read(1)
+        assert byte, "Chromium has ended"
+        return byte
+
+
+class Tab:
+    def __init__(self, browser, script):
+        """The script runs at the start of each page."""
+        self.browser = browser
+        target = browser.call("Target.createTarget", url="about:blank")
+        self.session = browser.call("Target.attachToTarget", flatten=True, **target)
+        self.call("Page.enable")
+        self.call("Page.addScriptToEvaluateOnNewDocument", source=script)
+
+    def call(self, method, **params):
+        return self.browser.call(method, self.session, **params)
+
+    def value(self, expression):
+        return self.call("Runtime.evaluate", expression=expression)["result"].get("value")
+
+    def wait_until(self, condition):
+        deadline = time.monotonic() + 60
+        while not self.value(condition):
+            assert time.monotonic() < deadline, f"this never came true: {condition}"
+            time.sleep(0.05)
+
+    def open(self):
+        self.call("Page.navigate", url=self.browser.address)
+        self.wait_until(f"{FLASHES} == '0'")
+
+    def space(self, event):
+        self.call("Input.dispatchKeyEvent", type=event, key=" ", code="Space", windowsVirtualKeyCode=32)
+
+
+def start_chromium(profile):
+    program = os.environ.get("CHROME_PATH") or shutil.which("chromium")
+    assert program, "this needs Chromium, on PATH or at CHROME_PATH"
+    flags = [
+        "--headless",
+        "--remote-debugging-pipe",
+        "--disable-background-networking",
+        "--window-size=400,400",
+        f"--user-data-dir={profile}",
+    ]
+    if os.geteuid() == 0:
+        flags.append("--no-sandbox")  # Chromium won't start as root without this.
+
+    # It reads commands from descriptor 3, and answers on 4.
+    command = ["sh", "-c", 'exec "$@" 3<&0 4>&1 >/dev/null 2>&1', "sh", program, *flags]
+    return subprocess.Popen(command, stdin=subprocess.PIPE, stdout=subprocess.PIPE)
+
+
+@contextlib.contextmanager
+def open_browser():
+    """Serves the site, and gives a browser with nothing saved."""
+    # If this is ended, the pipe closes and Chromium ends too.
+    signal.alarm(300)
+    handler = functools.partial(QuietHandler, directory=os.environ["SITE"])
+    server = http.server.ThreadingHTTPServer(("127.0.0.1", 0), handler)
+    threading.Thread(target=server.serve_forever, daemon=True).start()
+    with tempfile.TemporaryDirectory(ignore_cleanup_errors=True) as profile:
+        with start_chromium(profile) as process:
+            try:
+                yield Browser(process, f"http://127.0.0.1:{server.server_port}/")
+            finally:
+                process.terminate()
