@@ -13,6 +13,27 @@ import time
 
 FLASHES = "document.querySelector('.flashes dd')?.textContent"
 
+# The page gets a frame only when a test lets time pass, so a busy machine changes no figure.
+CLOCK = """{
+  let now = 0
+  const waiting = []
+  const realFrame = requestAnimationFrame.bind(window)
+  window.requestAnimationFrame = callback => waiting.push(callback)
+  window.pass = async milliseconds => {
+    const end = now + milliseconds
+    do {
+      now = Math.min(now + 200, end)
+      for (const callback of waiting.splice(0)) callback(now)
+      await new Promise(done => setTimeout(done))
+    } while (now < end)
+    for (const _ of [1, 2]) await new Promise(realFrame)
+  }
+}"""
+
+
+def expect(found, wanted, what):
+    assert found == wanted, f"{what}: expected {wanted!r}, but found {found!r}"
+
 
 class QuietHandler(http.server.SimpleHTTPRequestHandler):
     def log_message(self, *_):
@@ -41,7 +62,7 @@ class Browser:
 
 
 class Tab:
-    def __init__(self, browser, script):
+    def __init__(self, browser, script=CLOCK):
         """The script runs at the start of each page."""
         self.browser = browser
         target = browser.call("Target.createTarget", url="about:blank")
@@ -53,7 +74,9 @@ class Tab:
         return self.browser.call(method, self.session, **params)
 
     def value(self, expression):
-        return self.call("Runtime.evaluate", expression=expression)["result"].get("value")
+        reply = self.call("Runtime.evaluate", expression=expression, awaitPromise=True, returnByValue=True)
+        assert "exceptionDetails" not in reply, reply
+        return reply["result"].get("value")
 
     def wait_until(self, condition):
         deadline = time.monotonic() + 60
@@ -67,6 +90,30 @@ class Tab:
 
     def space(self, event):
         self.call("Input.dispatchKeyEvent", type=event, key=" ", code="Space", windowsVirtualKeyCode=32)
+
+    def wait(self, seconds):
+        """Lets time pass on CLOCK, and waits until the screen shows the result."""
+        self.value(f"pass({round(seconds * 1000)})")
+
+    def texts(self, selector):
+        return self.value(f"[...document.querySelectorAll({selector!r})].map(it => it.textContent)")
+
+    def use_phone(self, width, height):
+        self.call("Emulation.setDeviceMetricsOverride", width=width, height=height, deviceScaleFactor=1, mobile=True)
+        self.call("Emulation.setTouchEmulationEnabled", enabled=True, maxTouchPoints=5)
+
+    def place(self, selector, across=0.5, down=0.5):
+        """Where a point of an element is on the screen."""
+        box = self.value(f"document.querySelector({selector!r}).getBoundingClientRect().toJSON()")
+        left, top, scale = self.value("(it => [it.offsetLeft, it.offsetTop, it.scale])(visualViewport)")
+        return (box["x"] + across * box["width"] - left) * scale, (box["y"] + down * box["height"] - top) * scale
+
+    def touch(self, event, *places):
+        """The places are on the screen, and DevTools wants them in the zoomed page's pixels."""
+        scale = self.value("visualViewport.scale")
+        points = [{"x": x / scale, "y": y / scale, "id": index} for index, (x, y) in enumerate(places)]
+        self.call("Input.dispatchTouchEvent", type=event, touchPoints=points)
+        self.wait(0)
 
 
 def start_chromium(profile):
