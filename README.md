@@ -9,7 +9,7 @@ A vampire squid that works like a rubber popping toy, drawn on a 2D canvas. Push
 - The dial shows all eight arms, and its buttons push them. So do the keys 1 to 8, and Space pushes the head, or holds a dial button that has the focus. **Shift** is the keyboard's drag.
 - **Choose a rubber** with its button or R, and beat your best glide in each. The logbook keeps your bests and the animals that you've met, and meeting all five earns Tough.
 
-It's written in Stet, whose pages are experimental, and it has been tried only in Chromium. Running it needs Node 22.15 or later, its page tests need Chromium, and the test of its real sound needs Python 3.10 too.
+It's written in Stet, whose pages are experimental, and it has been tried only in Chromium. Running it needs Node 22.15 or later, its page tests need Chromium, and the scripts in site/test need Python 3.10 too.
 
     stet run --watch       # serves the page
     stet test --scripts    # runs the tests
@@ -96,6 +96,10 @@ In three cases, an arm can't come home within 0.2 s without breaking another rul
 - **Arms that would have snapped at different times still do,** as far apart as ever, since bringing them together would change the distance. A press skips only the wait for the first, and another press hurries the next pop.
 - **For 0.3 s after a snap,** a pop is still under way, and hurrying more arms into it would change it. A press waits for that time to end, and any snap that comes first uses it up.
 
+## In the browser
+
+- **However you zoom, you can get the whole page back.** Two fingers zoom the help and the logbook, and on a phone, closing either undoes that. While the page is zoomed in, for any reason, a pinch zooms it wherever it starts, and one finger still pushes. At the usual size, fingers on the sea, the squid or the dial never zoom.
+
 ## What the brief left open
 
 - A tick is 10 ms. The hardest push is 1000, and a plain press is 480.
@@ -129,6 +133,7 @@ It's all in site/src.
 | `sea`, `stranger`, `camera`, `arrow`, `world` | Everything around the squid |
 | `paint/` | The canvas drawing |
 | `play`, `sound`, `speaker` | The page's state, input and noises |
+| `zoom` | Getting back from the browser's own zoom |
 | `app`, `stage`, `panels`, `help`, `logbook_dialog`, `readings` | The views, and their words |
 
 The page uses Stet's look, icons, dialog, tooltips and toasts. Only R and P go through widgets/shortcuts, which doesn't report a key's release, and holding a key is the point of the others. An animal's name isn't a toast, because it belongs in the hint line for as long as the animal stays. The logbook leaves out extra/data_table, since its three bests are a list of names and values, with nothing to sort or filter.

@@ -29,8 +29,11 @@ canvas {
   inset: 0;
   width: 100%;
   height: 100%;
-  touch-action: none;
 }
+
+/* Fingers here push the squid. Once the page is zoomed in, though, a pinch has to bring it back. */
+canvas, .dial, .rubber button, .pop-now { touch-action: none }
+.zoomed-in :is(canvas, .dial, .rubber button, .pop-now) { touch-action: pinch-zoom }
 
 canvas.over-squid { cursor: grab }
 canvas.over-squid:active { cursor: grabbing }
@@ -95,7 +98,6 @@ hgroup p { margin: 0; font: italic 1rem var(--serif); color: var(--quiet) }
   color: inherit;
   font-size: 0.8125rem;
   cursor: pointer;
-  touch-action: none;
 }
 
 .seat button:hover { border-color: #9fe2ff }
@@ -120,7 +122,6 @@ hgroup p { margin: 0; font: italic 1rem var(--serif); color: var(--quiet) }
   font-size: 0.8125rem;
   line-height: 1.1;
   white-space: normal;
-  touch-action: none;
 }
 
 .rubber button:hover { border-color: #9fe2ff }
@@ -146,7 +147,6 @@ hgroup p { margin: 0; font: italic 1rem var(--serif); color: var(--quiet) }
   text-align: center;
   white-space: normal;
   cursor: pointer;
-  touch-action: none;
 }
 
 .pop-now[aria-disabled="true"] {

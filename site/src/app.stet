@@ -1,4 +1,5 @@
 // A vampire squid that works like a rubber popping toy.
+import browser
 import icons { Icon }
 import widgets/toasts
 import widgets/tooltips
@@ -11,6 +12,7 @@ import ./saving
 import ./sound
 import ./speaker { BrowserSpeaker, Speaker }
 import ./stage { Stage }
+import ./zoom
 
 with Speaker = BrowserSpeaker {}
 
@@ -29,6 +31,8 @@ fn open(sheet: Sheet) {
 view Page() {
   <main
     class="dark"
+    class.zoomed-in={zoom.is_zoomed_in}
+    on.mount={zoom.watch(element)}
     on.keydown={
       Speaker.wake()
       play.key_down(event)
@@ -37,6 +41,7 @@ view Page() {
     on.pointerdown={Speaker.wake()}
     on.pointerup={Speaker.wake()}
   >
+    <zoom.Viewport has_sheet={@open_sheet is not none}/>
     <Stage/>
     <hgroup>
       <h1>"The Inside-Out Squid"</h1>
