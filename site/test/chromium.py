@@ -98,6 +98,9 @@ class Tab:
     def texts(self, selector):
         return self.value(f"[...document.querySelectorAll({selector!r})].map(it => it.textContent)")
 
+    def figure(self, name):
+        return self.texts(f".{name} dd")
+
     def use_phone(self, width, height):
         self.call("Emulation.setDeviceMetricsOverride", width=width, height=height, deviceScaleFactor=1, mobile=True)
         self.call("Emulation.setTouchEmulationEnabled", enabled=True, maxTouchPoints=5)

@@ -58,7 +58,7 @@ def read_a_sheet_and_play_on(tab, sheet):
     tab.wait(3.3)
     tab.touch("touchEnd")
     tab.wait(7.4)
-    expect(tab.texts(".pop dd"), ["4.0 m", "3.60 J of 4.00 J released"], f"a full pop after {sheet}")
+    expect(tab.figure("pop"), ["4.0 m", "3.60 J of 4.00 J released"], f"a full pop after {sheet}")
 
 
 def one_pinch_undoes_the_most_zoom(tab, sheet, way_out):
