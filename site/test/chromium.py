@@ -88,8 +88,11 @@ class Tab:
         self.call("Page.navigate", url=self.browser.address)
         self.wait_until(f"{FLASHES} == '0'")
 
+    def key(self, event, key, code, number):
+        self.call("Input.dispatchKeyEvent", type=event, key=key, code=code, windowsVirtualKeyCode=number)
+
     def space(self, event):
-        self.call("Input.dispatchKeyEvent", type=event, key=" ", code="Space", windowsVirtualKeyCode=32)
+        self.key(event, " ", "Space", 32)
 
     def wait(self, seconds):
         """Lets time pass on CLOCK, and waits until the screen shows the result."""

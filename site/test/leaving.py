@@ -1,11 +1,27 @@
 #!/usr/bin/env python3
 """Leaves the built page in the middle of a hold. A page test's Back doesn't keep the page."""
-from chromium import FLASHES, Tab, expect, open_browser
+import itertools
+
+from chromium import CLOCK, FLASHES, Tab, expect, open_browser
+
+HEAD = (187, 190)
+ALL = "[aria-label='All arms']"
+
+# Browsers differ in what they tell a page that's being left. This keeps one event from it.
+MUFFLER = """
+for (const name of ["blur", "visibilitychange"]) {
+  addEventListener(name, event => name == window.muffled && event.stopImmediatePropagation(), true)
+}
+"""
+
+
+def open_another_page(tab):
+    tab.call("Page.navigate", url=tab.browser.address + "icon.svg")
+    tab.wait_until("document.documentElement?.tagName == 'svg'")
 
 
 def open_from_another_page(tab):
-    tab.call("Page.navigate", url=tab.browser.address + "icon.svg")
-    tab.wait_until("document.documentElement?.tagName == 'svg'")
+    open_another_page(tab)
     tab.open()
     tab.value("window.is_kept = true")
     tab.wait(0.2)
@@ -44,7 +60,78 @@ def go_back_in_a_hold_of_space(tab):
     expect(tab.figure("pop"), ["4.0 m", "3.60 J of 4.00 J released"], "the full pop")
 
 
+def back_and_forward(tab):
+    go(tab, -1)
+    go(tab, 1)
+
+
+def onward_and_back(tab):
+    open_another_page(tab)
+    go(tab, -1)
+
+
+def to_another_tab(tab):
+    other = tab.browser.call("Target.createTarget", url="about:blank")
+    tab.wait_until("document.hidden")
+    tab.browser.call("Target.closeTarget", **other)
+    tab.call("Page.bringToFront")
+    tab.wait_until("!document.hidden")
+
+
+# Each is a way out and back, and the event that isn't sent.
+TRIPS = {
+    "Back": (back_and_forward, ""),
+    "a new address": (onward_and_back, "visibilitychange"),
+    "a locked phone": (to_another_tab, "blur"),
+    "another window": (to_another_tab, "visibilitychange"),
+}
+
+
+def by_key(tab, is_down, *key):
+    tab.key("keyDown" if is_down else "keyUp", *key)
+
+
+def by_mouse(tab, is_down, place):
+    event = "mousePressed" if is_down else "mouseReleased"
+    tab.call("Input.dispatchMouseEvent", type=event, x=place[0], y=place[1], button="left", clickCount=1)
+
+
+def by_finger(tab, is_down, place):
+    tab.touch("touchStart", place) if is_down else tab.touch("touchEnd")
+
+
+HOLDS = {
+    "Space": lambda tab, is_down: by_key(tab, is_down, " ", "Space", 32),
+    "a digit": lambda tab, is_down: by_key(tab, is_down, "3", "Digit3", 51),
+    "the mouse on the head": lambda tab, is_down: by_mouse(tab, is_down, HEAD),
+    "the mouse on the dial": lambda tab, is_down: by_mouse(tab, is_down, tab.place(ALL)),
+    "a finger on the head": lambda tab, is_down: by_finger(tab, is_down, HEAD),
+    "a finger on the dial": lambda tab, is_down: by_finger(tab, is_down, tab.place(ALL)),
+}
+
+
+def leaving_lets_go(tab, hold, trip):
+    what = f"after {trip} in a hold by {hold}"
+    open_from_another_page(tab)
+    HOLDS[hold](tab, True)
+    tab.wait(0.6)
+    [stored], arms = tab.figure("stored"), int(tab.value(FLASHES))
+    assert arms > 0, f"{hold} flipped nothing"
+    leave_and_return, muffled = TRIPS[trip]
+    tab.value(f"window.muffled = {muffled!r}")
+    leave_and_return(tab)
+    assert tab.value("window.is_kept"), "the browser didn't keep the page"
+
+    # The page never hears of a release that's made while it's away, so this one comes last.
+    tab.wait(3)
+    expect(int(tab.value(FLASHES)), 2 * arms, f"the flashes {what}")
+    expect(tab.figure("pop")[1].split(" of ")[1], f"{stored} released", f"the pop {what}")
+    HOLDS[hold](tab, False)
+
+
 with open_browser() as browser:
-    tab = Tab(browser)
+    tab = Tab(browser, CLOCK + MUFFLER)
     tab.use_phone(375, 667)
     go_back_in_a_hold_of_space(tab)
+    for hold, trip in itertools.product(HOLDS, TRIPS):
+        leaving_lets_go(tab, hold, trip)

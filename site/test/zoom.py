@@ -70,7 +70,7 @@ def one_pinch_undoes_the_most_zoom(tab, sheet, way_out):
     if way_out == "button":
         tap(tab, "dialog .primary")
     else:
-        tab.call("Input.dispatchKeyEvent", type="keyDown", key="Escape", code="Escape", windowsVirtualKeyCode=27)
+        tab.key("keyDown", "Escape", "Escape", 27)
     tab.wait_until("!document.querySelector('dialog')")
     tab.wait(0)
     pinch(tab, 300, 60)
