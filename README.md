@@ -99,6 +99,7 @@ In three cases, an arm can't come home within 0.2 s without breaking another rul
 ## In the browser
 
 - **However you zoom, you can get the whole page back.** Two fingers zoom the help and the logbook, and on a phone, closing either undoes that. While the page is zoomed in, for any reason, a pinch zooms it wherever it starts, and one finger still pushes. At the usual size, fingers on the sea, the squid or the dial never zoom.
+- **Nothing that you let go of while you're away goes on pushing.** Leaving the page in any way, including Back and Forward, lets go of the squid. When you return, it creeps home and pops with what it had.
 
 ## What the brief left open
 
@@ -112,7 +113,7 @@ In three cases, an arm can't come home within 0.2 s without breaking another rul
 - Space keeps the grip that it began with until it's let go, wherever the focus goes. Enter only taps.
 - A quick poke at the squid only dents it. A tapped key or dial button always finishes its press.
 - A pop that begins during a glide is added to the figure, as in "Last 2 pops". Snaps within 0.3 s of each other are one pop.
-- Time stops while the tab is hidden. Leaving the window, or opening the help or the logbook, lets go of the squid, and cuts a tap short. Command lets go of the keys, since a Mac wouldn't report their release.
+- Time stops while the tab is hidden. Leaving the page or the window, or opening the help or the logbook, lets go of the squid, and cuts a tap short. Command lets go of the keys, since a Mac wouldn't report their release.
 - The whole squid stays in view through a pop of all eight arms. At other times the camera is closer, and an outstretched arm can cross the side of an upright window. The arrow stands clear of the squid, and goes round it if the window leaves no room on the animal's side.
 - Specks fill a window of any shape. Those far out in a very wide or tall one are copies, which nothing lights.
 - If the device asks for reduced motion, the camera doesn't zoom. The squid still swims.

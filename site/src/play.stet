@@ -176,10 +176,11 @@ pub fn let_go() {
   @press_places = Map()
 }
 
-// A key that's let go in another window is never reported.
-task let_go_on_blur {
+// A release that's made away from the page is never reported. Back and Forward keep the page as it
+// was, and like a phone that's locked, they may leave it with no blur.
+task let_go_on_leaving {
   loop {
-    await Window.wait_for(["blur"])
+    await Window.wait_for(["blur", "pagehide", "visibilitychange"])
     let_go()
   }
 }
