@@ -1,0 +1,32 @@
+// Tooltips lie over the controls, and mustn't get in their way.
+import test_tabs { BrowserTab, css, open_tab, role, wait }
+import ./helpers { figure }
+
+with test_tabs
+
+const tooltip = role(:tooltip)
+
+// It has no touch screen, since a pointer shows no tooltip on one.
+fn open_window(width: Int, height: Int) -> BrowserTab {
+  tab = open_tab("/")
+  tab.set_frame_rate(5)
+  tab.resize(width, height)
+  wait(200ms)
+  tab
+}
+
+test "the dial's 8 and 1 flip at the first press, though the tooltip of Pop now was showing" {
+  set_time_limit(240s)
+  (width, height) = each((700, 600), (320, 568), (1280, 720))
+  tab = open_window(width, height)
+  number = each("8", "1")
+  arm = "Arm {number}, normal"
+  box = tab.bounding_box(arm)
+  tab.hover(css(".pop-now"))
+  wait(400ms)
+  expect tab.has_text(tooltip, "Skip the wait")
+  tab.point_at(arm, box.width / 2, each(box.height / 2, 2.0))
+  tab.pointer_down()
+  wait(1s)
+  expect tab.texts(css(".seat.flipped")) == [number] and figure(tab, "flashes") == ["1"]
+}
