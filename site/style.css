@@ -159,6 +159,9 @@ hgroup p { margin: 0; font: italic 1rem var(--serif); color: var(--quiet) }
   cursor: default;
 }
 
+/* A tooltip may lie over a control, and lets a press through to it. */
+.tip { pointer-events: none }
+
 .toasts { --toasts-inset: calc(var(--edge) + 3.25rem) var(--edge) auto auto }
 .toast { border: 1px solid #6fc8f555; background: #08172e; color: var(--gold) }
 

@@ -74,7 +74,7 @@ view Page() {
         on.close={@open_sheet = none}
       />
     }
-    <tooltips.Tooltips/>
+    <tooltips.Tooltips popup_class="tip"/>
   </main>
 }
 
