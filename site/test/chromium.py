@@ -122,7 +122,7 @@ class Tab:
         self.wait(0)
 
 
-def start_chromium(profile):
+def start_chromium(profile, more_flags):
     program = os.environ.get("CHROME_PATH") or shutil.which("chromium")
     assert program, "this needs Chromium, on PATH or at CHROME_PATH"
     flags = [
@@ -131,6 +131,7 @@ def start_chromium(profile):
         "--disable-background-networking",
         "--window-size=400,400",
         f"--user-data-dir={profile}",
+        *more_flags,
     ]
     if os.geteuid() == 0:
         flags.append("--no-sandbox")  # Chromium won't start as root without this.
@@ -141,7 +142,7 @@ def start_chromium(profile):
 
 
 @contextlib.contextmanager
-def open_browser():
+def open_browser(*flags):
     """Serves the site, and gives a browser with nothing saved."""
     # If this is ended, the pipe closes and Chromium ends too.
     signal.alarm(300)
@@ -149,7 +150,7 @@ def open_browser():
     server = http.server.ThreadingHTTPServer(("127.0.0.1", 0), handler)
     threading.Thread(target=server.serve_forever, daemon=True).start()
     with tempfile.TemporaryDirectory(ignore_cleanup_errors=True) as profile:
-        with start_chromium(profile) as process:
+        with start_chromium(profile, flags) as process:
             try:
                 yield Browser(process, f"http://127.0.0.1:{server.server_port}/")
             finally:
