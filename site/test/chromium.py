@@ -88,6 +88,16 @@ class Tab:
         self.call("Page.navigate", url=self.browser.address)
         self.wait_until(f"{FLASHES} == '0'")
 
+    @contextlib.contextmanager
+    def hidden(self):
+        """Puts another tab in front for a while."""
+        other = self.browser.call("Target.createTarget", url="about:blank")
+        self.wait_until("document.hidden")
+        yield
+        self.browser.call("Target.closeTarget", **other)
+        self.call("Page.bringToFront")
+        self.wait_until("!document.hidden")
+
     def key(self, event, key, code, number):
         self.call("Input.dispatchKeyEvent", type=event, key=key, code=code, windowsVirtualKeyCode=number)
 

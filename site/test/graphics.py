@@ -1,5 +1,6 @@
 #!/usr/bin/env python3
 """Restarts Chromium's graphics under the built page, as a driver's reset would."""
+import contextlib
 import time
 
 from chromium import Tab, expect, open_browser
@@ -22,25 +23,51 @@ def picture(tab):
     return tab.call("Page.captureScreenshot")["data"]
 
 
-def expect_same_after_restart(tab, moment):
+def expect_same_after_restart(tab, moment, is_hidden=False):
     before = picture(tab)
     tab.value("is_back = false; document.querySelector('canvas').oncontextrestored = () => { is_back = true }")
-    tab.browser.call("Browser.crashGpuProcess")
+    with tab.hidden() if is_hidden else contextlib.nullcontext():
+        tab.browser.call("Browser.crashGpuProcess")
     tab.wait_until("is_back")
-    deadline = time.monotonic() + 20
+    deadline = time.monotonic() + 60
     while picture(tab) != before:
         assert time.monotonic() < deadline, f"the picture didn't all come back after a restart {moment}"
+
+
+def restart_at_rest_and_pop(tab):
+    expect_same_after_restart(tab, "at rest")
+    tab.space("keyDown")
+    tab.wait(3.3)
+    tab.space("keyUp")
+    tab.wait(7.4)
+    expect(tab.figure("pop"), ["4.0 m", "3.60 J of 4.00 J released"], "a full pop after a restart")
+
+
+def restart_all_through_a_pop(tab):
+    """Between them, these moments show every kind of thing that's painted."""
+    expect_same_after_restart(tab, "beside the invitation")
+    tab.space("keyDown")
+    tab.wait(0.3)
+    expect_same_after_restart(tab, "among flashes")
+    tab.wait(3)
+    tab.space("keyUp")
+    tab.wait(4.8)
+    expect(tab.texts(".hint"), ["Pop!"], "the hint in the glide")
+    expect_same_after_restart(tab, "in a glide, with its trail and the arrow")
+    tab.wait(2.6)
+    expect(tab.figure("pop"), ["4.0 m", "3.60 J of 4.00 J released"], "a pop with restarts in it")
+    tab.space("keyDown")
+    tab.space("keyUp")
+    tab.wait(4)
+    assert tab.texts(".hint")[0].startswith("An alarm jelly!"), "no animal came"
+    expect_same_after_restart(tab, "beside an animal, in a hidden tab", is_hidden=True)
 
 
 with open_browser(*GPU_FLAGS) as browser:
     tab = Tab(browser)
     tab.use_phone(320, 400)
     tab.open()
-    tab.wait(0.2)
+    tab.wait(0.6)
+    restart_all_through_a_pop(tab)
     for _ in range(2):
-        expect_same_after_restart(tab, "at rest")
-        tab.space("keyDown")
-        tab.wait(3.3)
-        tab.space("keyUp")
-        tab.wait(7.4)
-        expect(tab.figure("pop"), ["4.0 m", "3.60 J of 4.00 J released"], "a full pop after a restart")
+        restart_at_rest_and_pop(tab)

@@ -71,11 +71,8 @@ def onward_and_back(tab):
 
 
 def to_another_tab(tab):
-    other = tab.browser.call("Target.createTarget", url="about:blank")
-    tab.wait_until("document.hidden")
-    tab.browser.call("Target.closeTarget", **other)
-    tab.call("Page.bringToFront")
-    tab.wait_until("!document.hidden")
+    with tab.hidden():
+        pass
 
 
 # Each is a way out and back, and the event that isn't sent.
