@@ -101,6 +101,7 @@ In three cases, an arm can't come home within 0.2 s without breaking another rul
 - **However you zoom, you can get the whole page back.** Two fingers zoom the help and the logbook, and on a phone, closing either undoes that. While the page is zoomed in, for any reason, a pinch zooms it wherever it starts, and one finger still pushes. At the usual size, fingers on the sea, the squid or the dial never zoom.
 - **Nothing that you let go of while you're away goes on pushing.** Leaving the page in any way, including Back and Forward, lets go of the squid. When you return, it creeps home and pops with what it had.
 - **A tooltip never takes a press,** which goes to whatever is under it. So moving the pointer onto a tooltip doesn't keep it open.
+- **The whole picture comes back if the browser restarts its graphics,** with no reload, and play goes on.
 
 ## What the brief left open
 

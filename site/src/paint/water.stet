@@ -24,6 +24,14 @@ pub fn Lamps.new() -> Lamps {
 fn stamp(color: Color) -> OffscreenCanvas {
   picture = OffscreenCanvas(lamp_pixels, lamp_pixels)
   pen = picture.get_context("2d") else return picture
+  paint_lamp(pen, color)
+
+  // A restart of the browser's graphics wipes every canvas, and gives each back in its own time.
+  picture.on_contextrestored(_ => paint_lamp(pen, color))
+  picture
+}
+
+fn paint_lamp(pen: OffscreenCanvasRenderingContext2D, color: Color) {
   middle = lamp_pixels / 2
   light = pen.create_radial_gradient(middle, middle, 0, middle, middle, middle)
   light.add_color_stop(0.05, "#ffffff")
@@ -32,7 +40,6 @@ fn stamp(color: Color) -> OffscreenCanvas {
   light.add_color_stop(1, css(color, opacity: 0))
   pen.fill_style = light
   pen.fill_rect(0, 0, lamp_pixels, lamp_pixels)
-  picture
 }
 
 // The place and the radius are in pixels. The tint picks one of the colors.
