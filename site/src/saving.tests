@@ -204,3 +204,33 @@ test "a best that's lost to another tab's save at the same moment is put back" {
   tab.press("r")
   expect best(tab) == "Best 1.3 m"
 }
+
+fn is_gold(tab: BrowserTab) -> Bool { tab.count(css(".best.new")) == 1 }
+
+test "a tab loses its New best when another tab beats it" {
+  set_time_limit(240s)
+  (first, second) = (open_sea(frames_a_second: 5), open_sea(frames_a_second: 5))
+  first.press("3")
+  wait(2400ms)
+  expect best(first) == "New best 0.3 m" and is_gold(first)
+  full_pop(second)
+  expect best(second) == "New best 4.0 m" and is_gold(second)
+  expect figure(first, "pop")[0] == "0.3 m" and best(first) == "Best 4.0 m" and not is_gold(first)
+}
+
+test "a tab keeps its New best when another ties it, or sets a best in another rubber" {
+  set_time_limit(240s)
+  (first, second) = (open_sea(frames_a_second: 5), open_sea(frames_a_second: 5))
+  full_pop(first)
+  always(
+    () => best(first) == "New best 4.0 m",
+    () => {
+      full_pop(second)
+      expect best(second) == "Best 4.0 m"
+      second.press("r")
+      hold_space(second, 1300ms)
+      wait(4400ms)
+      expect best(second) == "New best 2.1 m"
+    },
+  )
+}
