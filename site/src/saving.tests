@@ -234,3 +234,49 @@ test "a tab keeps its New best when another ties it, or sets a best in another r
     },
   )
 }
+
+// Another tab's glide falls short of the best, ties it or beats it, by a margin in tenths.
+type Move = pop_one_arm | pop_all | choose | other_tab(is_same_rubber: Bool, margin: Int)
+
+fn each_move() -> Move {
+  each(Move.pop_one_arm, :pop_all, :choose, :other_tab(each(true, false), each(-1, 0, 1)))
+}
+
+test "New best stands just while the best is this tab's latest pop" {
+  set_time_limit(240s)
+  tab = open_sea(frames_a_second: 4)
+  tab.resize(320, 256)
+
+  // Classic comes first, and then Quick.
+  var bests = [0, 0], in_use = 0, is_mine = false
+  for move in [Move.pop_one_arm, each_move(), each_move()] {
+    match move {
+      :pop_one_arm | :pop_all => {
+        tab.press(if move == :pop_all { "space" } else { "3" })
+        wait(if move == :pop_all { 4250ms } else { 2500ms })
+        tenths = figure(tab, "pop")[0].replace(".", "").words().list()[0].to_int()
+          else panic("there's no distance")
+        is_mine = tenths > bests[in_use]
+        bests[in_use] = max(bests[in_use], tenths)
+      }
+      :choose => {
+        tab.press("r")
+        in_use = 1 - in_use
+        is_mine = false
+      }
+      :other_tab(is_same_rubber, margin) => {
+        rubber = if is_same_rubber { in_use } else { 1 - in_use }
+        tenths = max(bests[rubber] + margin, 1)
+        name = ["classic", "quick"][rubber]
+        tab.store(:local, "logbook", "\{\"bests\":[[\"{name}\",{tenths}]]}")
+        if is_same_rubber and tenths > bests[rubber] { is_mine = false }
+        bests[rubber] = max(bests[rubber], tenths)
+      }
+    }
+
+    shown = bests[in_use]
+    distance = if shown == 0 { "none yet" } else { "{shown / 10}.{shown % 10} m" }
+    expect best(tab) == if is_mine { "New best {distance}" } else { "Best {distance}" }
+    expect is_gold(tab) == is_mine
+  }
+}
