@@ -67,7 +67,7 @@ The page tests of sound listen to a fake speaker. `site/test/sound.py` measures 
 - Each rubber has its own skin color and pitch. The bar, the gauges, the hints and the help go by the rubber in use.
 - The button or R chooses the next rubber, and skips Tough until all five animals have been met. Holding R chooses once.
 - Choosing doesn't let go of the squid. The change waits until nothing is pushed, every arm is normal and the squid has stopped. Choosing again moves on from the waiting choice, and coming round to the rubber in use cancels it.
-- When the squid stops, the pop figure's distance becomes that rubber's best if it's greater, to a tenth of a meter. The label reads "New best" until the next snap or change of rubber.
+- When the squid stops, the pop figure's distance becomes that rubber's best if it's greater, to a tenth of a meter. The label reads "New best" until the next snap or change of rubber, or until another tab beats that best. A tie doesn't count.
 - The bests, the animals met, the latest choice of rubber and the mute last through a reload. The first animal not yet met then hides dead ahead, or the jelly if all are met.
 - Open tabs share one logbook, and each keeps its own rubber. No play, reload or second tab lowers a best or forgets an animal.
 - A saved logbook that can't be read counts as a first visit. If the browser won't save, everything still works for that visit.

@@ -38,7 +38,9 @@ pub live rubber_in_use = @scene.squid.cloak.rubber
 // This tab's latest choice. If it isn't in use, it's waiting for the squid to come to rest.
 pub var chosen_rubber = saving.book.choice
 
-pub var is_new_best = false
+// The best that this tab has just set, in tenths of a meter. Another tab may beat it at any time.
+var own_best: Int? = none
+pub live is_new_best = @own_best == some(saving.book.best(@rubber_in_use))
 
 // Whether a pointer had a part in the latest tick's pushes.
 pub var can_drag = false
@@ -61,9 +63,9 @@ fn tick() {
   @can_drag = @fingers.has_pointer()
   for flash in flashes { sound.flash(flash, @rubber_in_use) }
   if @scene.meetings > meetings { meet() }
-  if flashes.any(flash => flash.is_snap) { @is_new_best = false }
+  if flashes.any(flash => flash.is_snap) { @own_best = none }
   if was_gliding and @scene.squid.swim.energy == 0 {
-    @is_new_best = saving.record(@scene.squid.pop)
+    @own_best = if saving.record(@scene.squid.pop) { @scene.squid.pop.tenths() } else { none }
   }
 
   take_up_choice()
@@ -87,7 +89,7 @@ fn take_up_choice() {
   // A grip that began since the last tick counts as a push, though the squid hasn't felt it yet.
   if @chosen_rubber == @rubber_in_use or @fingers.has_grip() { return }
   @scene.squid.change_rubber(@chosen_rubber)
-  if @rubber_in_use == @chosen_rubber { @is_new_best = false }
+  if @rubber_in_use == @chosen_rubber { @own_best = none }
 }
 
 fn place_of(event: PointerEvent) -> Point {
