@@ -51,6 +51,8 @@ These are only tested too:
 - the camera, the arrow and the specks, including big pops and hurried ones at many headings and in nine shapes of window
 - that P and the button press "Pop now", and nothing else does, and that a hurried rush is all home within 0.2 s
 - that the page makes a waiting change of rubber, and announces Tough
+- that "New best" only stands beside a distance that this tab set
+- the four rules under "In the browser". The scripts in site/test try zooming, leaving and restarts in a real Chromium, with its touch screen and its GPU emulated
 - that ten minutes of fiddling in Classic go just as they did before there were other rubbers
 - the words, the figures and the layout, each rubber's pitch, and a few pixels of each skin, the spines and the arrow
 
@@ -92,16 +94,22 @@ The ticket left these open:
 
 In three cases, an arm can't come home within 0.2 s without breaking another rule, and that rule wins:
 
-- **While the cloak is held,** nothing is released, and cutting the hold short would make the pop smaller. So the press waits, and the pop comes as soon as you let go. That includes the end of a tap or a flick.
+- **While the cloak is held,** nothing is released, and cutting the hold short would make the pop smaller. So the press waits, and the pop comes as soon as you let go. That includes the end of a tap or a flick. A waiting press outlasts a new hold too, and that hold's pop then comes with no wait.
 - **Arms that would have snapped at different times still do,** as far apart as ever, since bringing them together would change the distance. A press skips only the wait for the first, and another press hurries the next pop.
 - **For 0.3 s after a snap,** a pop is still under way, and hurrying more arms into it would change it. A press waits for that time to end, and any snap that comes first uses it up.
 
 ## In the browser
 
-- **However you zoom, you can get the whole page back.** Two fingers zoom the help and the logbook, and on a phone, closing either undoes that. While the page is zoomed in, for any reason, a pinch zooms it wherever it starts, and one finger still pushes. At the usual size, fingers on the sea, the squid or the dial never zoom.
+- **However you zoom, you can get the whole page back.** Two fingers zoom the help and the logbook, and in Chromium on a phone, closing either undoes that. While the page is zoomed in, for any reason, a pinch zooms it wherever it starts, and one finger still pushes. At the usual size, fingers on the sea, the squid or the dial never zoom.
 - **Nothing that you let go of while you're away goes on pushing.** Leaving the page in any way, including Back and Forward, lets go of the squid. When you return, it creeps home and pops with what it had.
 - **A tooltip never takes a press,** which goes to whatever is under it. So moving the pointer onto a tooltip doesn't keep it open.
 - **The whole picture comes back if the browser restarts its graphics,** with no reload, and play goes on.
+
+It has these limits:
+
+- While one finger holds the squid, a second doesn't work Mute, Help or Logbook. It does work the dial, the rubber's button and "Pop now".
+- The page isn't fitted to high contrast, where the dial's flipped arms, the gauges and some buttons are hard to make out.
+- Nor is it fitted to a larger default font, with which the hint, the dial and the figures can overlap each other or the squid.
 
 ## What the brief left open
 

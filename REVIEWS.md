@@ -1,5 +1,7 @@
 # Reviews
 
+The five bugs below have since been fixed. On each of the eight questions, the owner has chosen to leave the page as it is.
+
 ## 2027-01-08, after "Pop now" (06e1102)
 
 One small bug, and none in "Pop now" itself.
