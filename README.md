@@ -147,4 +147,4 @@ It's all in site/src.
 | `zoom` | Getting back from the browser's own zoom |
 | `app`, `stage`, `panels`, `help`, `logbook_dialog`, `readings` | The views, and their words |
 
-The page uses Stet's look, icons, dialog, tooltips and toasts. Only R and P go through widgets/shortcuts, which doesn't report a key's release, and holding a key is the point of the others. An animal's name isn't a toast, because it belongs in the hint line for as long as the animal stays. The logbook leaves out extra/data_table, since its three bests are a list of names and values, with nothing to sort or filter.
+The page uses Stet's look, icons, dialog, tooltips and toasts. Only R and P go through widgets/shortcuts, which doesn't report a key's release, and holding a key is the point of the others. An animal's name isn't a toast, because it belongs in the hint line for as long as the animal stays. The logbook leaves out extra/data_table, since its three bests are a list of names and values, with nothing to sort or filter. Nor does the page use extra/zoomable, which zooms a picture in a frame, since the help and the logbook are text that the browser zooms.
