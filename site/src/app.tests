@@ -1,12 +1,10 @@
 import test_tabs { BoundingBox, BrowserTab, css, role, wait }
-import ./helpers { canvas, figure, flipped, open_sea, rubber_button, rubber_label }
+import ./helpers {
+  canvas, figure, flipped, flipped_seats, meet_first_animal, open_sea, press_right_arm,
+  rubber_button, rubber_label,
+}
 
 with test_tabs
-
-fn press_right_arm(tab: BrowserTab) {
-  tab.point_at(canvas, 300, 380)
-  tab.pointer_down()
-}
 
 test "a press flips one arm, which stays out while it's held and then comes home" {
   tab = open_sea()
@@ -65,10 +63,10 @@ test "a drag that has come to rest stores no more once it's let go" {
   press_right_arm(tab)
   tab.point_at(canvas, 300, 200)
   wait(1s)
-  stored = tab.texts(css(".stored dd"))
+  stored = figure(tab, "stored")
   tab.pointer_up()
   wait(500ms)
-  expect flipped(tab) == 8 and tab.texts(css(".stored dd")) == stored
+  expect flipped(tab) == 8 and figure(tab, "stored") == stored
 }
 
 test "two fingers push at once, and an interrupted touch lets go" {
@@ -144,11 +142,7 @@ test "nothing overlaps or leaves a window of any shape, at first or with the lon
   set_time_limit(120s)
   tab = open_sea(frames_a_second: 5)
   if each(false, true) {
-    for _ in 0..2 {
-      tab.press("space")
-      wait(4s)
-    }
-
+    meet_first_animal(tab)
     expect tab.has_text(css(".hint"), "An alarm jelly!")
   }
 
@@ -209,7 +203,7 @@ test "no key ends a hold by a finger, on the squid or on the dial" {
   }
 
   wait(2s)
-  expect tab.texts(css(".seat.flipped")) == ["3", "7"]
+  expect flipped_seats(tab) == ["3", "7"]
 }
 
 test "a tapped key finishes its press, whatever shortcut comes next" {

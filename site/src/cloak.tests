@@ -101,7 +101,7 @@ test "holding any push for longer never releases less" (
 }
 
 // The ticks until the first snap, if the cloak were let go now.
-fn wait_for_snap(take cloak: Cloak) -> Int {
+fn ticks_until_snap(take cloak: Cloak) -> Int {
   var waited = 0
   while cloak.flipped_count() > 0 and cloak.tick(no_pushes).is_empty() { waited += 1 }
   waited
@@ -114,7 +114,7 @@ test "however a hold goes on, its first snap never comes more than 0.2 s sooner"
   var cloak = Cloak(rubber: rubber), longest = 0
   for (index, force, ticks) in moves {
     _ = run(edit cloak, push_on(index, max(force, 1)), ticks)
-    waited = wait_for_snap(cloak)
+    waited = ticks_until_snap(cloak)
     expect waited >= longest - 20
     longest = max(longest, waited)
   }
@@ -123,9 +123,9 @@ test "however a hold goes on, its first snap never comes more than 0.2 s sooner"
 test "an arm that joins a hold late can snap 0.2 s sooner, if both its neighbors are normal" {
   var cloak = Cloak()
   _ = run(edit cloak, [480, 480, 0, 0, 0, 0, 0, 0], 320)
-  expect wait_for_snap(cloak) == 421
+  expect ticks_until_snap(cloak) == 421
   _ = run(edit cloak, push_on(4, 480), 1)
-  expect wait_for_snap(cloak) == 401
+  expect ticks_until_snap(cloak) == 401
 }
 
 test "a drag at the end of a long hold doesn't bring any snap forward" {
@@ -133,7 +133,7 @@ test "a drag at the end of a long hold doesn't bring any snap forward" {
   var cloak = Cloak()
   _ = run(edit cloak, push_on(0, 480), 320)
   _ = run(edit cloak, push_on(0, 1000), drag_ticks)
-  expect wait_for_snap(cloak) == expected_wait
+  expect ticks_until_snap(cloak) == expected_wait
 }
 
 test "after a rush, the first snap takes the other arms with it" {

@@ -17,10 +17,16 @@ pub fn open_sea(frames_a_second: Int = 10, logbook: Str? = none) -> BrowserTab {
 
 pub const all_met = `{"met":["jelly","angler","dumbo","gulper","whale"]}`
 
+// How many arms are inside out. The picture has no text, so this reads its label, which says "A
+// vampire squid, with 3 of its 8 arms inside out".
 pub fn flipped(tab: BrowserTab) -> Int {
   label = tab.attribute(canvas, "aria-label") else panic("the canvas has no label")
-  label.words().list()[4].to_int() else panic("the label has another form")
+  rest = label.strip_prefix("A vampire squid, with ") else panic("the label has another form")
+  rest.cut(' ').0.to_int() else panic("the label has no count")
 }
+
+// The numbers of the arms that the dial shows as flipped.
+pub fn flipped_seats(tab: BrowserTab) -> List<Text> { tab.texts(css(".seat.flipped")) }
 
 pub fn figure(tab: BrowserTab, name: Str) -> List<Text> { tab.texts(css(".{name} dd")) }
 
@@ -35,9 +41,31 @@ pub fn full_pop(tab: BrowserTab) {
   wait(7400ms)
 }
 
+// Two taps of Space in Classic reach the animal that's dead ahead. It ends with the squid at rest.
+pub fn meet_first_animal(tab: BrowserTab) {
+  for _ in 0..2 {
+    tab.press("space")
+    wait(4s)
+  }
+
+  wait(200ms)
+}
+
 pub const rubber_button = css(".rubber button")
 
 pub fn rubber_label(tab: BrowserTab) -> Text { tab.texts(rubber_button)[0] }
+
+// Goes from Classic past Quick to Tough, which has to have been earned.
+pub fn choose_tough(tab: BrowserTab) {
+  for _ in 0..2 { tab.press("r") }
+  expect rubber_label(tab).ends_with("Tough")
+}
+
+// This is arm 3.
+pub fn press_right_arm(tab: BrowserTab) {
+  tab.point_at(canvas, 300, 380)
+  tab.pointer_down()
+}
 
 pub fn hold_space(tab: BrowserTab, time: Duration) {
   tab.key_down("space")

@@ -1,5 +1,5 @@
 import test_tabs { css, role, wait }
-import ./helpers { all_met, flipped, open_sea, read_logbook }
+import ./helpers { all_met, flipped, open_sea, read_logbook, rubber_label }
 
 with test_tabs
 
@@ -32,7 +32,7 @@ test "the logbook lets go of a held key, and R does nothing until it's closed" {
   tab.press("r")
   wait(1600ms)
   tab.press("escape")
-  expect flipped(tab) == 0 and helpers.rubber_label(tab) == "Classic"
+  expect flipped(tab) == 0 and rubber_label(tab) == "Classic"
 }
 
 test "a full logbook fits a small phone, and the keyboard opens it at its title and closes it" {

@@ -1,6 +1,7 @@
 import test_tabs { BrowserTab, css, role, wait }
 import ./helpers {
-  best, canvas, expect_first_snap, figure, flipped, full_pop, hint, open_sea, rubber_label,
+  best, canvas, expect_first_snap, figure, flipped, flipped_seats, full_pop, hint, hold_space,
+  open_sea, rubber_label,
 }
 
 with test_tabs
@@ -37,8 +38,7 @@ test "a click on the dial flips that arm, and shows the strain on its neighbors"
   tab = open_sea()
   tab.click("Arm 2, normal")
   wait(500ms)
-  expect tab.texts(css(".seat.flipped")) == ["2"]
-    and tab.is_visible(role(:button, "Arm 2, flipped"))
+  expect flipped_seats(tab) == ["2"] and tab.is_visible(role(:button, "Arm 2, flipped"))
 
   // Each feels a pull of 170, against a stiffness of 400 or 425.
   expect gauge(tab, 1) == "height: 42%;" and gauge(tab, 3) == "height: 40%;"
@@ -59,9 +59,7 @@ test "doing what the hint says steers the squid to an animal" {
   // It began 4.8 m off, and each small pop covers a third of a meter.
   expect hint(tab).starts_with("Something glimmers 4.1 m ahead.")
   expect figure(tab, "met") == ["0 of 5"]
-  tab.key_down("space")
-  wait(3300ms)
-  tab.key_up("space")
+  hold_space(tab, 3300ms)
   wait(7s)
   expect hint(tab).starts_with("An alarm jelly!") and figure(tab, "met") == ["1 of 5"]
 }
@@ -90,7 +88,7 @@ test "the keyboard works a dial button that has the focus" {
   tab = open_sea()
   tab.press_in("Arm 7, normal", each("enter", "space"))
   wait(400ms)
-  expect tab.texts(css(".seat.flipped")) == ["7"]
+  expect flipped_seats(tab) == ["7"]
 }
 
 test "Space still pushes the head after a click on the dial" {
@@ -129,7 +127,7 @@ test "a drag at the end of a long hold keeps the hold's wait, but not its energy
   tab.point_at(canvas, 235, 455)
   tab.pointer_down()
   wait(3300ms)
-  expect tab.texts(css(".seat.flipped")) == ["1"]
+  expect flipped_seats(tab) == ["1"]
   tab.point_at(canvas, 235, 305)
   wait(500ms)
   tab.pointer_up()
@@ -147,7 +145,7 @@ test "an arm that's added to a long hold waits as long as the first" {
   wait(300ms)
   tab.key_up("1")
   tab.key_up("5")
-  expect tab.texts(css(".seat.flipped")) == ["1", "5"] and figure(tab, "stored") == ["0.71 J"]
+  expect flipped_seats(tab) == ["1", "5"] and figure(tab, "stored") == ["0.71 J"]
   expect_first_snap(tab, 4s)
 }
 
@@ -163,7 +161,7 @@ test "a key is told to hold Shift, which starts a rush" {
   tab = open_sea()
   tab.key_down("3")
   wait(1s)
-  expect tab.texts(css(".seat.flipped")) == ["3"]
+  expect flipped_seats(tab) == ["3"]
   expect hint(tab) == "The next arms are straining. Hold Shift, and they'll follow."
   tab.key_down("shift")
   wait(1s)
@@ -212,7 +210,7 @@ test "however one arm is held, doing what the hint says turns the rest" {
   if holder == :mouse_on_dial { tab.hover("Arm 3, normal") } else { tab.point_at(canvas, 300, 380) }
   if has_mouse { tab.pointer_down() }
   wait(600ms)
-  expect tab.texts(css(".seat.flipped")) == ["3"]
+  expect flipped_seats(tab) == ["3"]
   advice = if has_mouse { "Drag farther" } else { "Hold Shift" }
   expect hint(tab) == "The next arms are straining. {advice}, and they'll follow."
   if has_mouse { tab.point_at(canvas, 300, 200) } else { tab.key_down("shift") }
@@ -234,7 +232,7 @@ test "Space holds what it began on, wherever the focus goes, and its release cli
   before = figure(tab, "stored")
   wait(400ms)
   stored = figure(tab, "stored")
-  expect tab.texts(css(".seat.flipped")).join("") == arms and stored > before
+  expect flipped_seats(tab).join("") == arms and stored > before
   tab.key_up("space")
   wait(400ms)
   expect figure(tab, "stored") == stored
@@ -261,9 +259,7 @@ test "Enter only taps a dial button, however long it's down" {
 test "a pop in the middle of a glide is added to the figure, and one from rest starts afresh" {
   set_time_limit(120s)
   tab = open_sea()
-  tab.key_down("space")
-  wait(3300ms)
-  tab.key_up("space")
+  hold_space(tab, 3300ms)
   expect_first_snap(tab, 4400ms)
   wait(100ms)
   tab.press("1")

@@ -1,10 +1,8 @@
 // How the page's time follows the screen's frames.
-import test_tabs { BrowserTab, css, wait }
-import ./helpers { flipped, open_sea }
+import test_tabs { wait }
+import ./helpers { figure, flipped, open_sea }
 
 with test_tabs
-
-fn stored(tab: BrowserTab) -> Text { tab.texts(css(".stored dd"))[0] }
 
 test "the toy keeps the same time on a slow screen and on a fast one" {
   set_time_limit(120s)
@@ -13,7 +11,7 @@ test "the toy keeps the same time on a slow screen and on a fast one" {
   wait(400ms)
 
   // The arms turn out with 1.6 J, after 17.5 ticks on average, and then gain 8 mJ a tick.
-  expect stored(tab) == "1.78 J"
+  expect figure(tab, "stored") == ["1.78 J"]
 }
 
 test "a stalled frame counts as a quarter of a second, so no flash ends unseen" {
@@ -21,9 +19,9 @@ test "a stalled frame counts as a quarter of a second, so no flash ends unseen" 
   wait(800ms)
   tab.key_down("space")
   wait(1s)
-  expect stored(tab) == "1.66 J"
+  expect figure(tab, "stored") == ["1.66 J"]
   wait(1s)
-  expect stored(tab) == "1.86 J"
+  expect figure(tab, "stored") == ["1.86 J"]
 }
 
 test "time stops while the tab is hidden" {
@@ -55,7 +53,7 @@ test "keys that catch the cloak as it pops don't set it flashing for ever" {
   tab.key_down("1")
   tab.set_frame_rate(10)
   wait(1s)
-  flashes = tab.texts(css(".flashes dd"))
+  flashes = figure(tab, "flashes")
   wait(1s)
-  expect tab.texts(css(".flashes dd")) == flashes
+  expect figure(tab, "flashes") == flashes
 }

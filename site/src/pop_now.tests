@@ -2,6 +2,7 @@
 import test_tabs { BrowserTab, css, role, wait }
 import ./helpers {
   all_met, best, canvas, expect_first_snap, figure, flipped, hint, hold_space, open_sea,
+  rubber_button,
 }
 
 with test_tabs
@@ -97,7 +98,7 @@ test "a tap hurries Tough's full pop on a small phone, and no control moves" {
   tab = open_sea(logbook: all_met)
   tab.resize(320, 568)
   places = tab.bounding_boxes(css("button"))
-  for _ in 0..2 { tab.tap(helpers.rubber_button) }
+  for _ in 0..2 { tab.tap(rubber_button) }
   tab.finger_down("All arms", 20, 20)
   wait(4300ms)
   tab.finger_up()

@@ -1,26 +1,16 @@
 // What lasts through a reload, and what open tabs share.
 import test_tabs { BrowserTab, css, role, wait }
 import ./helpers {
-  all_met, best, full_pop, expect_first_snap, figure, flipped, hint, hold_space, open_sea,
-  read_logbook, rubber_label,
+  all_met, best, choose_tough, expect_first_snap, figure, flipped, flipped_seats, full_pop, hint,
+  hold_space, meet_first_animal, open_sea, read_logbook, rubber_label,
 }
 
 with test_tabs
 
-// This meets the animal that's dead ahead.
-fn tap_space_twice(tab: BrowserTab) {
-  for _ in 0..2 {
-    tab.press("space")
-    wait(4s)
-  }
-
-  wait(200ms)
-}
-
 test "the jelly and the choice of Quick last through a reload, and the anglerfish comes next" {
   set_time_limit(240s)
   tab = open_sea(frames_a_second: 5)
-  tap_space_twice(tab)
+  meet_first_animal(tab)
   tab.press("r")
   tab.reload()
   expect rubber_label(tab) == "Quick" and figure(tab, "met") == ["1 of 5"]
@@ -48,7 +38,7 @@ test "a choice that's still waiting lasts through a reload" {
 test "with all five met, Tough is full after 4.3 s, and pops 6 s later" {
   set_time_limit(240s)
   tab = open_sea(logbook: all_met)
-  for _ in 0..2 { tab.press("r") }
+  choose_tough(tab)
   expect rubber_label(tab) == "Tough"
   hold_space(tab, 4300ms)
   expect figure(tab, "stored") == ["6.40 J"] and hint(tab).ends_with("Let go!")
@@ -66,15 +56,18 @@ test "the fifth animal earns Tough, which is announced once, clear of the squid 
   four_met = `{"met":["jelly","angler","dumbo","gulper"]}`
   (tab, other) = (open_sea(frames_a_second: 5, logbook: four_met), open_sea(frames_a_second: 5))
   tab.resize(320, 568)
-  for _ in 0..2 { tab.press("r") }
-  expect rubber_label(tab) == "Classic"
-  tap_space_twice(tab)
+  for label in ["Quick", "Classic"] {
+    tab.press("r")
+    expect rubber_label(tab) == label
+  }
+
+  meet_first_animal(tab)
   expect hint(tab).starts_with("A sperm whale calf!")
   expect tab.texts(css(".toast")) == ["All five met! You've earned Tough rubber. ×"]
   toast = tab.bounding_box(css(".toast"))
   expect toast.y > 406 and not toast.overlaps(tab.bounding_box(css(".dial")))
   expect figure(other, "met") == ["5 of 5"] and other.count(css(".toast")) == 0
-  for _ in 0..2 { tab.press("r") }
+  choose_tough(tab)
   tab.reload()
   wait(400ms)
   expect rubber_label(tab) == "Tough" and tab.count(css(".toast")) == 0
@@ -83,12 +76,12 @@ test "the fifth animal earns Tough, which is announced once, clear of the squid 
 test "in Tough, a tap flips just the stiffest arm, and Shift flips all eight" {
   set_time_limit(120s)
   tab = open_sea(frames_a_second: 5, logbook: all_met)
-  for _ in 0..2 { tab.press("r") }
+  choose_tough(tab)
   tab.reload()
   expect rubber_label(tab) == "Tough"
   tab.press("5")
   wait(600ms)
-  expect tab.texts(css(".seat.flipped")) == ["5"]
+  expect flipped_seats(tab) == ["5"]
   wait(3s)
   expect figure(tab, "pop")[1] == "0.36 J of 0.40 J released"
   tab.key_down("shift")
@@ -119,7 +112,7 @@ test "animals from another tab earn Tough here, even if this tab never heard of 
   tab = open_sea(frames_a_second: 5)
   tab.store(:local, "logbook", all_met, is_heard: is_heard)
   if is_heard { expect figure(tab, "met") == ["5 of 5"] }
-  for _ in 0..2 { tab.press("r") }
+  choose_tough(tab)
   expect rubber_label(tab) == "Tough" and figure(tab, "met") == ["5 of 5"]
 }
 
@@ -160,7 +153,7 @@ test "if the browser won't save, the visit still works, and a later save catches
   set_time_limit(240s)
   tab = open_sea(frames_a_second: 5)
   tab.set_storage_full(true)
-  tap_space_twice(tab)
+  meet_first_animal(tab)
   expect figure(tab, "best") == ["2.1 m"]
   tab.press("r")
   expect rubber_label(tab) == "Quick" and figure(tab, "met") == ["1 of 5"]

@@ -1,5 +1,5 @@
 import test_tabs { BrowserTab, role, wait }
-import ./helpers { canvas, flipped, open_sea }
+import ./helpers { all_met, canvas, flipped, meet_first_animal, open_sea }
 
 type FakeSpeaker {}
 
@@ -56,11 +56,7 @@ test "meeting an animal plays a chime of four notes, unless the page is muted" {
   is_muted = each(false, true)
   tab = open_sea(frames_a_second: 5)
   if is_muted { tab.click(role(:button, "Mute")) }
-  for _ in 0..2 {
-    tab.press("space")
-    wait(4s)
-  }
-
+  meet_first_animal(tab)
   expect tab.is_visible("1 of 5")
   expect Speaker.play.calls.size == if is_muted { 0 } else { 2 * 8 * 3 + 4 }
 }
@@ -98,7 +94,7 @@ test "every way of flipping an arm wakes the speaker" {
 
 test "Quick plays each of Classic's tones a fifth higher, and Tough a fourth lower" {
   set_time_limit(120s)
-  tab = open_sea(frames_a_second: 5, logbook: helpers.all_met)
+  tab = open_sea(frames_a_second: 5, logbook: all_met)
   flip_and_snap(tab)
   wait(1s)
   for _ in 0..2 {

@@ -1,6 +1,6 @@
 // These read the picture back from the canvas.
-import test_tabs { BrowserTab, TestColor, css, wait }
-import ./helpers { canvas, flipped, open_sea }
+import test_tabs { BrowserTab, TestColor, wait }
+import ./helpers { all_met, canvas, choose_tough, flipped, flipped_seats, hold_space, open_sea }
 
 with test_tabs
 
@@ -131,15 +131,13 @@ test "a press on the lining of a lopsided cloak pushes just the arm that it's on
   (x, y, arms) = each((205.0, 352.0, "145"), (192.0, 215.0, "45"))
   tab.finger_down(canvas, x, y)
   wait(400ms)
-  expect tab.texts(css(".seat.flipped")).join("") == arms
+  expect flipped_seats(tab).join("") == arms
 }
 
 // Gives a tab in which a full pop snapped 0.3 s ago. A small window is quicker to wait in.
 fn full_pop_in(width: Int, height: Int) -> BrowserTab {
   tab = open_sea(frames_a_second: 5)
-  tab.key_down("space")
-  wait(3400ms)
-  tab.key_up("space")
+  hold_space(tab, 3400ms)
   wait(4400ms)
   tab.resize(width, height)
   tab.set_frame_rate(10)
@@ -203,9 +201,9 @@ test "Classic's skin is red, and Quick's is amber" {
 test "in Tough's full pop, the head stays in the window" {
   set_time_limit(240s)
   (width, height) = each((1280, 720), (390, 844))
-  tab = open_sea(frames_a_second: 5, logbook: helpers.all_met)
-  for _ in 0..2 { tab.press("r") }
-  helpers.hold_space(tab, 4400ms)
+  tab = open_sea(frames_a_second: 5, logbook: all_met)
+  choose_tough(tab)
+  hold_space(tab, 4400ms)
   wait(6s)
   tab.resize(width, height)
   tab.set_frame_rate(10)
@@ -221,7 +219,7 @@ test "in Tough's full pop, the head stays in the window" {
 }
 
 test "Tough's skin is green" {
-  tab = open_sea(logbook: helpers.all_met)
-  for _ in 0..2 { tab.press("r") }
+  tab = open_sea(logbook: all_met)
+  choose_tough(tab)
   expect skin_colors(tab).all(color => color.g > 2 * color.r and color.g > color.b)
 }

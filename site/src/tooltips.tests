@@ -1,6 +1,6 @@
 // Tooltips lie over the controls, and mustn't get in their way.
 import test_tabs { BoundingBox, BrowserTab, css, open_tab, role, wait }
-import ./helpers { figure }
+import ./helpers { figure, flipped_seats }
 
 with test_tabs
 
@@ -28,7 +28,7 @@ test "the dial's 8 and 1 flip at the first press, though the tooltip of Pop now 
   tab.point_at(arm, box.width / 2, each(box.height / 2, 2.0))
   tab.pointer_down()
   wait(1s)
-  expect tab.texts(css(".seat.flipped")) == [number] and figure(tab, "flashes") == ["1"]
+  expect flipped_seats(tab) == [number] and figure(tab, "flashes") == ["1"]
 }
 
 // Gives the boxes of the element that's pressed and those around it. Sliding off makes no click.

@@ -22,7 +22,8 @@ test "snaps that come together make one pop, and a later snap starts another" {
   expect toy.pop is Pop { count: 1, snaps: 1, stored: 200, released: 180, .. }
 }
 
-fn wait_for_snap(edit toy: Toy) -> Int {
+// Leaves the toy alone until its next snap, and gives the time of that on the toy's clock.
+fn run_to_snap(edit toy: Toy) -> Int {
   while not toy.tick(cloak.no_pushes).any(flash => flash.is_snap) {}
   toy.ticks
 }
@@ -35,8 +36,8 @@ test "snaps up to 0.3 s apart are one pop, and later ones in the same glide are 
   _ = toy.tick([480, 0, 0, 0, 0, 0, 0, 0])
   for _ in 0..=gap { _ = toy.tick(cloak.no_pushes) }
   _ = toy.tick([0, 0, 0, 0, 480, 0, 0, 0])
-  first = wait_for_snap(edit toy)
-  expect wait_for_snap(edit toy) == first + gap
+  first = run_to_snap(edit toy)
+  expect run_to_snap(edit toy) == first + gap
   expect toy.pop.count == count and toy.pop.snaps == 2
 }
 
@@ -44,7 +45,7 @@ test "each pop is counted for as long as the squid keeps gliding" {
   var toy = Toy()
   for count in 1..=4 {
     _ = toy.tick([480; 8])
-    _ = wait_for_snap(edit toy)
+    _ = run_to_snap(edit toy)
     expect toy.pop.count == count and toy.pop.released == 1440 * count
   }
 }
@@ -145,8 +146,8 @@ test "from rest, a hurried toy does just what a patient one does, tick for tick 
   if patient.cloak.flipped_count() == 0 { return }
   var hasty = copy patient
   hasty.hurry()
-  expect wait_for_snap(edit hasty) <= patient.ticks + 13
-  _ = wait_for_snap(edit patient)
+  expect run_to_snap(edit hasty) <= patient.ticks + 13
+  _ = run_to_snap(edit patient)
   for _ in 0..700 {
     expect hasty.cloak == patient.cloak and hasty.flash_count == patient.flash_count
     expect Pop { ..hasty.pop, tick: 0 } == Pop { ..patient.pop, tick: 0 }
@@ -213,7 +214,7 @@ test "pressing in every tick neither squeezes one pop nor joins two" {
 
 test "a press just after a snap is kept until that pop is over" {
   var toy = two_arms_apart(90)
-  _ = wait_for_snap(edit toy)
+  _ = run_to_snap(edit toy)
   toy.hurry()
   expect snap_times(edit toy) == [(4, 31)]
 }
