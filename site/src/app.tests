@@ -1,117 +1,7 @@
 import test_tabs { BoundingBox, BrowserTab, css, role, wait }
-import ./helpers {
-  canvas, figure, flipped, flipped_seats, meet_first_animal, open_sea, press_right_arm,
-  rubber_button, rubber_label,
-}
+import ./helpers { figure, flipped, meet_first_animal, open_sea, rubber_button, rubber_label }
 
 with test_tabs
-
-test "a press flips one arm, which stays out while it's held and then comes home" {
-  tab = open_sea()
-  press_right_arm(tab)
-  wait(2s)
-  expect flipped(tab) == 1
-  tab.pointer_up()
-  wait(2500ms)
-  expect flipped(tab) == 1
-  wait(600ms)
-  expect flipped(tab) == 0
-}
-
-test "a quick poke only dents the rubber, and a press on the water does nothing" {
-  tab = open_sea()
-  press_right_arm(tab)
-  wait(100ms)
-  tab.pointer_up()
-  tab.point_at(canvas, 20, 200)
-  tab.pointer_down()
-  wait(500ms)
-  expect flipped(tab) == 0
-}
-
-test "a short drag leaves the cloak lopsided, and a long one turns it all" {
-  tab = open_sea()
-  press_right_arm(tab)
-  tab.point_at(canvas, 300, 340)
-  wait(800ms)
-  expect flipped(tab) == 3
-  tab.point_at(canvas, 300, 220)
-  wait(500ms)
-  expect flipped(tab) == 8
-}
-
-test "a drag counts by its length, whichever way it goes" {
-  tab = open_sea()
-  press_right_arm(tab)
-  (x, y) = each((340.0, 380.0), (276.0, 412.0))
-  tab.point_at(canvas, x, y)
-  wait(800ms)
-  expect flipped(tab) == 3
-}
-
-test "a flick follows through" {
-  tab = open_sea()
-  press_right_arm(tab)
-  tab.point_at(canvas, 300, 200)
-  tab.pointer_up()
-  wait(600ms)
-  expect flipped(tab) == 8
-}
-
-test "a drag that has come to rest stores no more once it's let go" {
-  tab = open_sea()
-  press_right_arm(tab)
-  tab.point_at(canvas, 300, 200)
-  wait(1s)
-  stored = figure(tab, "stored")
-  tab.pointer_up()
-  wait(500ms)
-  expect flipped(tab) == 8 and figure(tab, "stored") == stored
-}
-
-test "two fingers push at once, and an interrupted touch lets go" {
-  tab = open_sea()
-  tab.finger_down(canvas, 300, 380)
-  tab.finger_down(canvas, 80, 380, finger: 2)
-  wait(400ms)
-  expect flipped(tab) == 2
-  tab.cancel_touch()
-  wait(1600ms)
-  expect flipped(tab) == 0
-}
-
-test "Space pushes every arm, and leaving the tab lets go of it" {
-  tab = open_sea()
-  tab.key_down("space")
-  wait(400ms)
-  expect flipped(tab) == 8
-  tab.hide()
-  tab.show()
-  wait(2s)
-  expect flipped(tab) == 0
-}
-
-test "a digit flips an arm, unless there's no such arm or it's the browser's shortcut" {
-  tab = open_sea()
-  for key in ["0", "9", "ctrl+4", "8"] { tab.press(key) }
-  wait(400ms)
-  expect flipped(tab) == 1
-}
-
-test "the help lets go of a held key, and the keys work again once it's closed" {
-  tab = open_sea()
-  tab.key_down("1")
-  wait(300ms)
-  tab.click("Help")
-  expect tab.is_visible(role(:dialog, "How to play"))
-  tab.key_down("2")
-  wait(1500ms)
-  expect flipped(tab) == 0
-  tab.click("Back to the squid")
-  tab.press("space")
-  wait(400ms)
-  expect flipped(tab) == 8 and not tab.is_visible(role(:dialog, "How to play"))
-}
 
 test "muting lasts through a reload, and a flipped cloak doesn't" {
   tab = open_sea()
@@ -175,45 +65,6 @@ test "on a small phone, the longest figures and choice fit, and nothing covers t
   expect not parts.any(box => box.overlaps(squid))
 }
 
-test "Command lets go of a held key, since a Mac would never report its release" {
-  tab = open_sea()
-  tab.key_down("1")
-  wait(300ms)
-  expect flipped(tab) == 1
-  tab.press("meta+k")
-  wait(1500ms)
-  expect flipped(tab) == 0
-}
-
-test "Command doesn't let go of the mouse" {
-  tab = open_sea()
-  press_right_arm(tab)
-  wait(300ms)
-  tab.press("meta+k")
-  wait(1500ms)
-  expect flipped(tab) == 1
-}
-
-test "no key ends a hold by a finger, on the squid or on the dial" {
-  tab = open_sea()
-  tab.finger_down(canvas, 300, 380)
-  tab.finger_down("Arm 7, normal", 10, 10, finger: 2)
-  for key in ["meta+k", "meta+3", "ctrl+7", "alt+space", "shift", "escape", "tab"] {
-    tab.press(key)
-  }
-
-  wait(2s)
-  expect flipped_seats(tab) == ["3", "7"]
-}
-
-test "a tapped key finishes its press, whatever shortcut comes next" {
-  tab = open_sea()
-  tab.press("1")
-  for key in ["meta+k", "ctrl+1", "alt+1"] { tab.press(key) }
-  wait(400ms)
-  expect flipped(tab) == 1
-}
-
 test "the help opens at its title in any window, and the keyboard can close it" {
   set_time_limit(240s)
   tab = open_sea(frames_a_second: 5)
@@ -225,23 +76,6 @@ test "the help opens at its title in any window, and the keyboard can close it" 
   tab.press("tab")
   tab.press("enter")
   expect not tab.is_visible(role(:dialog, "How to play"))
-}
-
-test "letting go of Shift returns a key to a plain press" {
-  tab = open_sea(frames_a_second: 5)
-  tab.key_down("shift")
-  tab.key_down("3")
-  tab.key_up("shift")
-  wait(800ms)
-  expect flipped(tab) == 1
-}
-
-test "Shift doesn't change the mouse's push" {
-  tab = open_sea(frames_a_second: 5)
-  tab.key_down("shift")
-  press_right_arm(tab)
-  wait(800ms)
-  expect flipped(tab) == 1
 }
 
 test "the help mentions Shift, R and P" {

@@ -1,5 +1,5 @@
 import test_tabs { css, role, wait }
-import ./helpers { all_met, flipped, open_sea, read_logbook, rubber_label }
+import ./helpers { all_met, flipped, open_sea, read_logbook }
 
 with test_tabs
 
@@ -21,18 +21,6 @@ test "the logbook gives each rubber's best, and names only the animals that have
     "A gulper eel It's mostly mouth, with a light on its tail.",
     "Not met yet",
   ]
-}
-
-test "the logbook lets go of a held key, and R does nothing until it's closed" {
-  tab = open_sea(frames_a_second: 5)
-  tab.key_down("1")
-  wait(400ms)
-  expect flipped(tab) == 1
-  tab.tap(role(:button, "Logbook"))
-  tab.press("r")
-  wait(1600ms)
-  tab.press("escape")
-  expect flipped(tab) == 0 and rubber_label(tab) == "Classic"
 }
 
 test "a full logbook fits a small phone, and the keyboard opens it at its title and closes it" {

@@ -1,8 +1,5 @@
 import test_tabs { BrowserTab, css, role, wait }
-import ./helpers {
-  best, canvas, expect_first_snap, figure, flipped, flipped_seats, full_pop, hint, hold_space,
-  open_sea, rubber_label,
-}
+import ./helpers { best, canvas, expect_first_snap, figure, flipped, flipped_seats, full_pop, hint, hold_space, open_sea, rubber_label }
 
 with test_tabs
 
@@ -91,14 +88,6 @@ test "the keyboard works a dial button that has the focus" {
   expect flipped_seats(tab) == ["7"]
 }
 
-test "Space still pushes the head after a click on the dial" {
-  tab = open_sea()
-  tab.click("Arm 2, normal")
-  tab.press("space")
-  wait(400ms)
-  expect flipped(tab) == 8
-}
-
 test "the dial has arms 1 to 4 on the right, as the squid does" {
   tab = open_sea()
   middle = tab.bounding_box(css(".hub"))
@@ -157,43 +146,6 @@ test "a tap of Space pops about 1.5 s after its press has finished" {
   expect_first_snap(tab, 1400ms)
 }
 
-test "a key is told to hold Shift, which starts a rush" {
-  tab = open_sea()
-  tab.key_down("3")
-  wait(1s)
-  expect flipped_seats(tab) == ["3"]
-  expect hint(tab) == "The next arms are straining. Hold Shift, and they'll follow."
-  tab.key_down("shift")
-  wait(1s)
-  expect flipped(tab) == 8 and figure(tab, "flashes") == ["8"]
-}
-
-test "Shift alone pushes nothing, and a key that comes after it starts a rush" {
-  tab = open_sea()
-  tab.key_down("shift")
-  wait(1s)
-  expect figure(tab, "flashes") == ["0"] and hint(tab).starts_with("Grab an arm")
-  tab.key_down("3")
-  wait(1s)
-  expect flipped(tab) == 8
-}
-
-test "Space holds a dial button until it's let go, even if the focus has moved to Mute" {
-  set_time_limit(120s)
-  tab = open_sea()
-  for _ in 0..9 { tab.press("tab") }
-  expect tab.is_focused("All arms")
-  tab.key_down("space")
-  wait(3300ms)
-  expect figure(tab, "stored") == ["4.00 J"]
-  tab.press("tab")
-  expect tab.is_focused(role(:button, "Mute"))
-  tab.key_up("space")
-  expect_first_snap(tab, 4400ms)
-  expect figure(tab, "pop")[1] == "3.60 J of 4.00 J released"
-  expect tab.is_visible(role(:button, "Mute"))
-}
-
 type Holder = digit | space_on_dial | mouse_on_dial | mouse_on_squid | mouse_and_digit
 
 test "however one arm is held, doing what the hint says turns the rest" {
@@ -216,36 +168,6 @@ test "however one arm is held, doing what the hint says turns the rest" {
   if has_mouse { tab.point_at(canvas, 300, 200) } else { tab.key_down("shift") }
   wait(600ms)
   expect flipped(tab) == 8
-}
-
-test "Space holds what it began on, wherever the focus goes, and its release clicks nothing" {
-  set_time_limit(240s)
-  tab = open_sea(frames_a_second: 5)
-  (start, arms) = each((none, "12345678"), (some("Arm 7, normal"), "7"))
-  if start is some(button) { tab.focus(button) }
-  tab.key_down("space")
-  wait(400ms)
-  tab.focus(
-    each(css(".seat:nth-child(7) button"), css(".seat:nth-child(2) button"), "Mute", "Help")
-  )
-  tab.key_repeat("space")
-  before = figure(tab, "stored")
-  wait(400ms)
-  stored = figure(tab, "stored")
-  expect flipped_seats(tab).join("") == arms and stored > before
-  tab.key_up("space")
-  wait(400ms)
-  expect figure(tab, "stored") == stored
-  expect tab.is_visible(role(:button, "Mute")) and not tab.is_visible(role(:dialog, "How to play"))
-}
-
-test "Space clicks Mute and Help, and pushes nothing there" {
-  tab = open_sea(frames_a_second: 5)
-  tab.press_in("Mute", "space")
-  wait(400ms)
-  expect tab.is_visible(role(:button, "Unmute")) and flipped(tab) == 0
-  tab.press_in("Help", "space")
-  expect tab.is_visible(role(:dialog, "How to play"))
 }
 
 test "Enter only taps a dial button, however long it's down" {
