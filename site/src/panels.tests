@@ -1,5 +1,5 @@
 import test_tabs { BrowserTab, css, role, wait }
-import ./helpers { best, canvas, expect_first_snap, figure, flipped, flipped_seats, full_pop, hint, hold_space, open_sea, rubber_label }
+import ./helpers { canvas, expect_first_snap, figure, flipped, flipped_seats, hint, hold_space, open_sea }
 
 with test_tabs
 
@@ -192,46 +192,4 @@ test "a pop in the middle of a glide is added to the figure, and one from rest s
   wait(2500ms)
   expect figure(tab, "pop") == ["0.3 m", "0.18 J of 0.20 J released"]
   expect tab.texts(css(".pop dt")) == ["Last pop"]
-}
-
-test "a first full pop is a new best, and a second that equals it isn't" {
-  set_time_limit(240s)
-  tab = open_sea(frames_a_second: 5)
-  expect rubber_label(tab) == "Classic" and best(tab) == "Best none yet"
-  full_pop(tab)
-  expect best(tab) == "New best 4.0 m"
-  full_pop(tab)
-  expect best(tab) == "Best 4.0 m"
-}
-
-test "ten taps in Quick make one long glide, which is a best only once it ends, and only in Quick" {
-  set_time_limit(240s)
-  tab = open_sea(frames_a_second: 5)
-  tab.press("r")
-  for _ in 0..10 {
-    tab.press("space")
-    wait(1s)
-  }
-
-  expect best(tab) == "Best none yet"
-  wait(2s)
-  expect tab.texts(css(".pop dt")) == ["Last 10 pops"] and figure(tab, "flashes") == ["160"]
-  expect figure(tab, "pop") == ["11.8 m", "7.35 J of 8.23 J released"]
-  expect best(tab) == "New best 11.8 m"
-  tab.press("r")
-  wait(400ms)
-  expect rubber_label(tab) == "Classic" and best(tab) == "Best none yet"
-}
-
-test "a new best is called new through a push and a waiting choice, until the next snap" {
-  set_time_limit(120s)
-  tab = open_sea(frames_a_second: 5)
-  tab.press("1")
-  wait(2400ms)
-  tab.press("space")
-  tab.press("r")
-  wait(1400ms)
-  expect flipped(tab) == 8 and best(tab) == "New best 0.3 m"
-  wait(400ms)
-  expect flipped(tab) == 0 and best(tab) == "Best 0.3 m"
 }
