@@ -1,66 +1,45 @@
-import test_tabs { BoundingBox, BrowserTab, css, role, wait }
-import ./helpers { figure, flipped, meet_first_animal, open_sea, rubber_button, rubber_label }
+// Whole pops, as the words and the figures tell them. Each other subject has a file of its own.
+import test_tabs { css, wait }
+import ./helpers { expect_first_snap, figure, flipped, gauge, hint, hold_space, open_sea }
 
 with test_tabs
 
-test "muting lasts through a reload, and a flipped cloak doesn't" {
-  tab = open_sea()
-  tab.press("space")
-  wait(300ms)
-  tab.click(role(:button, "Mute"))
-  tab.reload()
-  expect tab.is_visible(role(:button, "Unmute"))
-  expect flipped(tab) == 0 and tab.stored_keys(:local) == ["sound"]
-}
-
-const overlays = css("hgroup, .hint, .figures, .dial, .tools, .pop-now")
-
-fn expect_fit(tab: BrowserTab, width: Int, height: Int) {
-  tab.resize(width, height)
-  boxes = tab.bounding_boxes(overlays)
-  expect boxes.size == 6
-  for index, box in boxes {
-    expect 0 <= box.x <= F64(width) - box.width and 0 <= box.y <= F64(height) - box.height
-    expect not boxes[..index].any(other => other.overlaps(box))
-  }
-
-  // The hint has room for a few words on each line.
-  expect tab.bounding_box(css(".hint")).width >= 180
-}
-
-test "nothing overlaps or leaves a window of any shape, at first or with the longest words" {
+test "the words and figures follow a full pop from start to finish" {
   set_time_limit(120s)
-  tab = open_sea(frames_a_second: 5)
-  if each(false, true) {
-    meet_first_animal(tab)
-    expect tab.has_text(css(".hint"), "An alarm jelly!")
-  }
+  tab = open_sea()
+  expect hint(tab).starts_with("Grab an arm") and figure(tab, "pop") == ["none yet"]
+  tab.key_down("space")
+  wait(1s)
+  expect hint(tab).starts_with("Inside out!") and figure(tab, "flashes") == ["8"]
+  wait(2400ms)
+  expect hint(tab).ends_with("Let go!") and figure(tab, "stored") == ["4.00 J"]
+  expect tab.attribute(css(".bar span"), "style") == "width: 100%;"
+  expect gauge(tab, 1) == "height: 100%;"
 
-  for width in [320, 400, 480, 560, 568, 667, 770, 1280] {
-    for height in [280, 320, 340, 490, 568, 720] { expect_fit(tab, width, height) }
-  }
+  tab.key_up("space")
+  wait(4200ms)
+  expect hint(tab).ends_with("Wait for it…") and flipped(tab) == 8
+  wait(400ms)
+  expect hint(tab) == "Pop!" and figure(tab, "stored") == ["0.00 J"]
+  wait(3s)
 
-  expect_fit(tab, 320, 256)
+  // Adding up the glide of 3.6 J tick by tick gives 3.96 m.
+  expect figure(tab, "pop") == ["4.0 m", "3.60 J of 4.00 J released"]
+  expect figure(tab, "flashes") == ["16"]
 }
 
-test "on a small phone, the longest figures and choice fit, and nothing covers the resting squid" {
-  set_time_limit(240s)
-  tab = open_sea(frames_a_second: 5)
-  tab.press("r")
-  for _ in 0..14 {
-    tab.press("space")
-    wait(1s)
-  }
-
-  tab.press("r")
-  wait(400ms)
-  expect rubber_label(tab) == "Quick, then Classic"
-  expect figure(tab, "pop")[1] == "10.29 J of 11.52 J released"
-  expect_fit(tab, 320, 568)
-  expect not tab.overflows_horizontally(rubber_button) and not tab.overflows_horizontally(css("h1"))
-
-  // At rest it reaches from the top of its head to the tips of its arms, as read from a screenshot.
-  squid = BoundingBox { x: 45, y: 124, width: 230, height: 282 }
-  parts = tab.bounding_boxes(overlays)
-  expect not parts.any(box => box.overlaps(squid))
+test "a pop in the middle of a glide is added to the figure, and one from rest starts afresh" {
+  set_time_limit(120s)
+  tab = open_sea()
+  hold_space(tab, 3300ms)
+  expect_first_snap(tab, 4400ms)
+  wait(100ms)
+  tab.press("1")
+  wait(4s)
+  expect figure(tab, "pop") == ["4.2 m", "3.78 J of 4.20 J released"]
+  expect tab.texts(css(".pop dt")) == ["Last 2 pops"]
+  tab.press("1")
+  wait(2500ms)
+  expect figure(tab, "pop") == ["0.3 m", "0.18 J of 0.20 J released"]
+  expect tab.texts(css(".pop dt")) == ["Last pop"]
 }

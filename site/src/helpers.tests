@@ -30,6 +30,11 @@ pub fn flipped_seats(tab: BrowserTab) -> List<Text> { tab.texts(css(".seat.flipp
 
 pub fn figure(tab: BrowserTab, name: Str) -> List<Text> { tab.texts(css(".{name} dd")) }
 
+// The style that sets how full an arm's gauge is, on the dial.
+pub fn gauge(tab: BrowserTab, number: Int) -> Text? {
+  tab.attribute(css(".seat:nth-child({number}) .gauge"), "style")
+}
+
 pub fn hint(tab: BrowserTab) -> Text { tab.texts(css(".hint"))[0] }
 
 // The figure's label and its distance, as in "New best 4.0 m".

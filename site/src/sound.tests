@@ -51,6 +51,16 @@ test "a muted page is silent, even after a reload, until it's unmuted" {
   expect Speaker.play.calls.size == 3
 }
 
+test "muting lasts through a reload, and a flipped cloak doesn't" {
+  tab = open_sea()
+  tab.press("space")
+  wait(300ms)
+  tab.click(role(:button, "Mute"))
+  tab.reload()
+  expect tab.is_visible(role(:button, "Unmute"))
+  expect flipped(tab) == 0 and tab.stored_keys(:local) == ["sound"]
+}
+
 test "meeting an animal plays a chime of four notes, unless the page is muted" {
   set_time_limit(120s)
   is_muted = each(false, true)

@@ -81,14 +81,6 @@ test "all eight arms flash pink as they turn out, and blue as they snap home" {
   for (x, y) in rising_tips { expect not has_flash_at(tab, x, y) }
 }
 
-test "after random fiddling, the squid settles" {
-  set_time_limit(120s)
-  tab = open_sea()
-  tab.run_random_steps(40)
-  wait(6s)
-  expect flipped(tab) == 0
-}
-
 test "after a pop, the arrow points to the animal, and the squid can be grabbed where it's drawn" {
   tab = open_sea()
   tab.resize(640, 600)

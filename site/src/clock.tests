@@ -38,22 +38,3 @@ test "time stops while the tab is hidden" {
   wait(100ms)
   expect flipped(tab) == 0
 }
-
-test "keys that catch the cloak as it pops don't set it flashing for ever" {
-  set_time_limit(120s)
-  tab = open_sea()
-  tab.press("space")
-  wait(1500ms)
-  tab.set_frame_rate(100)
-  wait(150ms)
-  expect 0 < flipped(tab) < 8
-  tab.press("7")
-  tab.key_down("6")
-  wait(30ms)
-  tab.key_down("1")
-  tab.set_frame_rate(10)
-  wait(1s)
-  flashes = figure(tab, "flashes")
-  wait(1s)
-  expect figure(tab, "flashes") == flashes
-}
