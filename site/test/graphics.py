@@ -4,6 +4,7 @@ import contextlib
 import time
 
 from chromium import Tab, expect, open_browser
+from playing import full_pop
 
 # Only a canvas on the GPU is wiped by a restart, so these give Chromium one that's made of software.
 GPU_FLAGS = [
@@ -36,26 +37,17 @@ def expect_same_after_restart(tab, moment, is_hidden=False):
 
 def restart_at_rest_and_pop(tab):
     expect_same_after_restart(tab, "at rest")
-    tab.space("keyDown")
-    tab.wait(3.3)
-    tab.space("keyUp")
-    tab.wait(7.4)
-    expect(tab.figure("pop"), ["4.0 m", "3.60 J of 4.00 J released"], "a full pop after a restart")
+    full_pop(tab, "a full pop after a restart")
 
 
 def restart_all_through_a_pop(tab):
     """Between them, these moments show every kind of thing that's painted."""
     expect_same_after_restart(tab, "beside the invitation")
-    tab.space("keyDown")
-    tab.wait(0.3)
-    expect_same_after_restart(tab, "among flashes")
-    tab.wait(3)
-    tab.space("keyUp")
-    tab.wait(4.8)
-    expect(tab.texts(".hint"), ["Pop!"], "the hint in the glide")
-    expect_same_after_restart(tab, "in a glide, with its trail and the arrow")
-    tab.wait(2.6)
-    expect(tab.figure("pop"), ["4.0 m", "3.60 J of 4.00 J released"], "a pop with restarts in it")
+    full_pop(tab, "a pop with restarts in it", stops=[
+        (0.3, lambda: expect_same_after_restart(tab, "among flashes")),
+        (8.1, lambda: expect(tab.texts(".hint"), ["Pop!"], "the hint in the glide")),
+        (8.1, lambda: expect_same_after_restart(tab, "in a glide, with its trail and the arrow")),
+    ])
     tab.space("keyDown")
     tab.space("keyUp")
     tab.wait(4)

@@ -3,9 +3,7 @@
 import itertools
 
 from chromium import CLOCK, FLASHES, Tab, expect, open_browser
-
-HEAD = (187, 190)
-ALL = "[aria-label='All arms']"
+from playing import ALL, HEAD, by_finger, by_finger_on_dial, by_key, by_mouse, by_space, full_pop
 
 # Browsers differ in what they tell a page that's being left. This keeps one event from it.
 MUFFLER = """
@@ -49,15 +47,10 @@ def go_back_in_a_hold_of_space(tab):
     tab.wait(2)
     expect(tab.figure("pop"), ["2.4 m", "1.74 J of 1.94 J released"], "the pop")
 
-    tab.space("keyDown")
-    tab.wait(3.3)
-    tab.space("keyUp")
-    tab.wait(4.4)
-    expect(tab.value(FLASHES), "24", "the flashes just before a full pop")
-    tab.wait(0.1)
-    expect(tab.value(FLASHES), "32", "the flashes just after it")
-    tab.wait(3)
-    expect(tab.figure("pop"), ["4.0 m", "3.60 J of 4.00 J released"], "the full pop")
+    full_pop(tab, "the full pop", stops=[
+        (7.7, lambda: expect(tab.value(FLASHES), "24", "the flashes just before a full pop")),
+        (7.8, lambda: expect(tab.value(FLASHES), "32", "the flashes just after it")),
+    ])
 
 
 def back_and_forward(tab):
@@ -84,26 +77,13 @@ TRIPS = {
 }
 
 
-def by_key(tab, is_down, *key):
-    tab.key("keyDown" if is_down else "keyUp", *key)
-
-
-def by_mouse(tab, is_down, place):
-    event = "mousePressed" if is_down else "mouseReleased"
-    tab.call("Input.dispatchMouseEvent", type=event, x=place[0], y=place[1], button="left", clickCount=1)
-
-
-def by_finger(tab, is_down, place):
-    tab.touch("touchStart", place) if is_down else tab.touch("touchEnd")
-
-
 HOLDS = {
-    "Space": lambda tab, is_down: by_key(tab, is_down, " ", "Space", 32),
+    "Space": by_space,
     "a digit": lambda tab, is_down: by_key(tab, is_down, "3", "Digit3", 51),
     "the mouse on the head": lambda tab, is_down: by_mouse(tab, is_down, HEAD),
     "the mouse on the dial": lambda tab, is_down: by_mouse(tab, is_down, tab.place(ALL)),
     "a finger on the head": lambda tab, is_down: by_finger(tab, is_down, HEAD),
-    "a finger on the dial": lambda tab, is_down: by_finger(tab, is_down, tab.place(ALL)),
+    "a finger on the dial": by_finger_on_dial,
 }
 
 

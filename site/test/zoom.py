@@ -3,9 +3,9 @@
 import itertools
 
 from chromium import FLASHES, Tab, expect, open_browser
+from playing import by_finger_on_dial, full_pop
 
 WIDTH, HEIGHT = 375, 667
-ALL = "[aria-label='All arms']"
 
 
 def zoom(tab):
@@ -54,11 +54,7 @@ def read_a_sheet_and_play_on(tab, sheet):
     if zoom(tab) > 1:
         pinch(tab, 400, 60)
     expect(zoom(tab), 1, f"the zoom after {sheet} and a pinch")
-    tab.touch("touchStart", tab.place(ALL))
-    tab.wait(3.3)
-    tab.touch("touchEnd")
-    tab.wait(7.4)
-    expect(tab.figure("pop"), ["4.0 m", "3.60 J of 4.00 J released"], f"a full pop after {sheet}")
+    full_pop(tab, f"a full pop after {sheet}", hold=by_finger_on_dial)
 
 
 def one_pinch_undoes_the_most_zoom(tab, sheet, way_out):
