@@ -37,6 +37,11 @@ pub fn gauge(tab: BrowserTab, number: Int) -> Text? {
 
 pub fn hint(tab: BrowserTab) -> Text { tab.texts(css(".hint"))[0] }
 
+// The pop figure's label and its distance, as in "Last 2 pops 4.2 m".
+pub fn last_pop(tab: BrowserTab) -> Text {
+  tab.texts(css(".pop dt, .pop dd:not(.detail)")).join(" ")
+}
+
 // The figure's label and its distance, as in "New best 4.0 m".
 pub fn best(tab: BrowserTab) -> Text { tab.texts(css(".best dt, .best dd")).join(" ") }
 

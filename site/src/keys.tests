@@ -1,4 +1,5 @@
 // The keys that push the squid: the digits, Space and Shift, and Command, which lets go of them.
+// site/test/desktop.py tries the number pad.
 import test_tabs { css, role, wait }
 import ./helpers {
   canvas, expect_first_snap, figure, flipped, flipped_seats, hint, open_sea, press_right_arm,

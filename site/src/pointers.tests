@@ -1,4 +1,5 @@
-// Pressing and dragging the squid, with a mouse or with fingers.
+// Pressing and dragging the squid, with a mouse or with fingers. site/test/desktop.py tries the
+// mouse's other buttons, and the cursor.
 import test_tabs { wait }
 import ./helpers { canvas, figure, flipped, open_sea, press_right_arm }
 

@@ -1,7 +1,7 @@
 // Hurrying a pop on the page.
 import test_tabs { BrowserTab, css, role, wait }
 import ./helpers {
-  all_met, best, canvas, expect_first_snap, figure, flipped, hint, hold_space, open_sea,
+  all_met, best, canvas, expect_first_snap, figure, flipped, hint, hold_space, last_pop, open_sea,
   rubber_button,
 }
 
@@ -91,6 +91,22 @@ test "P doesn't cut a hold short, and the pop comes as it's let go" {
   expect flipped(tab) == 8 and figure(tab, "stored") == ["4.00 J"]
   tab.key_up("space")
   expect_snap_now(tab, "3.60 J of 4.00 J released")
+}
+
+test "a waiting press outlasts a change of hold, and that hold's pop comes as it's let go" {
+  set_time_limit(120s)
+  tab = open_sea()
+  tab.key_down("3")
+  wait(600ms)
+  tab.press("p")
+  tab.key_down("space")
+  tab.key_up("3")
+  wait(3600ms)
+  expect figure(tab, "stored") == ["4.00 J"] and last_pop(tab) == "Last pop none yet"
+  tab.key_up("space")
+  expect_snap_now(tab, "3.60 J of 4.00 J released")
+  wait(3s)
+  expect last_pop(tab) == "Last pop 4.0 m" and figure(tab, "flashes") == ["16"]
 }
 
 test "a tap hurries Tough's full pop on a small phone, and no control moves" {

@@ -1,8 +1,8 @@
 // Setting a best, calling it new, and earning Tough. What lasts of those is in saving.tests.
 import test_tabs { BrowserTab, css, wait }
 import ./helpers {
-  best, choose_tough, figure, flipped, full_pop, hint, hold_space, meet_first_animal, open_sea,
-  rubber_label,
+  best, choose_tough, expect_first_snap, figure, flipped, flipped_seats, full_pop, hint, hold_space,
+  last_pop, meet_first_animal, open_sea, rubber_label,
 }
 
 with test_tabs
@@ -49,6 +49,24 @@ test "a new best is called new through a push and a waiting choice, until the ne
   expect flipped(tab) == 8 and best(tab) == "New best 0.3 m"
   wait(400ms)
   expect flipped(tab) == 0 and best(tab) == "Best 0.3 m"
+}
+
+test "a glide that ends while an arm is held sets its best, and that arm's pop starts afresh" {
+  set_time_limit(120s)
+  tab = open_sea()
+  tab.press("space")
+  wait(200ms)
+  expect_first_snap(tab, 1400ms)
+  wait(500ms)
+  tab.key_down("3")
+  wait(3600ms)
+  expect flipped_seats(tab) == ["3"] and figure(tab, "flashes") == ["17"]
+  expect last_pop(tab) == "Last pop 2.1 m" and best(tab) == "New best 2.1 m"
+  tab.key_up("3")
+  tab.press("p")
+  wait(2s)
+  expect last_pop(tab) == "Last pop 0.8 m" and figure(tab, "pop")[1] == "0.45 J of 0.50 J released"
+  expect best(tab) == "Best 2.1 m" and figure(tab, "flashes") == ["18"]
 }
 
 test "a tab loses its New best when another tab beats it" {

@@ -1,8 +1,8 @@
 // What lasts through a reload, and what open tabs share.
 import test_tabs { role, wait }
 import ./helpers {
-  all_met, best, choose_tough, figure, full_pop, hint, meet_first_animal, open_sea, read_logbook,
-  rubber_label,
+  all_met, best, choose_tough, expect_first_snap, figure, full_pop, hint, hold_space, last_pop,
+  meet_first_animal, open_sea, read_logbook, rubber_label,
 }
 
 with test_tabs
@@ -24,6 +24,20 @@ test "the jelly and the choice of Quick last through a reload, and the anglerfis
 
   wait(1s)
   expect hint(tab).starts_with("An anglerfish!") and figure(tab, "met") == ["2 of 5"]
+}
+
+test "a glide that a reload cuts short sets no best" {
+  set_time_limit(120s)
+  tab = open_sea()
+  tab.press("3")
+  wait(2400ms)
+  expect best(tab) == "New best 0.3 m"
+  hold_space(tab, 3600ms)
+  expect_first_snap(tab, 4400ms)
+  wait(500ms)
+  expect hint(tab) == "Pop!"
+  tab.reload()
+  expect last_pop(tab) == "Last pop none yet" and best(tab) == "Best 0.3 m"
 }
 
 test "a choice that's still waiting lasts through a reload" {
@@ -92,6 +106,15 @@ test "a logbook that can't be read counts as a first visit, and leaves the mute 
   expect best(tab) == "New best 4.0 m"
   tab.reload()
   expect best(tab) == "Best 4.0 m"
+}
+
+test "an open tab keeps what it has seen if the logbook is erased or spoiled, and saves it again" {
+  tab = open_sea(frames_a_second: 5, logbook: `{"bests":[["classic",40]],"met":["jelly"]}`)
+  tab.store(:local, "logbook", each(none, some("nonsense")))
+  expect best(tab) == "Best 4.0 m" and figure(tab, "met") == ["1 of 5"]
+  for _ in 0..2 { tab.press("r") }
+  tab.reload()
+  expect best(tab) == "Best 4.0 m" and figure(tab, "met") == ["1 of 5"]
 }
 
 test "if the browser won't save, the visit still works, and a later save catches up" {

@@ -1,7 +1,7 @@
 """Plays with the squid in a tab of chromium.py's. The scripts here share it."""
 from chromium import expect
 
-# On a phone that's 375 by 667, this is the resting squid's head.
+# In a window that's 375 by 667, this is the resting squid's head.
 HEAD = (187, 190)
 ALL = "[aria-label='All arms']"
 
@@ -14,9 +14,9 @@ def by_space(tab, is_down):
     tab.space("keyDown" if is_down else "keyUp")
 
 
-def by_mouse(tab, is_down, place):
+def by_mouse(tab, is_down, place, button="left"):
     event = "mousePressed" if is_down else "mouseReleased"
-    tab.call("Input.dispatchMouseEvent", type=event, x=place[0], y=place[1], button="left", clickCount=1)
+    tab.call("Input.dispatchMouseEvent", type=event, x=place[0], y=place[1], button=button, clickCount=1)
 
 
 def by_finger(tab, is_down, place):
