@@ -1,6 +1,7 @@
 // Turns the fingers and keys that are down into a push on each arm.
 import ./arm { Force, hardest_push }
 import ./cloak { ArmIndex, Pushes, arm_count }
+import ./geometry { Point }
 
 // A press builds up to this, which is enough for any one arm, and too little to take a neighbor.
 const gentle_push = 480
@@ -20,6 +21,8 @@ type Phase = down | finishing(ticks_left: Int)
 type Grip {
   source: Source,
   target: Target,
+  // Where a pointer came down in the window, which its drag is measured from.
+  start: Point?,
   phase: Phase = :down,
   press: Int where 0 <= it <= gentle_push = 0,
   drag: Force = 0,
@@ -48,11 +51,20 @@ pub fn Hand.has_grip(self) -> Bool { not @grips.is_empty() }
 
 pub fn Hand.has_pointer(self) -> Bool { @grips.any(grip => grip.source is :pointer(_)) }
 
+// This is none unless the source is a pointer that's down.
+pub fn Hand.start_of(self, source: Source) -> Point? {
+  (try @grips.first_where(grip => grip.is_down(source))).start
+}
+
 // A key that repeats, or a pointer whose release was lost, still has only one grip.
-pub fn Hand.grab(edit self, take source: Source, target: Target) {
-  if @grips.any(grip => grip.is_down(source) and grip.target == target) { return }
+pub fn Hand.grab(edit self, take source: Source, target: Target, start: Point? = none) {
+  if @grips.find_where(grip => grip.is_down(source) and grip.target == target) is some(index) {
+    @grips[index].start = start
+    return
+  }
+
   @cancel(source)
-  @grips.push(Grip { source, target })
+  @grips.push(Grip { source, target, start })
 }
 
 pub fn Hand.drag(edit self, source: Source, force: Force) {

@@ -67,6 +67,18 @@ test "grabbing twice leaves one grip, which one release ends" {
   expect hand.tick() == cloak.no_pushes
 }
 
+test "a drag is measured from its pointer's latest press, and only while that's down" {
+  (first, latest) = (geometry.point(10, 20), geometry.point(30, 40))
+  var hand = Hand()
+  hand.grab(finger, :arm(0), start: first)
+  hand.grab(thumb, :arm(0), start: first)
+  hand.grab(finger, each(Target.arm(0), Target.head), start: latest)
+  expect hand.start_of(finger) == latest and hand.start_of(thumb) == first
+  hand.release(finger, finishes_press: true)
+  hand.cancel(thumb)
+  expect hand.start_of(finger) is none and hand.start_of(thumb) is none
+}
+
 type Finger = Int where 1 <= it <= 3
 
 type Gesture =

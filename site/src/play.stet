@@ -30,7 +30,6 @@ pub var scene = World {
 }
 
 var fingers = Hand()
-var press_places = Map<Int, Point>()
 var frames = Pace()
 
 pub live rubber_in_use = @scene.squid.cloak.rubber
@@ -111,25 +110,20 @@ pub fn leave() { @pointer_offset = none }
 
 pub fn press(event: PointerEvent, target: Target) {
   if event.button != 0 { return }
-  @fingers.grab(:pointer(event.id), target)
-  @press_places[event.id] = point(event.client_x, event.client_y)
+  @fingers.grab(:pointer(event.id), target, start: point(event.client_x, event.client_y))
 }
 
 pub fn drag(event: PointerEvent) {
-  start = @press_places.get(event.id) else return
+  start = @fingers.start_of(:pointer(event.id)) else return
   pixels = (point(event.client_x, event.client_y) - start).length() - drag_slack
   @fingers.drag(:pointer(event.id), (pixels * force_per_pixel).to_int_clamped(0, hardest_push))
 }
 
 pub fn lift(event: PointerEvent, finishes_press: Bool = false) {
-  _ = @press_places.swap_remove(event.id)
   @fingers.release(:pointer(event.id), finishes_press: finishes_press)
 }
 
-pub fn cancel(event: PointerEvent) {
-  _ = @press_places.swap_remove(event.id)
-  @fingers.cancel(:pointer(event.id))
-}
+pub fn cancel(event: PointerEvent) { @fingers.cancel(:pointer(event.id)) }
 
 pub fn tap(target: Target) {
   // A click can come with no key or pointer that the page hears.
@@ -173,10 +167,7 @@ pub fn key_up(event: KeyEvent) {
   @fingers.release(:key(event.code), finishes_press: true)
 }
 
-pub fn let_go() {
-  @fingers = Hand()
-  @press_places = Map()
-}
+pub fn let_go() { @fingers = Hand() }
 
 // A release that's made away from the page is never reported. Back and Forward keep the page as it
 // was, and like a phone that's locked, they may leave it with no blur.
