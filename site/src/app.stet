@@ -4,6 +4,7 @@ import icons { Icon }
 import widgets/toasts
 import widgets/tooltips
 import ./help { Help }
+import ./input
 import ./logbook_dialog { LogbookDialog }
 import ./panels { Dial, Figures, PopNowButton, RubberButton }
 import ./play
@@ -24,7 +25,7 @@ type Sheet = help | logbook
 var open_sheet: Sheet? = none
 
 fn open(sheet: Sheet) {
-  play.let_go()
+  input.let_go()
   @open_sheet = sheet
 }
 
@@ -35,9 +36,9 @@ view Page() {
     on.mount={zoom.watch(element)}
     on.keydown={
       Speaker.wake()
-      play.key_down(event)
+      input.key_down(event)
     }
-    on.keyup={play.key_up(event)}
+    on.keyup={input.key_up(event)}
     on.pointerdown={Speaker.wake()}
     on.pointerup={Speaker.wake()}
   >
@@ -48,14 +49,14 @@ view Page() {
       <p>"Vampyroteuthis infernalis, in rubber"</p>
     </hgroup>
     <p class="hint" role="status">
-      {readings.hint(play.scene.squid, play.scene.other, play.can_drag)}
+      {readings.hint(play.scene.squid, play.scene.other, input.can_drag)}
     </p>
     <Figures/>
     // Unless it's holding the squid, Space belongs to a button that has the focus. So a mouse
     // mustn't leave the focus on one.
     <div
       on.keydown={
-        if event.code == "Space" and not play.is_holding(event) { event.stop_propagation() }
+        if event.code == "Space" and not input.is_holding(event) { event.stop_propagation() }
       }
       on.mousedown={event.prevent_default()}
     >

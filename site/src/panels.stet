@@ -1,6 +1,7 @@
 // The dial, the buttons for the rubber and the pop, and the figures, which float over the sea.
 import ./cloak { ArmIndex, arm_count }
 import ./hand { Target }
+import ./input
 import ./play
 import ./readings { joules }
 import ./saving
@@ -45,14 +46,14 @@ view PushButton(target: Target, children: view(), ...button) {
     class="plain"
     on.pointerdown={
       @was_pressed = true
-      play.press(event, target)
+      input.press(event, target)
     }
-    on.pointermove={play.drag(event)}
-    on.pointerup={play.lift(event, finishes_press: true)}
-    on.pointercancel={play.cancel(event)}
-    on.keydown={if event.code == "Space" { play.hold_with_key(event, target) }}
+    on.pointermove={input.drag(event)}
+    on.pointerup={input.lift(event, finishes_press: true)}
+    on.pointercancel={input.cancel(event)}
+    on.keydown={if event.code == "Space" { input.hold_with_key(event, target) }}
     on.click={
-      if event.click_count == 0 or not @was_pressed { play.tap(target) }
+      if event.click_count == 0 or not @was_pressed { input.tap(target) }
       @was_pressed = false
     }
     on.contextmenu={event.prevent_default()}

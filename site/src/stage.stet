@@ -1,6 +1,7 @@
 // The canvas, which fills the window.
 import browser
 import ./geometry { point }
+import ./input
 import ./paint/scene
 import ./paint/water { Lamps }
 import ./play
@@ -38,15 +39,15 @@ pub view Stage() {
     aria-label="A vampire squid, with {play.scene.squid.cloak.flipped_count()} of its 8 arms inside out"
     class.over-squid={@is_over_squid}
     on.mount={await animate(element)}
-    on.pointerdown={if play.target_under(event) is some(target) { play.press(event, target) }}
+    on.pointerdown={if input.target_under(event) is some(target) { input.press(event, target) }}
     on.pointermove={
-      @is_over_squid = play.target_under(event) is not none
-      play.drag(event)
-      play.hover(event)
+      @is_over_squid = input.target_under(event) is not none
+      input.drag(event)
+      input.hover(event)
     }
-    on.pointerleave={play.leave()}
-    on.pointerup={play.lift(event)}
-    on.pointercancel={play.cancel(event)}
+    on.pointerleave={input.end_hover()}
+    on.pointerup={input.lift(event)}
+    on.pointercancel={input.cancel(event)}
     on.contextmenu={event.prevent_default()}
   ></canvas>
 }
