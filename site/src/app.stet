@@ -3,6 +3,7 @@ import browser
 import icons { Icon }
 import widgets/toasts
 import widgets/tooltips
+import ./buttons { Buttons }
 import ./help { Help }
 import ./input
 import ./logbook_dialog { LogbookDialog }
@@ -52,19 +53,12 @@ view Page() {
       {readings.hint(play.scene.squid, play.scene.other, input.can_drag)}
     </p>
     <Figures/>
-    // Unless it's holding the squid, Space belongs to a button that has the focus. So a mouse
-    // mustn't leave the focus on one.
-    <div
-      on.keydown={
-        if event.code == "Space" and not input.is_holding(event) { event.stop_propagation() }
-      }
-      on.mousedown={event.prevent_default()}
-    >
+    <Buttons>
       <Dial/>
       <Tools/>
       <PopNowButton/>
       <toasts.ToastList/>
-    </div>
+    </Buttons>
     if @open_sheet is some(:help) {
       <Help rubber={play.rubber_in_use} on.close={@open_sheet = none}/>
     }

@@ -1,6 +1,8 @@
 // The dial, which shows the eight arms and pushes them.
 import test_tabs { css, role, wait }
-import ./helpers { figure, flipped, flipped_seats, gauge, hint, open_sea }
+import ./helpers {
+  figure, flipped, flipped_seats, gauge, hint, open_sea, rubber_button, rubber_label,
+}
 
 with test_tabs
 
@@ -44,6 +46,18 @@ test "a hold on the dial ends when it's let go, and its click adds no tap" {
   tab.pointer_up()
   wait(400ms)
   expect flipped(tab) == 1 and figure(tab, "stored") == stored
+}
+
+test "a hold on the dial follows the mouse over another button, and ends there with no click" {
+  tab = open_sea(frames_a_second: 5)
+  tab.hover("Arm 5, normal")
+  tab.pointer_down()
+  tab.point_at(rubber_button, 20, 20)
+  wait(1s)
+  stored = figure(tab, "stored")
+  tab.pointer_up()
+  wait(400ms)
+  expect flipped(tab) == 8 and figure(tab, "stored") == stored and rubber_label(tab) == "Classic"
 }
 
 test "the keyboard works a dial button that has the focus" {

@@ -1,7 +1,6 @@
 // The dial, the buttons for the rubber and the pop, and the figures, which float over the sea.
+import ./buttons { Button, PushButton }
 import ./cloak { ArmIndex, arm_count }
-import ./hand { Target }
-import ./input
 import ./play
 import ./readings { joules }
 import ./saving
@@ -36,64 +35,16 @@ view ArmButton(index: ArmIndex) {
   </div>
 }
 
-// A pointer or Space can hold this down. Any other click, as from Enter or a screen reader, is a
-// tap.
-view PushButton(target: Target, children: view(), ...button) {
-  var was_pressed = false
-
-  <button
-    type="button"
-    class="plain"
-    on.pointerdown={
-      @was_pressed = true
-      input.press(event, target)
-    }
-    on.pointermove={input.drag(event)}
-    on.pointerup={input.lift(event, finishes_press: true)}
-    on.pointercancel={input.cancel(event)}
-    on.keydown={if event.code == "Space" { input.hold_with_key(event, target) }}
-    on.click={
-      if event.click_count == 0 or not @was_pressed { input.tap(target) }
-      @was_pressed = false
-    }
-    on.contextmenu={event.prevent_default()}
-    ...
-  >
-    children()
-  </button>
-}
-
-// A finger makes no click while another is holding the squid, so its lifting has to count as one.
-view TapButton(on.press, children: view(), ...button) {
-  var was_touched = false
-
-  <button
-    type="button"
-    on.pointerup={
-      is_on_button = 0 <= event.x <= event.width and 0 <= event.y <= event.height
-      @was_touched = event.touch and is_on_button
-      if @was_touched { on.press() }
-    }
-    on.click={
-      if event.click_count == 0 or not @was_touched { on.press() }
-      @was_touched = false
-    }
-    ...
-  >
-    children()
-  </button>
-}
-
 pub view RubberButton() {
   <div class="rubber" role="group" aria-label="Rubber" aria-live="polite" aria-atomic="true">
-    <TapButton
+    <Button
       aria-keyshortcuts="R"
       data-tip="Next rubber"
       data-tip-keys="R"
-      on.press={play.choose_rubber()}
+      on.tap={play.choose_rubber()}
     >
       {readings.choice(play.rubber_in_use, play.chosen_rubber)}
-    </TapButton>
+    </Button>
   </div>
 }
 
@@ -101,17 +52,17 @@ pub view RubberButton() {
 pub view PopNowButton() {
   live can_hurry = play.scene.squid.cloak.flipped_count() > 0 and not play.scene.squid.is_hurried
 
-  <TapButton
+  <Button
     class="plain pop-now"
     aria-disabled={not @can_hurry}
     aria-keyshortcuts="P"
     data-tip="Skip the wait"
     data-tip-keys="P"
-    on.press={play.pop_now()}
+    on.tap={play.pop_now()}
     on.keydown.enter={if event.repeat { event.prevent_default() }}
   >
     "Pop now"
-  </TapButton>
+  </Button>
 }
 
 pub view Figures() {
