@@ -2,6 +2,7 @@
 part of input
 
 import widgets/shortcuts
+import ./choice
 import ./cloak { ArmIndex }
 
 // A key is heard by the button that has the focus, if there is one, and then by what's around it.
@@ -27,7 +28,7 @@ pub fn key_down(event: KeyEvent) {
   hear_space(event, :page)
   if arm_of_key(event.code) is some(index) { hold(event, :arm(index)) }
   if event.repeat { return }
-  if shortcuts.keys_of(event) is some("r" | "shift+r") { play.choose_rubber() }
+  if shortcuts.keys_of(event) is some("r" | "shift+r") { choice.choose_next() }
   if shortcuts.keys_of(event) is some("p" | "shift+p") { play.pop_now() }
 }
 

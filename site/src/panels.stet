@@ -1,8 +1,10 @@
 // The dial, the buttons for the rubber and the pop, and the figures, which float over the sea.
 import ./buttons { Button, PushButton }
+import ./choice
 import ./cloak { ArmIndex, arm_count }
 import ./play
 import ./readings { joules }
+import ./records
 import ./saving
 import ./shape
 import ./stranger { Species }
@@ -41,9 +43,9 @@ pub view RubberButton() {
       aria-keyshortcuts="R"
       data-tip="Next rubber"
       data-tip-keys="R"
-      on.tap={play.choose_rubber()}
+      on.tap={choice.choose_next()}
     >
-      {readings.choice(play.rubber_in_use, play.chosen_rubber)}
+      {readings.choice(play.rubber_in_use, choice.chosen)}
     </Button>
   </div>
 }
@@ -89,9 +91,9 @@ pub view Figures() {
         <dd class="detail">"{joules(@pop.released)} of {joules(@pop.stored)} released"</dd>
       }
     </div>
-    <div class="best" class.new={play.is_new_best} aria-live="polite" aria-atomic="true">
+    <div class="best" class.new={records.is_new_best} aria-live="polite" aria-atomic="true">
       <dt>
-        if play.is_new_best { "New best" } else { "Best" }
+        if records.is_new_best { "New best" } else { "Best" }
       </dt>
       <dd>{readings.best(saving.book.best(play.rubber_in_use))}</dd>
     </div>

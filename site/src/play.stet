@@ -1,16 +1,14 @@
-// The page's state, and the ways in which time changes it.
-import widgets/toasts
+// Keeps the scene that's on the page. Only this file can change it.
 import ./camera { Camera, Lens }
+import ./cloak { Flash, Pushes }
 import ./geometry { Point }
 import ./hand { Target }
-import ./input
-import ./pace { Pace }
+import ./rubber { Rubber }
 import ./saving
 import ./sea { Sea }
 import ./shape { Shape }
-import ./sound
-import ./stranger { Stranger }
-import ./toy { Toy }
+import ./stranger { Species, Stranger }
+import ./toy { Pop, Toy }
 import ./world { World }
 
 pub var scene = World {
@@ -20,18 +18,30 @@ pub var scene = World {
   camera: Camera(is_calm: is_calm()),
 }
 
-var frames = Pace()
-
 pub live rubber_in_use = @scene.squid.cloak.rubber
 
-// This tab's latest choice. If it isn't in use, it's waiting for the squid to come to rest.
-pub var chosen_rubber = saving.book.choice
+// What happened during one tick.
+pub data News { flashes: List<Flash>, met: Species?, ended_glide: Pop? }
 
-// The best that this tab has just set, in tenths of a meter. Another tab may beat it at any time.
-var own_best: Int? = none
-pub live is_new_best = @own_best == some(saving.book.best(@rubber_in_use))
+// The pointer's place is measured from the squid.
+pub fn tick(pushes: Pushes, pointer_offset: Point?) -> News {
+  (place, meetings) = (@scene.squid.swim.position, @scene.meetings)
+  was_gliding = @scene.squid.swim.energy > 0
+  flashes = @scene.tick(pushes, pointer_offset.map(offset => place + offset), is_calm())
+  has_stopped = was_gliding and @scene.squid.swim.energy == 0
+  News {
+    flashes,
+    met: if @scene.meetings > meetings { @scene.other.species } else { none },
+    ended_glide: if has_stopped { @scene.squid.pop } else { none },
+  }
+}
 
-fn is_calm() -> Bool { Window.matches_media("(prefers-reduced-motion: reduce)") }
+pub fn pop_now() { @scene.squid.hurry() }
+
+// Does nothing unless the squid is at rest.
+pub fn change_rubber(rubber: Rubber) { @scene.squid.change_rubber(rubber) }
+
+pub fn stir(place: Point) { @scene.water.stir(place, 0.7, 0.5) }
 
 pub fn lens(size: Point) -> Lens { @scene.camera.lens(size) }
 
@@ -40,51 +50,4 @@ pub fn target_at(place: Point) -> Target? {
   Shape(@scene.squid.pose).target_at(@scene.squid.swim.to_body(place))
 }
 
-pub fn stir(place: Point) { @scene.water.stir(place, 0.7, 0.5) }
-
-pub fn advance_to(milliseconds: F64) {
-  for _ in 0..@frames.frame((milliseconds * 1000).round().to_int_clamped()) { tick() }
-}
-
-fn tick() {
-  (place, meetings) = (@scene.squid.swim.position, @scene.meetings)
-  was_gliding = @scene.squid.swim.energy > 0
-  flashes = @scene.tick(input.tick(), input.hover_offset.map(offset => place + offset), is_calm())
-  for flash in flashes { sound.flash(flash, @rubber_in_use) }
-  if @scene.meetings > meetings { meet() }
-  if flashes.any(flash => flash.is_snap) { @own_best = none }
-  if was_gliding and @scene.squid.swim.energy == 0 {
-    @own_best = if saving.record(@scene.squid.pop) { @scene.squid.pop.tenths() } else { none }
-  }
-
-  take_up_choice()
-}
-
-fn meet() {
-  sound.chime()
-  if saving.meet(@scene.other.species) {
-    toasts.show("All five met! You've earned Tough rubber.", duration: 8s)
-  }
-}
-
-pub fn choose_rubber() {
-  @chosen_rubber = saving.choose_after(@chosen_rubber)
-  take_up_choice()
-}
-
-pub fn pop_now() { @scene.squid.hurry() }
-
-fn take_up_choice() {
-  // A grip that began since the last tick counts as a push, though the squid hasn't felt it yet.
-  if @chosen_rubber == @rubber_in_use or input.has_grip() { return }
-  @scene.squid.change_rubber(@chosen_rubber)
-  if @rubber_in_use == @chosen_rubber { @own_best = none }
-}
-
-// A hidden tab gets no frames, and the gap that it leaves mustn't count as a stall.
-task skip_hidden_time {
-  loop {
-    await Window.wait_for(["visibilitychange"])
-    @frames = Pace()
-  }
-}
+fn is_calm() -> Bool { Window.matches_media("(prefers-reduced-motion: reduce)") }

@@ -1,6 +1,7 @@
 // The toy's noises, which are all made on the spot from sine waves.
 import storage
 import ./cloak { Flash }
+import ./play { News }
 import ./rubber { Rubber }
 import ./shape
 import ./speaker { Speaker, Tone }
@@ -20,7 +21,12 @@ pub live is_on = @setting.value
 
 pub fn toggle() { @setting.set(not @is_on) }
 
-pub fn flash(change: Flash, rubber: Rubber) {
+pub fn announce(news: News, rubber: Rubber) {
+  for change in news.flashes { flash(change, rubber) }
+  if news.met is not none { chime() }
+}
+
+fn flash(change: Flash, rubber: Rubber) {
   note = arm_notes[change.arm] * pitch(rubber)
   pan = 0.6 * shape.bearing(F64(change.arm)).sin()
   if not change.is_snap {
@@ -35,7 +41,7 @@ pub fn flash(change: Flash, rubber: Rubber) {
   tone(Tone { from, to, seconds: 0.2 + 0.4 * size, volume: 0.07, pan })
 }
 
-pub fn chime() {
+fn chime() {
   for index, note in [523.3, 659.3, 784.0, 1046.5] {
     tone(Tone { from: note, to: note, seconds: 1.8, volume: 0.07, delay: 0.13 * F64(index) })
   }

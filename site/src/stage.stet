@@ -1,5 +1,6 @@
 // The canvas, which fills the window.
 import browser
+import ./clock
 import ./geometry { point }
 import ./input
 import ./paint/scene
@@ -13,7 +14,7 @@ fn animate(canvas: HTMLCanvasElement) {
   pen = canvas.get_context("2d", alpha: false) else return
   lamps = Lamps()
   loop {
-    play.advance_to(await Window.next_frame())
+    clock.advance_to(await Window.next_frame())
     draw(canvas, pen, lamps)
   }
 }
