@@ -3,12 +3,13 @@ import ./camera { Camera, Lens }
 import ./cloak { Flash, Pushes }
 import ./geometry { Point }
 import ./hand { Target }
+import ./pop { Pop }
 import ./rubber { Rubber }
 import ./saving
 import ./sea { Sea }
 import ./shape { Shape }
 import ./stranger { Species, Stranger }
-import ./toy { Pop, Toy }
+import ./toy { Toy }
 import ./world { World }
 
 pub var scene = World {

@@ -2,8 +2,8 @@
 import widgets/toasts
 import ./choice
 import ./play { News }
+import ./pop { Pop }
 import ./saving
-import ./toy { Pop }
 
 // The next snap or change of rubber makes this differ for good, and so ends a "New best".
 data Standing { pop: Pop, rubber_changes: Int }

@@ -3,9 +3,9 @@
 import json
 import storage
 import ./logbook { Logbook }
+import ./pop { Pop }
 import ./rubber { Rubber }
 import ./stranger { Species }
-import ./toy { Pop }
 
 const key = "logbook"
 

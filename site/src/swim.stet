@@ -49,6 +49,9 @@ pub fn Swim.tick(edit self) {
   // The water always wins in the end.
   claim @energy < old @energy or @energy == 0
 
+  // `Toy.tick` is slow to prove unless it's told the drag.
+  claim @energy == max(old @energy - old @energy / 80 - 2, 0)
+
   @heading = mix(@heading, @aim, 0.06)
   @position += @direction() * (@speed() * tick_seconds)
   @energy = max(@energy - @energy / 80 - 2, 0)

@@ -1,7 +1,7 @@
 // The squid as a whole, which moves on in fixed ticks whatever the screen's frame rate.
-import ./arm { tick_seconds }
 import ./cloak { Arms, Cloak, Flash, Pushes, arm_count }
 import ./holding { first_snaps_to }
+import ./pop { Pop }
 import ./pose { Pose }
 import ./rubber { Rubber }
 import ./rules { follows_rules }
@@ -10,28 +10,10 @@ import ./swim { Swim }
 pub const flare_ticks = 50
 
 // A flash, for as long as it's on the screen.
-pub data Flare { flash: Flash, tick: Int }
-
-// Snaps that follow each other within this many ticks count as one pop.
-const pop_ticks = 30
+pub data Flare { flash: Flash, lit_at: Int }
 
 // An arm takes this long to swing out. A pop that came sooner would leap ahead of the camera.
 const turning_ticks = 12
-
-// A pop from rest, added up with any that began before the squid had stopped.
-pub data Pop {
-  rubber: Rubber = :classic,
-  count: Int = 0,
-  snaps: Int = 0,
-  stored: Int = 0,
-  released: Int = 0,
-  meters: F64 = 0,
-  // When the latest snap came.
-  tick: Int = 0,
-}
-
-// The distance as it's shown, and as it's compared with a best.
-pub fn Pop.tenths(self) -> Int { (@meters * 10).round().to_int_clamped() }
 
 pub type Toy {
   pub readonly cloak: Cloak,
@@ -46,7 +28,7 @@ pub type Toy {
   // Whether "Pop now" has been pressed, and its snap is still to come.
   pub readonly is_hurried: Bool = false,
 }
-  claim every flare in @flares { 0 <= @ticks - flare.tick < flare_ticks }
+  claim every flare in @flares { 0 <= @ticks - flare.lit_at < flare_ticks }
   // The squid never moves with more energy than its snaps gave it, or than a hand put in.
   claim @swim.energy <= @cloak.released <= @cloak.work_done
   claim @pop.released <= @pop.stored
@@ -94,12 +76,13 @@ pub fn Toy.skips_wait(self, pushes: Pushes) -> Bool {
   claim result
     == (@is_hurried
       and pushes == [0; arm_count]
-      and (@pop.snaps <= 0 or @ticks >= @pop.tick + 30)
-      and every flare in @flares { @ticks >= flare.tick + 12 })
+      and (@pop.snaps <= 0 or @ticks >= @pop.last_snap_at + 30)
+      and every flare in @flares { @ticks >= flare.lit_at + 12 })
   claim terminates
 
-  is_popping = @pop.snaps > 0 and @ticks - @pop.tick < pop_ticks
-  is_turning = @flares.any(flare => @ticks - flare.tick < turning_ticks)
+  // The snap would come in the next tick.
+  is_popping = @pop.is_under_way(@ticks + 1)
+  is_turning = @flares.any(flare => @ticks - flare.lit_at < turning_ticks)
   @is_hurried and not cloak.is_held(pushes) and not is_popping and not is_turning
 }
 
@@ -122,17 +105,17 @@ pub fn Toy.tick(edit self, pushes: Pushes) -> List<Flash> {
 
   // Each change puts exactly one new flash on the screen, and adds one to the count.
   claim every i in 0..arm_count {
-    @flares.count(flare => flare.tick == @ticks and flare.flash.arm == i)
+    @flares.count(flare => flare.lit_at == @ticks and flare.flash.arm == i)
       == if cloak.has_changed(old @cloak, @cloak, i) { 1 } else { 0 }
   }
 
-  claim @flash_count == old @flash_count + @flares.count(flare => flare.tick == @ticks)
+  claim @flash_count == old @flash_count + @flares.count(flare => flare.lit_at == @ticks)
 
   // An older flare stays as it is until it's half a second old, and the new ones are those
   // returned.
   claim @flares
-    == (old @flares).filter(flare => @ticks - flare.tick < 50)
-      + result.map(flash => Flare { flash, tick: @ticks })
+    == (old @flares).filter(flare => @ticks - flare.lit_at < 50)
+      + result.map(flash => Flare { flash, lit_at: @ticks })
   claim every flash in result {
     flash.is_snap == (old @cloak.arms)[flash.arm].is_flipped()
       and flash.released == (old @cloak.arms)[flash.arm].energy() * 9 / 10
@@ -161,6 +144,9 @@ pub fn Toy.tick(edit self, pushes: Pushes) -> List<Flash> {
   }
 
   flashes = @cloak.tick(pushes)
+
+  // A press of "Pop now" that outlasts this tick has to have a flipped arm left to hurry. These two
+  // steps show that: each change has a flash, so with no snap among them, no arm has come home.
   prove every i in 0..arm_count {
     if cloak.has_changed(old @cloak, @cloak, i) { flashes.any(flash => flash.arm == i) }
   }
@@ -173,34 +159,22 @@ pub fn Toy.tick(edit self, pushes: Pushes) -> List<Flash> {
   @ticks = now
   @pushes = pushes
   @pose.tick(@cloak, pushes)
-  @flares.retain(flare => now - flare.tick < flare_ticks)
-  @flares.append(flashes.map(flash => Flare { flash, tick: now }))
+  @flares.retain(flare => now - flare.lit_at < flare_ticks)
+  @flares.append(flashes.map(flash => Flare { flash, lit_at: now }))
   @flash_count += flashes.size
-  if flashes.any(flash => flash.is_snap) {
-    @is_hurried = false
-    if @swim.energy == 0 { @pop = Pop { rubber: @cloak.rubber } }
-  }
-
-  launch(edit @swim, edit @pop, flashes, now)
-  @pop.meters += @swim.meters_per_second() * tick_seconds
+  if flashes.any(flash => flash.is_snap) { @is_hurried = false }
+  @pop.add_snaps(flashes, now, @cloak.rubber, is_gliding: @swim.energy > 0)
+  launch(edit @swim, flashes)
+  @pop.add_glide(@swim)
   @swim.tick()
   flashes
 }
 
-fn launch(edit body: Swim, edit pop: Pop, flashes: [Flash], now: Int) {
+fn launch(edit body: Swim, flashes: [Flash]) {
   proved require every flash in flashes { flash.is_snap or flash.stored == 0 }
   claim body.energy == old body.energy + flashes.sum(flash => flash.released)
-  claim pop.released == old pop.released + flashes.sum(flash => flash.released)
-  claim pop.stored == old pop.stored + flashes.sum(flash => flash.stored)
-  claim if old pop.released <= old pop.stored { pop.released <= pop.stored }
 
   for flash in flashes {
-    if not flash.is_snap { continue }
-    body.kick(flash.arm, flash.released)
-    if pop.snaps == 0 or now - pop.tick > pop_ticks { pop.count += 1 }
-    pop.snaps += 1
-    pop.stored += flash.stored
-    pop.released += flash.released
-    pop.tick = now
+    if flash.is_snap { body.kick(flash.arm, flash.released) }
   }
 }

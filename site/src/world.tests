@@ -2,9 +2,9 @@
 import ./arrow
 import ./camera { Lens }
 import ./geometry { point, ramp }
+import ./pop { Pop }
 import ./rubber { Rubber }
 import ./shape { Shape }
-import ./toy { Pop }
 
 const windows = [
   point(1280, 720), point(390, 844), point(1920, 480), point(320, 568), point(380, 600),

@@ -69,7 +69,7 @@ fn face(animal: Toy, gaze: Point) -> Face {
 fn flare(pen: Pen, shown: Flare, surface: Shape, now: Int) {
   claim brush.ring.calls.size == 1
 
-  fade = (1 - F64(now - shown.tick) / F64(flare_ticks)).powi(2)
+  fade = (1 - F64(now - shown.lit_at) / F64(flare_ticks)).powi(2)
   line = surface.arms[shown.flash.arm]
   center = shape.flat(line[line.size - 1])
   color = if shown.flash.is_snap { brush.sea_glow } else { rgb(255, 150, 210) }
