@@ -1,3 +1,5 @@
+import ./cloak { Cloak }
+
 const finger = Source.pointer(1)
 const thumb = Source.pointer(2)
 
@@ -128,28 +130,28 @@ test "however three fingers fiddle, only those still down push 0.4 s later" (ges
 
 test "a long drag that's let go on the move turns every arm, whatever its speed" {
   (index, ticks) = (each(0..arm_count), each(1, 5, 20, 50, 100, 200))
-  var hand = Hand(), rubber = cloak.Cloak()
+  var hand = Hand(), cloak = Cloak()
   hand.grab(finger, :arm(index))
   for tick in 1..=ticks {
     hand.drag(finger, 530 * tick / ticks)
-    _ = rubber.tick(hand.tick())
+    _ = cloak.tick(hand.tick())
   }
 
   hand.release(finger)
-  for _ in 0..40 { _ = rubber.tick(hand.tick()) }
-  expect rubber.flipped_count() == 8
+  for _ in 0..40 { _ = cloak.tick(hand.tick()) }
+  expect cloak.flipped_count() == 8
 }
 
 test "a key flips its arm however soon it's let go" {
   (index, ticks_down) = (each(0..arm_count), each(0..25))
-  var hand = Hand(), rubber = cloak.Cloak()
+  var hand = Hand(), cloak = Cloak()
   hand.grab(:key("Digit1"), :arm(index))
   for tick in 0..30 {
     if tick == ticks_down { hand.release(:key("Digit1"), finishes_press: true) }
-    _ = rubber.tick(hand.tick())
+    _ = cloak.tick(hand.tick())
   }
 
-  expect rubber.arms[index].is_flipped() and rubber.flipped_count() == 1
+  expect cloak.arms[index].is_flipped() and cloak.flipped_count() == 1
 }
 
 test "Shift hardens only a key that's down, and leaves nothing behind" {
@@ -197,8 +199,8 @@ test "however keys and Shift come and go, only keys still down push 0.2 s later"
 }
 
 test "Shift and any one key turn every arm" {
-  var hand = Hand { is_shift_down: true }, rubber = cloak.Cloak()
+  var hand = Hand { is_shift_down: true }, cloak = Cloak()
   hand.grab(:key("Space"), :arm(each(0..arm_count)))
-  for _ in 0..40 { _ = rubber.tick(hand.tick()) }
-  expect rubber.flipped_count() == 8
+  for _ in 0..40 { _ = cloak.tick(hand.tick()) }
+  expect cloak.flipped_count() == 8
 }

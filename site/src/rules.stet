@@ -1,7 +1,7 @@
 // What a tick does to the arms, as README.md gives it. None of this runs: `Cloak.tick` is proved to
 // follow it. The numbers are written out again on purpose, so that a slip in the code's is caught.
 import ./arm { Arm }
-import ./cloak { ArmIndex, Arms, Pushes, arm_count, is_held }
+import ./cloak { ArmIndex, Arms, Pushes, arm_count }
 import ./rubber { Rubber }
 
 const stiffness = [400, 385, 425, 395, 440, 380, 430, 410]
@@ -40,19 +40,19 @@ spec fn tug_of(limb: Arm) -> Int {
 }
 
 // The pulls that README.md gives. This mustn't call `arm.pull`, or a slip there would be here too.
-pub spec fn pull_on(limb: Arm, neighbor: Arm, is_touched: Bool) -> Int {
+pub spec fn pull_on(limb: Arm, neighbor: Arm, is_held: Bool) -> Int {
   match neighbor {
     :normal(recoil) => if limb is :flipped(_) { 40 + recoil } else { 0 }
     :flipped(_) if limb is :flipped(_) => 20
-    :flipped(stretch) => 170 + if is_touched { stretch.tug * 2 / 5 } else { 0 }
+    :flipped(stretch) => 170 + if is_held { stretch.tug * 2 / 5 } else { 0 }
   }
 }
 
 // The brief's rule for a flip. A push helps an arm to turn out, and works against its coming home.
 pub spec fn is_overcome(rubber: Rubber, arms: Arms, pushes: Pushes, index: ArmIndex) -> Bool {
-  is_touched = is_held(pushes)
-  pulls = pull_on(arms[index], left_of(arms, index), is_touched)
-    + pull_on(arms[index], right_of(arms, index), is_touched)
+  is_held = cloak.is_held(pushes)
+  pulls = pull_on(arms[index], left_of(arms, index), is_held)
+    + pull_on(arms[index], right_of(arms, index), is_held)
   match arms[index] {
     :normal(_) => pushes[index] + pulls > stiffness[index] + if rubber == :tough { 35 } else { 0 }
     :flipped(stretch) => pulls - pushes[index] > stretch.memory
@@ -63,7 +63,7 @@ pub spec fn is_overcome(rubber: Rubber, arms: Arms, pushes: Pushes, index: ArmIn
 spec fn ends_flipped(rubber: Rubber, arms: Arms, pushes: Pushes, index: ArmIndex) -> Bool {
   match arms[index] {
     :normal(_) => is_overcome(rubber, arms, pushes, index)
-    :flipped(_) => is_held(pushes) or not is_overcome(rubber, arms, pushes, index)
+    :flipped(_) => cloak.is_held(pushes) or not is_overcome(rubber, arms, pushes, index)
   }
 }
 
@@ -74,27 +74,27 @@ spec fn next_recoil(limb: Arm) -> Int {
 // A tug builds up to the push on its arm, or to nine tenths of a neighbor's tug. Only an arm that's
 // held inside out has one.
 spec fn next_tug(arms: Arms, pushes: Pushes, index: ArmIndex) -> Int {
-  if arms[index] is :normal(_) or not is_held(pushes) { return 0 }
+  if arms[index] is :normal(_) or not cloak.is_held(pushes) { return 0 }
   passed_on = max(tug_of(left_of(arms, index)), tug_of(right_of(arms, index))) * 9 / 10
   min(tug_of(arms[index]) + 120, max(pushes[index], passed_on))
 }
 
 // These two are about an arm that ends the tick flipped.
-pub spec fn gain(rubber: Rubber, limb: Arm, is_touched: Bool) -> Int {
+pub spec fn gain(rubber: Rubber, limb: Arm, is_held: Bool) -> Int {
   :flipped(stretch) = limb else return energy_of(rubber).first
-  if is_touched and stretch.energy < energy_of(rubber).most { 1 } else { 0 }
+  if is_held and stretch.energy < energy_of(rubber).most { 1 } else { 0 }
 }
 
 spec fn is_next_memory(
   rubber: Rubber,
   arms: Arms,
   index: ArmIndex,
-  is_touched: Bool,
+  is_held: Bool,
   memory: Int,
 ) -> Bool {
   :flipped(stretch) = arms[index] else return is_shared_memory(rubber, arms, memory)
   most = memory_of(rubber).most
-  memory == if is_touched { min(stretch.memory + 1, most) } else { stretch.memory - 1 }
+  memory == if is_held { min(stretch.memory + 1, most) } else { stretch.memory - 1 }
 }
 
 // An arm turns out with the most memory that any arm has, or with its rubber's first if that's
@@ -111,8 +111,8 @@ pub spec fn follows_rules(rubber: Rubber, before: Arms, pushes: Pushes, after: A
   every i in 0..arm_count {
     (after[i] is :flipped(_)) == ends_flipped(rubber, before, pushes, i) and match after[i] {
       :normal(recoil) => recoil == next_recoil(before[i])
-      :flipped(stretch) => is_next_memory(rubber, before, i, is_held(pushes), stretch.memory)
-        and stretch.energy == before[i].energy() + gain(rubber, before[i], is_held(pushes))
+      :flipped(stretch) => is_next_memory(rubber, before, i, cloak.is_held(pushes), stretch.memory)
+        and stretch.energy == before[i].energy() + gain(rubber, before[i], cloak.is_held(pushes))
         and stretch.tug == next_tug(before, pushes, i)
     }
   }

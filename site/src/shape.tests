@@ -1,3 +1,5 @@
+import ./cloak { Cloak, Pushes, no_pushes }
+
 test "the tip of every arm can be pushed" {
   shape = Shape(Pose())
   index = each(0..arm_count)
@@ -23,11 +25,11 @@ test "at rest the smooth side faces outward" {
 }
 
 test "a press on an arm that lies over the head pushes that arm" {
-  var rubber = cloak.Cloak(), posed = Pose()
-  pushes: cloak.Pushes = [0, 0, 0, 480, 0, 0, 0, 0]
+  var cloak = Cloak(), posed = Pose()
+  pushes: Pushes = [0, 0, 0, 480, 0, 0, 0, 0]
   for _ in 0..100 {
-    _ = rubber.tick(pushes)
-    posed.tick(rubber, pushes)
+    _ = cloak.tick(pushes)
+    posed.tick(cloak, pushes)
   }
 
   expect Shape(posed).target_at(point(0.35, -1)) == some(:arm(3))
@@ -35,14 +37,14 @@ test "a press on an arm that lies over the head pushes that arm" {
 }
 
 fn shape_after(is_pressed: [Bool; arm_count], ticks: Int) -> Shape {
-  var rubber = cloak.Cloak(), posed = Pose(), pushes = cloak.no_pushes
+  var cloak = Cloak(), posed = Pose(), pushes = no_pushes
   for index in 0..arm_count {
     if is_pressed[index] { pushes[index] = 480 }
   }
 
   for _ in 0..ticks {
-    _ = rubber.tick(pushes)
-    posed.tick(rubber, pushes)
+    _ = cloak.tick(pushes)
+    posed.tick(cloak, pushes)
   }
 
   Shape(posed)

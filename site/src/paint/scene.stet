@@ -8,7 +8,7 @@ import ../world { World }
 import ./brush { Pen, css, rgb }
 import ./creatures
 import ./head { Face }
-import ./squid
+import ./squid as squid_picture
 import ./water { Lamps }
 
 const white = rgb(255, 255, 255)
@@ -34,19 +34,19 @@ pub fn paint(pen: Pen, lens: Lens, lamps: Lamps, shown: World) {
   }
 }
 
-fn swimmer(pen: Pen, lens: Lens, animal: Toy, gaze: Point) {
-  place = lens.to_screen(animal.swim.position)
-  surface = Shape(animal.pose)
+fn swimmer(pen: Pen, lens: Lens, squid: Toy, gaze: Point) {
+  place = lens.to_screen(squid.swim.position)
+  surface = Shape(squid.pose)
   pen.save()
   pen.translate(place.x, place.y)
   pen.scale(lens.scale, lens.scale)
-  pen.rotate(animal.swim.heading)
-  halo(pen, F64(animal.cloak.stored()) / F64(animal.cloak.most_stored()))
-  streamlining = animal.swim.streamlining()
+  pen.rotate(squid.swim.heading)
+  halo(pen, F64(squid.cloak.stored()) / F64(squid.cloak.most_stored()))
+  streamlining = squid.swim.streamlining()
   pen.scale(streamlining.x, streamlining.y)
-  squid.paint(pen, animal.pose, surface, face(animal, gaze), animal.cloak.rubber)
-  for each_flare in animal.flares { flare(pen, each_flare, surface, animal.ticks) }
-  if animal.flash_count == 0 and not animal.is_held() { invitation(pen, animal.pose.seconds) }
+  squid_picture.paint(pen, squid.pose, surface, face(squid, gaze), squid.cloak.rubber)
+  for each_flare in squid.flares { flare(pen, each_flare, surface, squid.ticks) }
+  if squid.flash_count == 0 and not squid.is_held() { invitation(pen, squid.pose.seconds) }
   pen.restore()
 }
 
@@ -57,11 +57,11 @@ fn halo(pen: Pen, charge: F64) {
 }
 
 // It screws up its eyes while it's pushed, and opens them to watch the cloak creep back.
-fn face(animal: Toy, gaze: Point) -> Face {
-  seconds = animal.pose.seconds
+fn face(squid: Toy, gaze: Point) -> Face {
+  seconds = squid.pose.seconds
   blink = 1 - ramp(0, 0.12, (seconds.floor_mod(4.3) - 4).abs())
-  wince = if animal.is_held() { 0.5 * ramp(0, 0.2, animal.pose.mean_bend()) } else { 0.0 }
-  fin_angle = 0.3 * (seconds * 2.6).sin() + 1.1 * ramp(0, 14, animal.swim.speed())
+  wince = if squid.is_held() { 0.5 * ramp(0, 0.2, squid.pose.mean_bend()) } else { 0.0 }
+  fin_angle = 0.3 * (seconds * 2.6).sin() + 1.1 * ramp(0, 14, squid.swim.speed())
   Face { gaze, squint: max(blink, wince), fin_angle }
 }
 
