@@ -50,7 +50,7 @@ view Page() {
       <p>"Vampyroteuthis infernalis, in rubber"</p>
     </hgroup>
     <p class="hint" role="status">
-      {readings.hint(play.scene.squid, play.scene.other, input.can_drag)}
+      {readings.hint(play.scene.squid, play.scene.animal, input.can_drag)}
     </p>
     <Figures/>
     <Buttons>

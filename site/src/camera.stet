@@ -1,7 +1,7 @@
 // Maps the sea to the screen.
+import ./animal { greeting_offset }
 import ./geometry { Point, mix, point, ramp }
 import ./rubber { Rubber }
-import ./stranger { greeting_offset }
 import ./swim { Swim }
 
 const widest_zoom = 0.5
@@ -40,18 +40,18 @@ pub fn Camera.new(is_calm: Bool = false) -> Camera {
 pub fn Camera.lens(self, size: Point) -> Lens { Lens(size, @focus, @zoom) }
 
 // A squid that's inside out is all head, so the camera looks farther forward as `bend` rises to 1.
-// As `company` rises to 1, it makes room for a second animal. A calm camera keeps one zoom.
+// As `animal_presence` rises to 1, it makes room for the animal. A calm camera keeps one zoom.
 pub fn Camera.follow(
   edit self,
   body: Swim,
   rubber: Rubber = :classic,
   bend: F64 = 0,
-  company: F64 = 0,
+  animal_presence: F64 = 0,
   is_calm: Bool = false,
 ) {
-  middle = body.position + greeting_offset * (0.45 * company)
+  middle = body.position + greeting_offset * (0.45 * animal_presence)
   @focus = @focus.mix(middle + body.direction() * (0.6 * bend), 0.075)
-  zoom = mix(closest_zoom(rubber), widest_zoom, max(ramp(3, 14, body.speed()), company))
+  zoom = mix(closest_zoom(rubber), widest_zoom, max(ramp(3, 14, body.speed()), animal_presence))
   @zoom = if is_calm {
     calm_zoom
   } else {

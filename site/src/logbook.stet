@@ -1,7 +1,7 @@
 // What a player has done, over all their visits.
 import json { Json }
+import ./animal { Species }
 import ./rubber { Rubber }
-import ./stranger { Species }
 
 type Tenths = Int where it > 0
 

@@ -1,9 +1,9 @@
 import widgets/dialog
+import ./animal { Species }
 import ./logbook { Logbook }
-import ./paint/creatures
+import ./paint/animals
 import ./readings
 import ./rubber { Rubber }
-import ./stranger { Species }
 
 pub view LogbookDialog(book: Logbook, is_saved: Bool, on.close) {
   <dialog.Dialog class="logbook" aria-label="Logbook" on.close={on.close()}>
@@ -27,21 +27,21 @@ pub view LogbookDialog(book: Logbook, is_saved: Bool, on.close) {
     <h3>"Animals"</h3>
     <ul>
       for species in Species.all {
-        <Animal species={species} is_met={book.has_met(species)}/>
+        <AnimalEntry species={species} is_met={book.has_met(species)}/>
       }
     </ul>
     <button type="button" class="primary" on.click={on.close()}>"Back to the squid"</button>
   </dialog.Dialog>
 }
 
-view Animal(species: Species, is_met: Bool) {
-  live tint = creatures.tint(species)
+view AnimalEntry(species: Species, is_met: Bool) {
+  live tint = animals.tint(species)
 
   <li class.unmet={not is_met} style.color="rgb({@tint.x} {@tint.y} {@tint.z})">
     <svg viewBox="-4 -4 138 88" aria-hidden="true">
-      <path d={creatures.outline(species)}/>
+      <path d={animals.outline(species)}/>
       if is_met {
-        for index, light in creatures.lights(species) key index {
+        for index, light in animals.lights(species) key index {
           <circle cx={light.x} cy={light.y} r="2.5"/>
         }
       }

@@ -1,4 +1,5 @@
 // The dial, the buttons for the rubber and the pop, and the figures, which float over the sea.
+import ./animal { Species }
 import ./buttons { Button, PushButton }
 import ./choice
 import ./cloak { ArmIndex, arm_count }
@@ -7,7 +8,6 @@ import ./readings { joules }
 import ./records
 import ./saving
 import ./shape
-import ./stranger { Species }
 
 // The cloak as seen from above the head. It shows the arms that the picture hides, and pushes them.
 pub view Dial() {

@@ -1,4 +1,5 @@
 // Keeps the scene that's on the page. Only this file can change it.
+import ./animal { Species, Animal }
 import ./camera { Camera, Lens }
 import ./cloak { Flash, Pushes }
 import ./geometry { Point }
@@ -8,14 +9,13 @@ import ./rubber { Rubber }
 import ./saving
 import ./sea { Sea }
 import ./shape { Shape }
-import ./stranger { Species, Stranger }
 import ./toy { Toy }
 import ./world { World }
 
 pub var scene = World {
   squid: Toy(rubber: saving.book.choice),
   water: Sea(Random.below(1_000_000)),
-  other: Stranger(species: saving.book.first_to_find()),
+  animal: Animal(species: saving.book.first_to_find()),
   camera: Camera(is_calm: is_calm()),
 }
 
@@ -32,7 +32,7 @@ pub fn tick(pushes: Pushes, pointer_offset: Point?) -> News {
   has_stopped = was_gliding and @scene.squid.swim.energy == 0
   News {
     flashes,
-    met: if @scene.meetings > meetings { @scene.other.species } else { none },
+    met: if @scene.meetings > meetings { @scene.animal.species } else { none },
     ended_glide: if has_stopped { @scene.squid.pop } else { none },
   }
 }

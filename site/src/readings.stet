@@ -1,7 +1,7 @@
 // What the page says about the squid, in words and figures.
+import ./animal { Animal }
 import ./cloak { ArmIndex, arm_count }
 import ./rubber { Rubber }
-import ./stranger { Stranger }
 import ./swim { meters_per_unit }
 import ./toy { Toy }
 
@@ -25,18 +25,18 @@ pub fn gauge_percent(squid: Toy, index: ArmIndex) -> Int {
   min(100 * limb.load(setting) / setting.stiffness, 100)
 }
 
-pub fn hint(squid: Toy, other: Stranger, can_drag: Bool) -> Text {
-  if other.phase != :hiding { return "{other.species.title}! {other.species.fact}" }
+pub fn hint(squid: Toy, animal: Animal, can_drag: Bool) -> Text {
+  if animal.phase != :hiding { return "{animal.species.title}! {animal.species.fact}" }
   if squid.is_held() { return hint_while_held(squid, can_drag) }
   if squid.cloak.flipped_count() > 0 { return "It's creeping back. Wait for it…" }
   if squid.swim.energy > 0 { return "Pop!" }
-  if squid.pop.snaps > 0 { return directions(squid, other) }
+  if squid.pop.snaps > 0 { return directions(squid, animal) }
   "Grab an arm and drag it up, until the cloak snaps inside out."
 }
 
-fn directions(squid: Toy, other: Stranger) -> Text {
-  glimmer = "Something glimmers {(other.distance(squid.swim) * meters_per_unit).to_fixed(1)} m"
-  match other.side(squid.swim) {
+fn directions(squid: Toy, animal: Animal) -> Text {
+  glimmer = "Something glimmers {(animal.distance(squid.swim) * meters_per_unit).to_fixed(1)} m"
+  match animal.side(squid.swim) {
     :ahead => "{glimmer} ahead. A longer hold makes a bigger pop."
     :left => "{glimmer} away. Pop just arm 2 or 3 to turn toward it."
     :right => "{glimmer} away. Pop just arm 6 or 7 to turn toward it."

@@ -6,14 +6,15 @@ test "whatever is done to the squid, an animal is named for as long as it stays"
   moves: [(Pushes, u8)],
   can_drag: Bool,
 ) {
-  var body = Swim(), other = Stranger(), squid = Toy()
+  var body = Swim(), animal = Animal(), squid = Toy()
   for index in 0..arm_count { body.kick(index, 900) }
-  while not other.tick(body) { body.tick() }
+  while not animal.tick(body) { body.tick() }
   for (pushes, ticks) in moves + [(cloak.no_pushes, u8(255))] {
     for _ in 0..ticks {
       _ = squid.tick(pushes)
-      _ = other.tick(body)
-      expect hint(squid, other, can_drag).starts_with("An alarm jelly!") == (other.phase != :hiding)
+      _ = animal.tick(body)
+      expect hint(squid, animal, can_drag).starts_with("An alarm jelly!")
+        == (animal.phase != :hiding)
     }
   }
 }
@@ -25,9 +26,9 @@ test "the gauges and the hint are full just when the rubber in use is" {
   _ = squid.tick([480; 8])
   expect gauge_percent(squid, 0) == first_percent
   for _ in 1..ticks { _ = squid.tick([480; 8]) }
-  expect gauge_percent(squid, 0) == 99 and hint(squid, Stranger(), false).starts_with("Inside out!")
+  expect gauge_percent(squid, 0) == 99 and hint(squid, Animal(), false).starts_with("Inside out!")
   _ = squid.tick([480; 8])
-  expect gauge_percent(squid, 0) == 100 and hint(squid, Stranger(), false).ends_with("Let go!")
+  expect gauge_percent(squid, 0) == 100 and hint(squid, Animal(), false).ends_with("Let go!")
 }
 
 test "a push fills less of a normal arm's gauge in Tough" {

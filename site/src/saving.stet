@@ -2,10 +2,10 @@
 // would stop saving for good if another tab wrote after one of its saves had failed.
 import json
 import storage
+import ./animal { Species }
 import ./logbook { Logbook }
 import ./pop { Pop }
 import ./rubber { Rubber }
-import ./stranger { Species }
 
 const key = "logbook"
 

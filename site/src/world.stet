@@ -1,22 +1,22 @@
 // Everything that's in the picture.
+import ./animal { Animal }
 import ./camera { Camera }
 import ./cloak { Flash, Pushes }
 import ./geometry { Point }
 import ./sea { Sea }
-import ./stranger { Stranger }
 import ./toy { Toy }
 
 pub data World {
   squid: Toy = Toy(),
   water: Sea,
-  other: Stranger = Stranger(),
+  animal: Animal = Animal(),
   meetings: Int = 0,
   camera: Camera = Camera(),
   // Where the squid is looking, in its own frame.
   gaze: Point = geometry.origin,
 }
 
-// The squid watches the pointer if there's one to watch, and otherwise the other animal.
+// The squid watches the pointer if there's one to watch, and otherwise the animal.
 pub fn World.tick(edit self, pushes: Pushes, pointer: Point?, is_calm: Bool) -> List<Flash> {
   // The squid moves on by just one tick, with these pushes, and each change is passed on once.
   claim @squid.ticks == old @squid.ticks + 1
@@ -31,16 +31,16 @@ pub fn World.tick(edit self, pushes: Pushes, pointer: Point?, is_calm: Bool) -> 
 
   flashes = @squid.tick(pushes)
   @water.tick(@squid.swim)
-  if @other.tick(@squid.swim) { @meetings += 1 }
+  if @animal.tick(@squid.swim) { @meetings += 1 }
   bend = @squid.pose.mean_bend()
   @camera.follow(
     @squid.swim,
     rubber: @squid.cloak.rubber,
     bend: bend,
-    company: @other.presence(),
+    animal_presence: @animal.presence(),
     is_calm: is_calm,
   )
-  sight = @squid.swim.to_body(pointer else @other.position) - geometry.point(0, -0.7)
+  sight = @squid.swim.to_body(pointer else @animal.position) - geometry.point(0, -0.7)
   @gaze = @gaze.mix(sight / (sight.length() + 0.6), 0.12)
   flashes
 }

@@ -70,3 +70,9 @@ pub fn taper(pen: Pen, root: Point, knee: Point, end: Point, side: Point) {
   pen.quadratic_curve_to(knee.x - side.x, knee.y - side.y, root.x - side.x, root.y - side.y)
   pen.fill()
 }
+
+pub fn stroke(pen: Pen, path: Path2D, width: F64, color: Str) {
+  pen.line_width = width
+  pen.stroke_style = color
+  pen.stroke(path)
+}

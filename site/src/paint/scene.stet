@@ -5,8 +5,9 @@ import ../geometry { Point, point, ramp }
 import ../shape { Shape }
 import ../toy { Flare, Toy, flare_ticks }
 import ../world { World }
+import ./animals
+import ./arrow
 import ./brush { Pen, css, rgb }
-import ./creatures
 import ./head { Face }
 import ./squid as squid_picture
 import ./water { Lamps }
@@ -27,10 +28,10 @@ pub fn paint(pen: Pen, lens: Lens, lamps: Lamps, shown: World) {
   water.specks(pen, lens, lamps, shown.water.specks_in(lens), seconds)
   water.slime(pen, lens, lamps, shown.water.slime)
   water.gloom(pen, lens)
-  creatures.paint(pen, lens, shown.other, seconds)
+  animals.paint(pen, lens, shown.animal, seconds)
   swimmer(pen, lens, shown.squid, shown.gaze)
-  if shown.other.phase == :hiding and shown.squid.pop.snaps > 0 {
-    creatures.beacon(pen, lens, shown.other, shown.squid)
+  if shown.animal.phase == :hiding and shown.squid.pop.snaps > 0 {
+    arrow.paint(pen, lens, shown.animal, shown.squid)
   }
 }
 

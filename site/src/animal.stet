@@ -1,4 +1,4 @@
-// One other animal is always hiding in the dark, to give the squid somewhere to go.
+// One animal is always hiding in the dark, to give the squid somewhere to go.
 import json { Json }
 import ./geometry { Point, point, ramp }
 import ./swim { Swim }
@@ -28,43 +28,43 @@ pub const greeting_offset = point(0, -4.2)
 pub type Phase = hiding | greeting(ticks: Int)
 pub type Side = left | ahead | right
 
-pub type Stranger {
+pub type Animal {
   pub readonly species: Species,
   pub readonly position: Point,
   pub readonly phase: Phase = :hiding,
 }
 
 // The first is dead ahead, so it can be found before anyone has learned to steer.
-pub fn Stranger.new(species: Species = :jelly) -> Stranger {
-  Stranger { species, position: point(0, -first_distance) }
+pub fn Animal.new(species: Species = :jelly) -> Animal {
+  Animal { species, position: point(0, -first_distance) }
 }
 
-fn hidden(species: Species, body: Swim) -> Stranger {
+fn hidden(species: Species, body: Swim) -> Animal {
   // They mostly lie toward the surface, so that following them keeps the squid upright.
   veer = if body.direction().x > 0 { -0.6 } else { 0.6 }
-  Stranger {
+  Animal {
     species,
     position: body.position + geometry.turned(body.direction(), veer) * hiding_distance,
   }
 }
 
-pub fn Stranger.distance(self, body: Swim) -> F64 { (@position - body.position).length() }
+pub fn Animal.distance(self, body: Swim) -> F64 { (@position - body.position).length() }
 
 // It's ahead if swimming straight on would meet it.
-pub fn Stranger.side(self, body: Swim) -> Side {
+pub fn Animal.side(self, body: Swim) -> Side {
   at = body.to_body(@position)
   if at.y < 0 and at.x.abs() < meeting_distance - 0.5 { return :ahead }
   if at.x < 0 { :left } else { :right }
 }
 
 // How brightly it shines, from 0 to 1.
-pub fn Stranger.presence(self) -> F64 {
+pub fn Animal.presence(self) -> F64 {
   :greeting(ticks) = @phase else return 0
   min(ramp(0, 50, F64(ticks)), ramp(0, 120, F64(greeting_ticks - ticks)))
 }
 
 // Returns true at the moment when the squid meets it.
-pub fn Stranger.tick(edit self, body: Swim) -> Bool {
+pub fn Animal.tick(edit self, body: Swim) -> Bool {
   match @phase {
     :hiding if @distance(body) < meeting_distance => {
       @phase = :greeting(0)

@@ -1,11 +1,9 @@
-// Paints the other animals, which are drawn in specks like constellations.
+// Paints the animals, which are drawn in specks like constellations.
 import browser
-import ../arrow
+import ../animal { Species, Animal }
 import ../camera { Lens }
 import ../geometry { Point, point }
-import ../stranger { Species, Stranger }
-import ../toy { Toy }
-import ./brush { Color, Pen, css, rgb }
+import ./brush { Color, Pen, css, rgb, stroke }
 
 // These are SVG paths, in a box that's 130 wide and 80 high.
 pub table outline(species: Species) -> Str {
@@ -52,8 +50,8 @@ pub table tint(species: Species) -> Color {
   :whale  => rgb(120, 220, 255)
 }
 
-pub fn paint(pen: Pen, lens: Lens, other: Stranger, seconds: F64) {
-  at = lens.to_screen(other.position)
+pub fn paint(pen: Pen, lens: Lens, animal: Animal, seconds: F64) {
+  at = lens.to_screen(animal.position)
   if not lens.shows(at, 4 * lens.scale) { return }
   pen.save()
   pen.translate(at.x, at.y)
@@ -61,8 +59,8 @@ pub fn paint(pen: Pen, lens: Lens, other: Stranger, seconds: F64) {
   pen.scale(lens.scale * 0.052, lens.scale * (0.052 + 0.002 * (seconds * 2).sin()))
   pen.translate(-65, -40)
   pen.global_alpha =
-    geometry.mix(if other.phase == :hiding { 0.15 } else { 0.0 }, 1, other.presence())
-  constellation(pen, other.species, seconds)
+    geometry.mix(if animal.phase == :hiding { 0.15 } else { 0.0 }, 1, animal.presence())
+  constellation(pen, animal.species, seconds)
   pen.restore()
 }
 
@@ -81,21 +79,4 @@ fn constellation(pen: Pen, species: Species, seconds: F64) {
     pen.fill_style = "#ffffff"
     brush.disc(pen, light, 1.3)
   }
-}
-
-pub fn beacon(pen: Pen, lens: Lens, other: Stranger, squid: Toy) {
-  toward = (other.position - squid.swim.position).normalize_or_zero()
-  at = arrow.place(lens, squid, toward) else return
-  pen.save()
-  pen.translate(at.x, at.y)
-  pen.rotate(toward.y.atan2(toward.x))
-  brush.glow(pen, geometry.origin, 34, rgb(255, 214, 130), 0.5)
-  stroke(pen, Path2D("M-5 -9 L5 0 L-5 9"), 3, "#ffe2a6")
-  pen.restore()
-}
-
-fn stroke(pen: Pen, path: Path2D, width: F64, color: Str) {
-  pen.line_width = width
-  pen.stroke_style = color
-  pen.stroke(path)
 }
