@@ -1,7 +1,7 @@
 // The ring of eight arms, and the books that account for its energy. The brief's rules are the
 // claims in this file.
 import ./arm { Arm, Force, Memory, Setting }
-import ./holding
+import ./histories
 import ./rubber { Rubber }
 import ./rules { fits, follows_rules, gain, left_of, right_of }
 
@@ -157,7 +157,7 @@ pub fn Cloak.tick(edit self, pushes: Pushes) -> List<Flash> {
 // Leaves the cloak alone until its next snap is one tick away. It creeps through the same ticks as
 // it would have in a wait, so the pop can't come out differently.
 pub fn Cloak.skip_wait(edit self) {
-  claim holding.creeps_to(@rubber, old @arms, @arms)
+  claim histories.creeps_to(@rubber, old @arms, @arms)
   claim @flipped_count() == 0 or any i in 0..arm_count {
     @arms[i].is_flipped() and rules.is_overcome(@rubber, @arms, no_pushes, i)
   }
@@ -166,15 +166,15 @@ pub fn Cloak.skip_wait(edit self) {
   claim identical(self, Cloak { ..old self, arms: @arms }) and is_as_loaded(@arms, old @arms)
   claim terminates
 
-  proof holding.begins_to_creep(@rubber, @arms)
+  proof histories.begins_to_creep(@rubber, @arms)
   while @flipped_count() > 0 {
-    invariant holding.creeps_to(@rubber, old @arms, @arms)
+    invariant histories.creeps_to(@rubber, old @arms, @arms)
     invariant identical(self, Cloak { ..old self, arms: @arms }) and is_as_loaded(@arms, old @arms)
     decreases @arms.sum(it => it.memory())
 
     var later = copy self
     if not later.tick(no_pushes).is_empty() { return }
-    proof holding.creeps_on(@rubber, old @arms, @arms, later.arms)
+    proof histories.creeps_on(@rubber, old @arms, @arms, later.arms)
     self = later
   }
 }

@@ -87,7 +87,7 @@ fn hold_and_let_go(rubber: Rubber, pushes: Pushes, ticks: Int) -> Outcome {
   Outcome { flipped, delay, released: cloak.released }
 }
 
-// The proof in holding.stet of a snap's size leaves out a hold during which more arms flip.
+// The proof in histories.stet of a snap's size leaves out a hold during which more arms flip.
 test "holding any push for longer never releases less" (
   rubber: Rubber,
   pushes: Pushes,

@@ -1,6 +1,6 @@
 // The squid as a whole, which moves on in fixed ticks whatever the screen's frame rate.
 import ./cloak { Arms, Cloak, Flash, Pushes, arm_count }
-import ./holding { first_snaps_to }
+import ./histories { first_snaps_to }
 import ./pop { Pop }
 import ./pose { Pose }
 import ./rubber { Rubber }
