@@ -2,22 +2,31 @@
 
 @palette { color: #45bdf5 }
 
+:root {
+  --abyss: #030814; /* index.html has this as its theme-color too. */
+  --sheet: #08172e;
+  --glass: #0a1c36d0;
+  --rim: #6fc8f555;
+  --faint-rim: #6fc8f533;
+  --ink: #dcebf7;
+  --quiet: #92abc6;
+  --pink: #ff7ac8;
+  --gold: #ffe2a6;
+}
+
 html, body {
   overflow: hidden;
   overscroll-behavior: none;
-  background: #030814;
+  background: var(--abyss);
 }
 
 main {
   --edge: 1.75rem;
   --dial: 9.5rem;
-  --pink: #ff7ac8;
-  --gold: #ffe2a6;
-  --quiet: #92abc6;
   --serif: "Iowan Old Style", "Palatino Linotype", Palatino, Georgia, "Liberation Serif", serif;
   position: fixed;
   inset: 0;
-  color: #dcebf7;
+  color: var(--ink);
   background: none;
   -webkit-user-select: none;
   user-select: none;
@@ -43,7 +52,7 @@ hgroup, .hint, .figures {
   position: absolute;
   margin: 0;
   pointer-events: none;
-  text-shadow: 0 0 6px #030814, 0 1px 14px #030814;
+  text-shadow: 0 0 6px var(--abyss), 0 1px 14px var(--abyss);
 }
 
 hgroup { top: var(--edge); left: var(--edge) }
@@ -78,6 +87,18 @@ hgroup p { margin: 0; font: italic 1rem var(--serif); color: var(--quiet) }
 .bar { position: absolute; inset: auto 0 0.3rem; height: 4px; border-radius: 2px; background: #ffffff22 }
 .bar span { display: block; height: 100%; border-radius: inherit; background: var(--pink) }
 
+/* The dial's buttons, the rubber's button and "Pop now" share one look. */
+.seat button, .rubber button, .pop-now {
+  border: 1px solid var(--rim);
+  border-radius: 1.25rem;
+  background: var(--glass);
+  color: inherit;
+  font-size: 0.8125rem;
+}
+
+/* "Pop now" has no hover, since its rim shows whether it's lit. */
+.seat button:hover, .rubber button:hover { border-color: #9fe2ff }
+
 .dial { position: absolute; bottom: var(--edge); left: var(--edge); width: var(--dial); aspect-ratio: 1 }
 .seat { position: absolute; width: 26%; aspect-ratio: 1; translate: -50% -50% }
 .seat.hub { top: 50%; left: 50%; width: 36% }
@@ -92,15 +113,10 @@ hgroup p { margin: 0; font: italic 1rem var(--serif); color: var(--quiet) }
   min-height: 0;
   padding: 0;
   overflow: hidden;
-  border: 1px solid #6fc8f555;
   border-radius: 50%;
-  background: #0a1c36d0;
-  color: inherit;
-  font-size: 0.8125rem;
   cursor: pointer;
 }
 
-.seat button:hover { border-color: #9fe2ff }
 .seat span { position: relative }
 .seat .gauge { position: absolute; inset: auto 0 0; background: #45bdf566 }
 .seat.flipped button { border-color: var(--pink); background: #3a1550; box-shadow: 0 0 12px #ff7ac866 }
@@ -115,16 +131,9 @@ hgroup p { margin: 0; font: italic 1rem var(--serif); color: var(--quiet) }
   width: 9.5rem;
   height: 100%;
   padding: 0 0.25rem;
-  border: 1px solid #6fc8f555;
-  border-radius: 1.25rem;
-  background: #0a1c36d0;
-  color: inherit;
-  font-size: 0.8125rem;
   line-height: 1.1;
   white-space: normal;
 }
-
-.rubber button:hover { border-color: #9fe2ff }
 
 .pop-now {
   position: absolute;
@@ -136,22 +145,22 @@ hgroup p { margin: 0; font: italic 1rem var(--serif); color: var(--quiet) }
   height: 2.5rem;
   min-height: 0;
   padding: 0;
-  border: 1px solid var(--pink);
-  border-radius: 1.25rem;
-  background: var(--pink);
-  box-shadow: 0 0 14px #ff7ac888;
-  color: #030814;
-  font-size: 0.8125rem;
-  font-weight: 600;
   line-height: 1.05;
   text-align: center;
   white-space: normal;
   cursor: pointer;
 }
 
+.pop-now[aria-disabled="false"] {
+  border-color: var(--pink);
+  background: var(--pink);
+  box-shadow: 0 0 14px #ff7ac888;
+  color: var(--abyss);
+  font-weight: 600;
+}
+
 .pop-now[aria-disabled="true"] {
-  border-color: #6fc8f533;
-  background: #0a1c36d0;
+  border-color: var(--faint-rim);
   box-shadow: none;
   color: var(--quiet);
   font-weight: 400;
@@ -163,9 +172,9 @@ hgroup p { margin: 0; font: italic 1rem var(--serif); color: var(--quiet) }
 .tip { pointer-events: none }
 
 .toasts { --toasts-inset: calc(var(--edge) + 3.25rem) var(--edge) auto auto }
-.toast { border: 1px solid #6fc8f555; background: #08172e; color: var(--gold) }
+.toast { border: 1px solid var(--rim); background: var(--sheet); color: var(--gold) }
 
-.help, .logbook { border: 1px solid #6fc8f533; background: #08172e; color: inherit }
+.help, .logbook { border: 1px solid var(--faint-rim); background: var(--sheet); color: inherit }
 .help h2, .logbook h2 { font: 400 1.5rem var(--serif); outline: none }
 .help dl { display: grid; grid-template-columns: auto 1fr; gap: 0.6rem 1rem; margin-block: 1rem 1.25rem }
 .help dt, .logbook dt { color: var(--pink); font: inherit }
@@ -177,12 +186,12 @@ hgroup p { margin: 0; font: italic 1rem var(--serif); color: var(--quiet) }
 .logbook .prize { color: var(--gold) }
 .logbook ul { display: grid; gap: 0.4rem; margin: 0 0 1rem; padding: 0 }
 .logbook li { display: grid; grid-template-columns: min(5.5rem, 19vw) 1fr; gap: 0.75rem; align-items: center; margin: 0 }
-.logbook strong { display: block; color: #dcebf7 }
-.logbook svg { width: 100%; border-radius: 0.5rem; background: #030814 }
+.logbook strong { display: block; color: var(--ink) }
+.logbook svg { width: 100%; border-radius: 0.5rem; background: var(--abyss) }
 .logbook path { fill: none; stroke: currentColor; stroke-width: 2; stroke-linecap: round; stroke-linejoin: round }
 .logbook circle { fill: #ffffff }
 .logbook .unmet svg { background: #1b3a5e }
-.logbook .unmet path { fill: #030814; stroke: #030814; stroke-width: 5 }
+.logbook .unmet path { fill: var(--abyss); stroke: var(--abyss); stroke-width: 5 }
 
 @media (max-width: 760px), (max-height: 480px) {
   main { --edge: 0.9rem; --dial: 8.5rem }
@@ -207,7 +216,8 @@ hgroup p { margin: 0; font: italic 1rem var(--serif); color: var(--quiet) }
   .help { font-size: 0.875rem }
 }
 
-/* There's no room for the hint between the dial and the figures. */
+/* There's no room for the hint between the dial and the figures. `margin_under_hint`, in
+   src/arrow.stet, keeps the arrow below it here, so change the two together. */
 @media (max-width: 560px), (max-width: 760px) and (orientation: portrait) {
   .hint { inset: 3.6rem var(--edge) auto }
 }

@@ -8,9 +8,11 @@ import ./toy { Toy }
 const orbit = 2.05
 const steps_each_way = 90
 
-// In pixels, from the arrow's middle. An upright phone has its hint along the top.
+// In pixels, from the arrow's middle.
 const clearance = 18.0
 const margin = 14.0
+
+// On an upright phone, style.css puts the hint along the top. If that moves, this has to follow.
 const margin_under_hint = 118.0
 
 // Gives its place on the screen, when it points along the unit vector `toward`. If there's no room

@@ -117,15 +117,21 @@ pub fn Shape.normal(self, strip: Int, row: Int) -> Point3 {
 // The cloak squeezes the head taller as it turns inside out.
 pub fn head_stretch(posed: Pose) -> F64 { 0.92 + 0.2 * ramp(0, 0.7, posed.mean_bend()) }
 
+// The head's width and height, as shares of those that it's drawn with. It narrows as it stretches.
+pub fn head_scale(posed: Pose) -> Point {
+  stretch = head_stretch(posed)
+  point(0.95 / stretch, stretch)
+}
+
 // The head and its fins stay within these corners, and their mirror images.
 const head_corners = [point(0.8, -1.85), point(1.08, -1.55), point(1.08, -1), point(0.64, -0.4)]
 
 // Points in the picture, such that a string drawn tight around them holds the whole squid.
 pub fn Shape.outline(self, posed: Pose) -> List<Point> {
-  stretch = head_stretch(posed)
+  scale = head_scale(posed)
   var points = List<Point>()
   for side in [-1.0, 1.0] {
-    points.extend(head_corners.map(at => at.times(point(side * 0.95 / stretch, stretch))))
+    points.extend(head_corners.map(at => at.times(point(side * scale.x, scale.y))))
   }
 
   for thread in @web { points.extend(thread.map(flat)) }

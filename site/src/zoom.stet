@@ -18,7 +18,8 @@ fn measure(in_view: VisualViewport, whole_page: HTMLElement) {
 }
 
 // Chromium on a phone drops its zoom when it's given a new initial scale. So the page has none
-// while a sheet is open, and comes back whole as that closes.
+// while a sheet is open, and comes back whole as that closes. index.html has a tag for the time
+// before this is drawn, which has to match the one here that has no sheet.
 pub view Viewport(has_sheet: Bool) {
   <meta
     name="viewport"

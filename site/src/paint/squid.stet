@@ -28,8 +28,9 @@ pub fn paint(pen: Pen, posed: Pose, surface: Shape, face: Face, rubber: Rubber) 
       :spines(arm, row) => spines(pen, surface, arm, row, posed)
       :tip(arm) => tip(pen, surface.arms[arm], rubber)
       :head => {
+        scale = shape.head_scale(posed)
         pen.save()
-        pen.scale(0.95 / shape.head_stretch(posed), shape.head_stretch(posed))
+        pen.scale(scale.x, scale.y)
         head.paint(pen, face, rubber)
         pen.restore()
       }
