@@ -5,22 +5,23 @@ import ./play { News }
 import ./pop { Pop }
 import ./saving
 
-// The next snap or change of rubber makes this differ for good, and so ends a "New best".
-data Standing { pop: Pop, rubber_changes: Int }
+data OwnBest { pop: Pop, rubber_changes: Int }
 
-live standing = Standing { pop: play.scene.squid.pop, rubber_changes: choice.changes }
+// The latest best that this tab set, and how many changes of rubber there had been by then.
+var own_best: OwnBest? = none
 
-// How things stood when this tab last set a best.
-var own_best: Standing? = none
-
-// Another tab may beat that best at any time.
-pub live is_new_best =
-  @own_best == some(@standing) and @standing.pop.tenths() == saving.book.best(play.rubber_in_use)
+// It's new until a snap changes the pop figure, the rubber changes, or another tab beats it.
+pub live is_new_best = @own_best is some(best)
+  and best.pop == play.scene.squid.pop
+  and best.rubber_changes == choice.changes
+  and best.pop.tenths() == saving.book.best(best.pop.rubber)
 
 pub fn enter(news: News) {
   if news.met is some(species) and saving.meet(species) {
     toasts.show("All five met! You've earned Tough rubber.", duration: 8s)
   }
 
-  if news.ended_glide is some(pop) and saving.record(pop) { @own_best = @standing }
+  if news.ended_glide is some(pop) and saving.record(pop) {
+    @own_best = OwnBest { pop, rubber_changes: choice.changes }
+  }
 }
