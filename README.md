@@ -146,6 +146,7 @@ The 0.12 s let the arms swing out, so the snap comes within 0.2 s, and a hurried
 ## Limits
 
 - While one finger holds the squid, a second doesn't work Mute, Help or Logbook. It does work the dial, the rubber's button and "Pop now".
+- After Tough's announcement is closed from the keyboard, Space does nothing until the focus moves.
 - The page isn't fitted to high contrast, where the dial's flipped arms, the gauges and some buttons are hard to make out.
 - Nor is it fitted to a larger default font, with which the hint, the dial and the figures can overlap each other or the squid.
 
